@@ -1,0 +1,51 @@
+// Rent days and notice periods.
+import time { Date, YearMonth }
+
+// A date that someone has entered. The range catches a year that's only half typed.
+pub type Day = Date where 1950 <= it.year <= 2100, "Enter a date from 1950 to 2100."
+
+pub table Unit | singular: Str {
+  months       | "month"
+  weeks        | "week"
+  days         | "day"
+}
+
+pub type NoticeLength = Int where 0 <= it <= 365, "Enter a whole number from 0 to 365."
+pub data NoticePeriod { length: NoticeLength = 1, unit: Unit = :months }
+
+// The day on which a notice has run its full length.
+pub fn NoticePeriod.end(self, served: Day) -> Date {
+  ended = match @unit {
+    :months => served.plus_months(@length)
+    :weeks => served.plus_days(@length * 7)
+    :days => served.plus_days(@length)
+  }
+
+  ended else out_of_calendar()
+}
+
+// Rent falls due monthly, on the day of the month that the lease began, or on the last day of a
+// month that's too short. These rent days are numbered from 0.
+pub fn rent_day(start: Day, number: Int) -> Date {
+  start.plus_months(number) else out_of_calendar()
+}
+
+// The number of the first rent day that's on or after `date`.
+pub fn first_rent_day_from(start: Day, date: Date) -> Int {
+  months = start.year_month().months_until(date.year_month())
+  if start.day < date.day { months + 1 } else { months }
+}
+
+// No earlier rent day is on or after the date, and every later one is.
+pub proof fn is_first_rent_day(start: Day, date: Date, number: Int) {
+  require 0 <= number <= 12_000
+  claim (rent_day(start, number) >= date) == (number >= first_rent_day_from(start, date))
+}
+
+pub fn days_after(date: Date, count: Int) -> Date { date.plus_days(count) else out_of_calendar() }
+
+pub fn months_before(date: Date, count: Int) -> YearMonth {
+  date.year_month().plus_months(-count) else out_of_calendar()
+}
+
+fn out_of_calendar() -> never { panic("a lease's dates are far from the years 0 and 9999") }

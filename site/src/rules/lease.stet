@@ -1,0 +1,44 @@
+// What a lease says, and the dates that follow from it.
+import time { Date, YearMonth }
+import ./calendar { Day, NoticePeriod }
+import ./clause { Clause }
+import ./units { Rent }
+
+pub type Lag = Int where 0 <= it <= 24, "Enter a whole number from 0 to 24."
+
+// A review date, and the day on which the tenant was given notice of its new rent.
+pub data ReviewDate { date: Day, notice_served: Day? = none }
+
+pub data Terms {
+  start: Day,
+  last_day: Day? = none,
+  rent: Rent,
+  clause: Clause = Clause {},
+  // A review uses the index figure from this many months before it.
+  lag: Lag = 2,
+  notice: NoticePeriod = NoticePeriod {},
+  reviews: List<ReviewDate> = [],
+}
+  where every i in 0..reviews.size {
+    reviews[i].date > if i == 0 { start } else { reviews[i - 1].date }
+  }
+
+pub fn Terms.index_month(self, date: Day) -> YearMonth { calendar.months_before(date, @lag) }
+
+pub fn Terms.rent_day(self, number: Int) -> Date { calendar.rent_day(@start, number) }
+
+pub fn Terms.first_rent_day_from(self, date: Date) -> Int {
+  calendar.first_rent_day_from(@start, date)
+}
+
+// The number of the first rent day on which a rise can be charged.
+pub fn Terms.first_rent_day_after_notice(self, review_date: Day, served: Day) -> Int {
+  max(@first_rent_day_from(review_date), @first_rent_day_from(@notice.end(served)))
+}
+
+// How many rent days there are up to `date`, including that day.
+pub fn Terms.rent_days_through(self, date: Day) -> Int {
+  @first_rent_day_from(calendar.days_after(date, 1))
+}
+
+pub fn Terms.has_ended(self, today: Day) -> Bool { @last_day is some(last) and last < today }
