@@ -18,10 +18,14 @@ pub data Terms {
   lag: Lag = 2,
   notice: NoticePeriod = NoticePeriod {},
   reviews: List<ReviewDate> = [],
-}
-  where every i in 0..reviews.size {
-    reviews[i].date > if i == 0 { start } else { reviews[i - 1].date }
+} where are_in_order(start, reviews)
+
+pub fn are_in_order(start: Day, reviews: [ReviewDate]) -> Bool {
+  every later in 0..reviews.size {
+    start < reviews[later].date
+      and every earlier in 0..later { reviews[earlier].date < reviews[later].date }
   }
+}
 
 pub fn Terms.index_month(self, date: Day) -> YearMonth { calendar.months_before(date, @lag) }
 

@@ -1,0 +1,92 @@
+// One review: whether it can be worked out, and when its rent starts.
+import time { YearMonth }
+import ./calendar { Day }
+import ./clause { Sum, is_within_cap }
+import ./lease { ReviewDate, Terms }
+import ./units { Figure, Percent, Rent }
+
+pub type Figures = Map<YearMonth, Figure>
+
+// What a review builds on, which is what the last review to take effect left behind.
+pub data Footing { rent: Rent, index_month: YearMonth, carried: Percent = 0 }
+
+pub type Start =
+  | payable(rent_day: Int)
+  | needs_notice
+  // The next review or the end of the tenancy comes first.
+  | too_late
+
+pub type Outcome =
+  | worked(Sum, Start)
+  | missing(List<YearMonth>)
+  | out_of_range
+  // An earlier review has stopped, so there's no rent to start from.
+  | waiting
+
+pub data Review {
+  key date: Day,
+  notice_served: Day?,
+  base_month: YearMonth,
+  index_month: YearMonth,
+  // The first rent day that's too late for this review's rent to start.
+  cutoff: Int?,
+  outcome: Outcome,
+}
+
+pub fn Review.sum(self) -> Sum? {
+  if @outcome is :worked(sum, _) { sum } else { none }
+}
+
+// Whether the review date has come, and notice was served and has run out, by this rent day.
+pub spec fn has_had_notice(terms: Terms, entry: ReviewDate, rent_day: Int) -> Bool {
+  entry.notice_served is some(served)
+    and rent_day >= terms.first_rent_day_from(terms.notice.end(served))
+    and rent_day >= terms.first_rent_day_from(entry.date)
+}
+
+pub fn outcome(
+  terms: Terms,
+  entry: ReviewDate,
+  cutoff: Int?,
+  footing: Footing,
+  figures: Figures,
+) -> Outcome {
+  spec base_figure = figures.get(footing.index_month)
+  spec latest_figure = figures.get(terms.index_month(entry.date))
+
+  claim (result is :missing(_)) == (base_figure is none or latest_figure is none)
+  claim if result is :worked(sum, _) { base_figure == sum.base and latest_figure == sum.latest }
+  claim if result is :worked(sum, _) {
+    sum.old_rent == footing.rent and is_within_cap(sum.old_rent, sum.new_rent, terms.clause.cap)
+  }
+
+  claim if result is :worked(sum, :payable(first)) and sum.is_rise() {
+    has_had_notice(terms, entry, first)
+  }
+
+  index_month = terms.index_month(entry.date)
+  (some(base), some(latest)) = (figures.get(footing.index_month), figures.get(index_month))
+    else return :missing(missing_months(footing.index_month, index_month, figures))
+  sum = terms.clause.work_out(footing.rent, base, latest, footing.carried) else return :out_of_range
+  :worked(sum, start(terms, entry, cutoff, sum.is_rise()))
+}
+
+fn missing_months(base: YearMonth, latest: YearMonth, figures: Figures) -> List<YearMonth> {
+  needed: List<YearMonth> = if base == latest { [base] } else { [base, latest] }
+  needed.filter(month => not figures.has(month))
+}
+
+// Only a rise waits for notice. Otherwise a landlord could put off a fall by saying nothing.
+fn start(terms: Terms, entry: ReviewDate, cutoff: Int?, is_rise: Bool) -> Start {
+  first = if is_rise {
+    terms.first_rent_day_after_notice(entry.date, entry.notice_served else return :needs_notice)
+  } else {
+    terms.first_rent_day_from(entry.date)
+  }
+
+  if is_in_time(first, cutoff) { :payable(first) } else { :too_late }
+}
+
+pub fn is_in_time(rent_day: Int, cutoff: Int?) -> Bool {
+  if cutoff is some(too_late) { rent_day < too_late } else { true }
+}
