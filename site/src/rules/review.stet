@@ -37,11 +37,13 @@ pub fn Review.sum(self) -> Sum? {
   if @outcome is :worked(sum, _) { sum } else { none }
 }
 
-// Whether the review date has come, and notice was served and has run out, by this rent day.
+// Whether this is the first rent day by which the review date has come and its notice has run out.
 pub spec fn has_had_notice(terms: Terms, entry: ReviewDate, rent_day: Int) -> Bool {
-  entry.notice_served is some(served)
-    and rent_day >= terms.first_rent_day_from(terms.notice.end(served))
-    and rent_day >= terms.first_rent_day_from(entry.date)
+  served = entry.notice_served else return false
+  rent_day == max(
+    terms.first_rent_day_from(entry.date),
+    terms.first_rent_day_from(terms.notice.end(served)),
+  )
 }
 
 pub fn outcome(

@@ -110,3 +110,23 @@ fn cutoff_for(terms: Terms, at: Size) -> Int? {
 pub fn Schedule.rent_on(self, rent_day: Int) -> Rent {
   @steps.last_where(step => step.from <= rent_day)?.rent else @terms.rent
 }
+
+// These are the harms as a tenant would see them, in two months' rent and the dates on a calendar.
+// No date that can be entered is 2,000 months into a lease.
+pub proof fn no_month_overcharges(schedule: Schedule, number: Int) {
+  require 1 <= number <= 2_000
+
+  spec terms = schedule.terms
+  spec last_month = schedule.rent_on(number - 1)
+  spec this_month = schedule.rent_on(number)
+
+  claim schedule.rent_on(0) == terms.rent
+  claim is_within_cap(last_month, this_month, terms.clause.cap)
+  claim if this_month > last_month {
+    any entry in terms.reviews {
+      entry.notice_served is some(served)
+        and terms.rent_day(number - 1) < max(entry.date, terms.notice.end(served))
+        and terms.rent_day(number) >= max(entry.date, terms.notice.end(served))
+    }
+  }
+}

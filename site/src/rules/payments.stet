@@ -1,0 +1,34 @@
+// What a tenant actually paid.
+import time { YearMonth }
+import ./units { Payment, Rent }
+
+// Most tenants pay by standing order, so only the changes and the exceptions are recorded.
+pub data Payments {
+  // Each amount was paid every month, from that one until the next change.
+  regular: Map<YearMonth, Payment> = Map(),
+  // Each amount was paid in that month alone, in place of the regular one.
+  one_off: Map<YearMonth, Payment> = Map(),
+}
+
+pub fn Payments.regular_in(self, month: YearMonth, starting_rent: Rent) -> Payment {
+  changed = @regular.keys().filter(from => from <= month).max() else return starting_rent
+  @regular.get(changed) else panic("that month is one of the keys")
+}
+
+pub fn Payments.paid_in(self, month: YearMonth, starting_rent: Rent) -> Payment {
+  @one_off.get(month) else @regular_in(month, starting_rent)
+}
+
+// Records one month's payment. The regular amount isn't an exception, so it isn't kept as one.
+pub fn Payments.record(edit self, month: YearMonth, paid: Payment, starting_rent: Rent) {
+  claim @paid_in(month, starting_rent) == paid
+  claim every other: YearMonth {
+    other == month or @paid_in(other, starting_rent) == (old self).paid_in(other, starting_rent)
+  }
+
+  if paid == @regular_in(month, starting_rent) {
+    _ = @one_off.swap_remove(month)
+  } else {
+    @one_off[month] = paid
+  }
+}
