@@ -14,7 +14,7 @@ pub type NoticeLength = Int where 0 <= it <= 365, "Enter a whole number from 0 t
 pub data NoticePeriod { length: NoticeLength = 1, unit: Unit = :months }
 
 // The day on which a notice has run its full length.
-pub fn NoticePeriod.end(self, served: Day) -> Date {
+pub fn NoticePeriod.end(self, served: Date) -> Date {
   ended = match @unit {
     :months => served.plus_months(@length)
     :weeks => served.plus_days(@length * 7)
@@ -22,6 +22,20 @@ pub fn NoticePeriod.end(self, served: Day) -> Date {
   }
 
   ended else out_of_calendar()
+}
+
+// The last day on which a notice can be served and still end by `date`.
+pub fn NoticePeriod.deadline(self, date: Date) -> Date {
+  match @unit {
+    :months => {
+      same_day = date.plus_months(-@length) else out_of_calendar()
+
+      // A month's notice ends on 28 February whether it's served on 28 or 31 January.
+      if date == date.with_day(31) { same_day.with_day(31) } else { same_day }
+    }
+    :weeks => days_after(date, -7 * @length)
+    :days => days_after(date, -@length)
+  }
 }
 
 // Rent falls due monthly, on the day of the month that the lease began, or on the last day of a

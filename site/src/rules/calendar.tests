@@ -14,3 +14,10 @@ test "notice runs in calendar months, weeks or days" {
   expect NoticePeriod { length: 30, unit: :days }.end(served) == day("2025-03-02")
   expect NoticePeriod { length: 0, unit: :days }.end(served) == served
 }
+
+test "notice on the deadline is in time, and a day later isn't" (notice: NoticePeriod) {
+  for date in day("2024-01-25").through(day("2024-05-05")) {
+    deadline = notice.deadline(date)
+    expect notice.end(deadline) <= date and notice.end(days_after(deadline, 1)) > date
+  }
+}

@@ -46,7 +46,7 @@ pub spec fn has_had_notice(terms: Terms, entry: ReviewDate, rent_day: Int) -> Bo
   )
 }
 
-pub fn outcome(
+pub fn work_out(
   terms: Terms,
   entry: ReviewDate,
   cutoff: Int?,

@@ -74,7 +74,7 @@ pub fn Schedule.new(terms: Terms, figures: Figures) -> Schedule {
     outcome: Outcome = if has_stopped {
       :waiting
     } else {
-      review.outcome(terms, entry, cutoff, footing, figures)
+      review.work_out(terms, entry, cutoff, footing, figures)
     }
 
     index_month = terms.index_month(entry.date)

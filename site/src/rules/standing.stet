@@ -1,0 +1,77 @@
+// Where a review stands today, and what can still be done about it.
+import time { Date }
+import ./calendar { Day }
+import ./lease { Terms }
+import ./review { Review, is_in_time }
+import ./units { Pounds }
+
+pub type Standing =
+  | in_force(since: Date)
+  | starting(on: Date)
+  // Notice can still be served in time for the rise to start with its review.
+  | notice_due(serve_by: Date, first_payable: Date)
+  // It's too late for that, but a notice served today would still start the rise.
+  | missed(serve_by: Date, first_payable: Date)
+  | lapsed
+  | stopped
+  | waiting
+  // The review is still to come, and its figure can't have been published yet.
+  | upcoming
+
+pub fn of(review: Review, terms: Terms, today: Day) -> Standing {
+  match review.outcome {
+    :worked(_, :payable(first)) => {
+      date = terms.rent_day(first)
+      if date <= today { :in_force(date) } else { :starting(date) }
+    }
+    :worked(_, :needs_notice) => if_served_today(review, terms, today)
+    :worked(_, :too_late) => :lapsed
+    :missing(_) | :waiting if is_too_early(review, today) => :upcoming
+    :missing(_) | :out_of_range => :stopped
+    :waiting => :waiting
+  }
+}
+
+fn is_too_early(review: Review, today: Day) -> Bool {
+  review.date > today and review.index_month >= today.year_month()
+}
+
+fn if_served_today(review: Review, terms: Terms, today: Day) -> Standing {
+  first = terms.first_rent_day_after_notice(review.date, today)
+  if not is_in_time(first, review.cutoff) { return :lapsed }
+  date = terms.rent_day(first)
+  serve_by = terms.notice.deadline(date)
+  if first == terms.first_rent_day_from(review.date) {
+    :notice_due(serve_by, date)
+  } else {
+    :missed(serve_by, date)
+  }
+}
+
+// For a rise that has had no notice yet, this supposes that it's served today.
+pub fn Standing.first_payable(self) -> Date? {
+  match self {
+    :in_force(date) | :starting(date) | :notice_due(_, date) | :missed(_, date) => date
+    :lapsed | :stopped | :waiting | :upcoming => none
+  }
+}
+
+pub fn Standing.needs_notice(self) -> Bool { self is :notice_due(_, _) | :missed(_, _) }
+
+pub fn Standing.needs_attention(self) -> Bool { @needs_notice() or self is :stopped }
+
+// The rent that late notice has cost the landlord. The tenant doesn't owe it.
+pub data Delay { months: Int, cost: Pounds }
+
+pub fn delay(review: Review, terms: Terms, today: Day) -> Delay? {
+  sum = try review.sum()
+  ends = if of(review, terms, today).first_payable() is some(date) {
+    terms.first_rent_day_from(date)
+  } else {
+    try review.cutoff
+  }
+
+  months = ends - terms.first_rent_day_from(review.date)
+  if months <= 0 or not sum.is_rise() { return none }
+  Delay { months, cost: (sum.new_rent - sum.old_rent) * months }
+}
