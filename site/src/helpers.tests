@@ -1,4 +1,7 @@
 import time { Date, YearMonth }
+import ./rules/account { Account }
+import ./rules/payments { Payments }
+import ./rules/portfolio { Lease, PriceIndex }
 import ./rules/calendar { Day }
 import ./rules/clause { Clause }
 import ./rules/lease { ReviewDate, Terms }
@@ -29,4 +32,14 @@ pub fn april_lease(clause: Clause, notices: [Str]) -> Terms {
   }
 
   Terms { start: day("2020-04-01"), rent: 1000, clause, reviews }
+}
+
+pub fn account_of(
+  terms: Terms,
+  figures: Figures,
+  today: Str,
+  payments: Payments = Payments {},
+) -> Account {
+  lease = Lease { id: 1, name: "Flat 1", tenant: "Ann Lee", index: 1, terms, payments }
+  Account(lease, PriceIndex { id: 1, name: "CPI", figures }, day(today))
 }

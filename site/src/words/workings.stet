@@ -1,0 +1,107 @@
+// Writes out a review's calculation, so that a tenant can check it with a pocket calculator.
+import ../rules/account { Account }
+import ../rules/clause { Clause, Sum, share_to_nearest_penny }
+import ../rules/review { Review }
+import ../rules/standing
+import ./show
+
+pub data Working { key label: Text, how: Text, answer: Text, is_result: Bool }
+
+fn step(label: Str, how: Str, answer: Str, is_result: Bool = false) -> Working {
+  Working { label, how, answer, is_result }
+}
+
+// There are none for a review that has stopped.
+pub fn of(account: Account, review: Review) -> List<Working> {
+  sum = review.sum() else return []
+  clause = account.lease.terms.clause
+  index_steps(account, review, sum)
+    + limit_steps(clause, sum)
+    + rent_steps(sum)
+    + date_steps(account, review, sum)
+}
+
+fn index_steps(account: Account, review: Review, sum: Sum) -> List<Working> {
+  (base, latest) = (show.figure(sum.base), show.figure(sum.latest))
+  precision = account.lease.terms.clause.precision
+  [
+    step("Base figure", "{account.index.name} for {show.month(review.base_month)}", base),
+    step("Review figure", "{account.index.name} for {show.month(review.index_month)}", latest),
+    step(
+      "Index change",
+      "({latest} − {base}) ÷ {base} × 100, to {precision.label}",
+      show.percent(sum.change),
+    ),
+  ]
+}
+
+fn limit_steps(clause: Clause, sum: Sum) -> List<Working> {
+  (wanted, rate) = (show.percent(sum.wanted()), show.percent(sum.rate))
+  var steps = List<Working>()
+  if sum.brought_forward > 0 {
+    how = "{show.percent(sum.change)} + {show.percent(sum.brought_forward)} brought forward"
+    steps.push(step("With earlier excess", how, wanted))
+  }
+
+  steps.push(step("Rate applied", "{wanted} {against_limits(clause, sum)}", rate))
+  if sum.carried_forward > 0 {
+    steps.push(step("Carried forward", "{wanted} − {rate}", show.percent(sum.carried_forward)))
+  } else if sum.wanted() > sum.rate {
+    steps.push(step("Lost to the cap", "{wanted} − {rate}", show.percent(sum.wanted() - sum.rate)))
+  }
+
+  steps
+}
+
+fn against_limits(clause: Clause, sum: Sum) -> Text {
+  if sum.wanted() > sum.rate { return "is above the maximum" }
+  if sum.wanted() < sum.rate { return "is below the minimum" }
+  if clause.floor is none and clause.cap is none {
+    "applies in full"
+  } else {
+    "is within the limits"
+  }
+}
+
+fn rent_steps(sum: Sum) -> List<Working> {
+  change = sum.new_rent - sum.old_rent
+  (old_rent, amount) = (show.money(sum.old_rent), show.money(change.abs()))
+  (label, sign) = if change < 0 { ("Fall", "−") } else { ("Rise", "+") }
+  rounding = if change < share_to_nearest_penny(sum.old_rent, sum.rate) {
+    "rounded down to stay within the maximum"
+  } else {
+    "to the nearest penny"
+  }
+
+  [
+    step(label, "{old_rent} × {show.percent(sum.rate.abs())}, {rounding}", amount),
+    step("New rent", "{old_rent} {sign} {amount}", show.money(sum.new_rent), is_result: true),
+  ]
+}
+
+fn date_steps(account: Account, review: Review, sum: Sum) -> List<Working> {
+  terms = account.lease.terms
+  stands = account.standing(review)
+  var steps = List<Working>()
+  if sum.is_rise() and (review.notice_served is not none or stands.needs_notice()) {
+    served = review.notice_served else account.today
+    when = if stands.needs_notice() { "If served today," } else { "Served" }
+    how = "{when} {show.date(served)} + {show.period(terms.notice)}"
+    steps.push(step("Notice ends", how, show.date(terms.notice.end(served))))
+  }
+
+  if stands.first_payable() is some(date) {
+    after = if sum.is_rise() { "both the review and the end of notice" } else { "the review" }
+    steps.push(
+      step("First payable", "First rent day on or after {after}", show.date(date), is_result: true)
+    )
+  }
+
+  if standing.delay(review, terms, account.today) is some(delay) {
+    months = delay.months.with_noun("month", "months")
+    how = "{months} × {show.money(sum.new_rent - sum.old_rent)}, which the tenant doesn’t owe"
+    steps.push(step("Cost of the delay", how, show.money(delay.cost)))
+  }
+
+  steps
+}

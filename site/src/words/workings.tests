@@ -1,0 +1,51 @@
+import ../helpers { account_of, april_lease, februaries }
+import ../rules/units { Figure }
+
+const carrying = Clause { floor: 1, cap: 5, carries_excess: true, precision: :two_places }
+
+fn last_review(clause: Clause, notices: [Str], levels: [Figure?], today: Str) -> List<Text> {
+  account = account_of(april_lease(clause, notices), februaries(levels), today)
+  of(account, account.schedule.reviews[notices.size - 1])
+    .map(it => "{it.label}: {it.how} = {it.answer}")
+}
+
+test "a capped review with an excess brought forward and late notice" {
+  notices = ["2021-03-01", "2022-03-01", "2023-04-20"]
+  expect last_review(carrying, notices, [100, 110, 121, 124], "2024-01-01") == [
+    "Base figure: CPI for February 2022 = 121.0",
+    "Review figure: CPI for February 2023 = 124.0",
+    "Index change: (124.0 − 121.0) ÷ 121.0 × 100, to two decimal places = 2.48%",
+    "With earlier excess: 2.48% + 10% brought forward = 12.48%",
+    "Rate applied: 12.48% is above the maximum = 5%",
+    "Carried forward: 12.48% − 5% = 7.48%",
+    "Rise: £1,102.50 × 5%, rounded down to stay within the maximum = £55.12",
+    "New rent: £1,102.50 + £55.12 = £1,157.62",
+    "Notice ends: Served 20 April 2023 + 1 month = 20 May 2023",
+    "First payable: First rent day on or after both the review and the end of notice = 1 June 2023",
+    "Cost of the delay: 2 months × £55.12, which the tenant doesn’t owe = £110.24",
+  ]
+}
+
+test "a fall is subtracted, and has no notice" {
+  expect last_review(Clause {}, [""], [100, 97.5], "2021-06-01")[3..] == [
+    "Rate applied: −2.5% applies in full = −2.5%",
+    "Fall: £1,000.00 × 2.5%, to the nearest penny = £25.00",
+    "New rent: £1,000.00 − £25.00 = £975.00",
+    "First payable: First rent day on or after the review = 1 April 2021",
+  ]
+}
+
+test "a missed review is dated as if its notice were served today" {
+  steps = last_review(carrying, [""], [100, 99], "2021-06-10")
+  expect steps.has("Rate applied: −1% is below the minimum = 1%")
+  expect steps.has("Notice ends: If served today, 10 June 2021 + 1 month = 10 July 2021")
+}
+
+test "an excess that isn't carried is shown as lost" {
+  expect last_review(Clause { cap: 5 }, [""], [100, 108], "2021-06-10")
+    .has("Lost to the cap: 8% − 5% = 3%")
+}
+
+test "a stopped review has no workings" {
+  expect last_review(carrying, ["2021-03-01"], [100], "2021-06-10").is_empty()
+}
