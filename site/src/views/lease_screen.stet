@@ -1,0 +1,66 @@
+import ../rules/account { Account }
+import ../words/sentences
+import ../words/show
+import ./parts { Balance, Stat }
+import ./review_list { ReviewList }
+
+pub view LeaseScreen(account: Account) {
+  <title>"{account.lease.name} · Rent Reviews"</title>
+  <header>
+    <hgroup>
+      <h1>{account.lease.name}</h1>
+      if not account.lease.tenant.is_empty() { <p>"Let to {account.lease.tenant}"</p> }
+    </hgroup>
+  </header>
+  <p class="clause">{sentences.clause_summary(account)}</p>
+  <Headlines account={account}/>
+  <ReviewList account={account}/>
+}
+
+view Headlines(account: Account) {
+  terms = account.lease.terms
+
+  <dl class="stats">
+    if terms.last_day is some(last) and terms.has_ended(account.today) {
+      <Stat label="Final rent" note="Ended {show.short_date(last)}">
+        {show.money(account.rent_now())}
+      </Stat>
+    } else {
+      <Stat label="Rent now" note="a month">{show.money(account.rent_now())}</Stat>
+    }
+    <NextChange account={account}/>
+    <Stat label="Balance" note={balance_note(account)}>
+      <Balance amount={account.ledger.balance}/>
+    </Stat>
+  </dl>
+}
+
+view NextChange(account: Account) {
+  if account.new_rent() is some(next) {
+    <Stat label="New rent" note="{show.signed_money(next.rent - account.rent_now())} a month">
+      {show.money(next.rent)}
+    </Stat>
+    <Stat
+      label="First payable"
+      note={if next.standing.needs_notice() { "if notice is served today" } else { "as scheduled" }}
+    >
+      {show.short_date(next.first_payable)}
+    </Stat>
+  } else if account.schedule.reviews.first_where(it => account.standing(it) is :stopped)
+      is some(stopped) {
+    <Stat label="New rent" note="The {show.short_date(stopped.date)} review has stopped">
+      "Not known"
+    </Stat>
+  } else if account.schedule.reviews.first_where(it => it.date > account.today) is some(next) {
+    <Stat label="Next review" note="Uses the index for {show.month(next.index_month)}">
+      {show.short_date(next.date)}
+    </Stat>
+  } else {
+    <Stat label="Next review" note="No later date is entered">"None"</Stat>
+  }
+}
+
+fn balance_note(account: Account) -> Text {
+  if account.is_balance_provisional() { return "Provisional while a review is stopped" }
+  "over {account.ledger.lines.size.with_noun("month", "months")}"
+}

@@ -1,0 +1,29 @@
+// Small pieces that several screens share.
+import ../rules/standing { Standing }
+import ../rules/units { Pounds }
+import ../words/show
+
+table badge_for(stands: Standing) -> (Str, Literal) {
+  :in_force(_)      => ("Applied", "success")
+  :starting(_)      => ("Scheduled", "primary")
+  :notice_due(_, _) => ("Notice due", "warning")
+  :missed(_, _)     => ("Missed", "danger")
+  :lapsed           => ("Lapsed", "muted")
+  :stopped          => ("Stopped", "warning")
+  :waiting          => ("Waiting", "muted")
+  :upcoming         => ("Upcoming", "muted")
+}
+
+pub view StandingBadge(stands: Standing) {
+  (label, tone) = badge_for(stands)
+
+  <span class="badge {tone}">{label}</span>
+}
+
+pub view Balance(amount: Pounds) {
+  <span class.underpaid={amount > 0} class.overpaid={amount < 0}>{show.balance(amount)}</span>
+}
+
+pub view Stat(label: Str, note: Str, children: view()) {
+  <div><dt>{label}</dt><dd>children()</dd><dd class="muted">{note}</dd></div>
+}

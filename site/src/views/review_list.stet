@@ -1,0 +1,63 @@
+// A lease's reviews, latest first, each with its calculation.
+import icons { Icon }
+import ../rules/account { Account }
+import ../rules/review { Review }
+import ../words/sentences
+import ../words/show
+import ../words/workings
+import ./parts { StandingBadge }
+
+pub view ReviewList(account: Account) {
+  reviews = account.schedule.reviews
+  latest_worked = reviews.last_where(it => it.sum() is not none)?.date
+
+  <div class="stack">
+    if reviews.is_empty() {
+      <p class="empty">"This lease has no review dates. Edit it to add them."</p>
+    }
+    for review in reviews.reversed() {
+      <ReviewCard
+        account={account}
+        review={review}
+        starts_open={review.date == latest_worked or account.standing(review).needs_attention()}
+      />
+    }
+  </div>
+}
+
+view ReviewCard(account: Account, review: Review, starts_open: Bool) {
+  var is_open = starts_open
+
+  <article class="review card">
+    <h3>
+      <button class="plain" aria-expanded={@is_open} on.click={@is_open = not @is_open}>
+        <Icon name={if @is_open { icons.chevron_down } else { icons.chevron_right }}/>
+        <span class="date">{show.date(review.date)}</span>
+        <StandingBadge stands={account.standing(review)}/>
+        if review.sum() is some(sum) {
+          <span class="change" class.lapsed={account.standing(review) is :lapsed}>
+            "{show.money(sum.old_rent)} → " <strong>{show.money(sum.new_rent)}</strong>
+          </span>
+        }
+      </button>
+    </h3>
+    if @is_open {
+      <div class="body stack">
+        <p class="advice">{sentences.advice(account, review)}</p>
+        if review.sum() is not none { <Workings account={account} review={review}/> }
+      </div>
+    }
+  </article>
+}
+
+pub view Workings(account: Account, review: Review) {
+  <dl class="workings">
+    for step in workings.of(account, review) {
+      <div class.result={step.is_result}>
+        <dt>{step.label}</dt>
+        <dd class="how">{step.how}</dd>
+        <dd class="answer">{step.answer}</dd>
+      </div>
+    }
+  </dl>
+}

@@ -1,0 +1,62 @@
+// A lease's clause and its reviews in plain words.
+import ../rules/account { Account }
+import ../rules/clause { Clause }
+import ../rules/review { Review }
+import ./show
+
+pub fn clause_summary(account: Account) -> Text {
+  terms = account.lease.terms
+  when = if terms.lag == 0 {
+    "in the month of"
+  } else {
+    "{terms.lag.with_noun("month", "months")} before"
+  }
+
+  "{show.money(terms.rent)} a month from {show.date(terms.start)}, following {account.index.name} "
+    + "as it stood {when} each review. {limits(terms.clause)} "
+    + "The notice period is {show.period(terms.notice)}."
+}
+
+pub fn limits(clause: Clause) -> Text {
+  lower = match clause.floor {
+    none => "The rent can fall"
+    some(floor) if floor == 0 => "The rent never falls"
+    some(floor) => "The minimum rise is {show.limit(floor)}"
+  }
+
+  cap = clause.cap else return "{lower}, and there’s no cap."
+  excess = if clause.carries_excess { "carries forward" } else { "is lost" }
+  "{lower}, and the cap is {show.limit(cap)}. Any excess {excess}."
+}
+
+// What has become of a review, and what the landlord should do about it.
+pub fn advice(account: Account, review: Review) -> Text {
+  match account.standing(review) {
+    :in_force(since) => "Payable from {show.date(since)}."
+    :starting(on) => "First payable on {show.date(on)}."
+    :notice_due(serve_by, first) =>
+      "Serve notice by {show.date(serve_by)} for the rise to start on time, on {show.date(first)}."
+    :missed(serve_by, first) => "No notice is recorded, so the rise isn’t payable. Serve it by {show.date(serve_by)} and the rise starts on {show.date(first)}."
+    :lapsed => why_lapsed(review)
+    :stopped => why_stopped(account, review)
+    :waiting => "An earlier review has stopped, so there’s no rent to start from."
+    :upcoming =>
+      "This will need the {account.index.name} figure for {show.month(review.index_month)}."
+  }
+}
+
+fn why_lapsed(review: Review) -> Text {
+  if review.outcome is :worked(_, :needs_notice) {
+    "No notice is recorded, and it’s too late to serve one. If you did serve it, record the date."
+  } else {
+    "This rent couldn’t start before the next review or the end of the tenancy."
+  }
+}
+
+fn why_stopped(account: Account, review: Review) -> Text {
+  :missing(months) = review.outcome
+    else return "The new rent would be outside £0.01 to £1,000,000. Check the index figures."
+
+  names = months.map(show.month).join(" or ")
+  "There’s no {account.index.name} figure for {names}. The review stops here, as a figure is never guessed."
+}
