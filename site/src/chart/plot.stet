@@ -27,6 +27,7 @@ pub fn Plot.new(account: Account) -> Plot {
   columns = List.filled_by(month_count(account), number => column(account, number))
   pounds_per_point = columns[0].figure.map(base => F64(account.lease.terms.rent) / F64(base))
   var heights = columns.map(it => F64(it.rent))
+  if account.new_rent() is some(next) { heights.push(F64(next.rent)) }
   if pounds_per_point is some(factor) {
     heights += columns.filter_map(it => F64(try it.figure) * factor)
   }
@@ -75,6 +76,11 @@ pub fn Plot.rent_path(self, from: Int, to: Int) -> Text {
   }
 
   "{path}H{short(@x(to))}"
+}
+
+// A step off the rent's line, for a rise that still needs its notice.
+pub fn Plot.branch_path(self, number: Int, rent: Rent) -> Text {
+  "M{short(@x(number))} {short(@y(@columns[number].rent))}V{short(@y(rent))}H100"
 }
 
 // The line breaks at a missing figure, since joining across it would be a guess.

@@ -2,6 +2,7 @@ import ../rules/account { Account }
 import ../words/sentences
 import ../words/show
 import ./parts { Balance, Stat }
+import ./rent_chart { RentChart }
 import ./review_list { ReviewList }
 
 pub view LeaseScreen(account: Account) {
@@ -14,6 +15,7 @@ pub view LeaseScreen(account: Account) {
   </header>
   <p class="clause">{sentences.clause_summary(account)}</p>
   <Headlines account={account}/>
+  <RentChart account={account}/>
   <ReviewList account={account}/>
 }
 

@@ -3,7 +3,7 @@ import ../rules/standing { Standing }
 import ../rules/units { Pounds }
 import ../words/show
 
-table badge_for(stands: Standing) -> (Str, Literal) {
+pub table badge_for(stands: Standing) -> (Str, Literal) {
   :in_force(_)      => ("Applied", "success")
   :starting(_)      => ("Scheduled", "primary")
   :notice_due(_, _) => ("Notice due", "warning")

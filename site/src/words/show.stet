@@ -21,6 +21,12 @@ pub fn percent(rate: Percent) -> Text {
   "{minus_if(rate < 0)}{without_spare_zeros("{rate.abs()}")}%"
 }
 
+// For a label with little room, such as "+4.61%".
+pub fn rough_change(rate: Percent) -> Text {
+  rounded = rate.round(2, :half_up) else panic("a rate is far from overflowing")
+  if rounded > 0 { "+{percent(rounded)}" } else { percent(rounded) }
+}
+
 pub fn limit(rate: Limit) -> Text { percent(units.as_percent(rate)) }
 
 // Indexes are published with at least one decimal place.
