@@ -3,6 +3,7 @@ import site
 import ./rules/portfolio { LeaseId }
 import ./state
 import ./views/lease_screen { LeaseScreen }
+import ./views/overview { Overview }
 
 const config = site.Config { language: "en-GB" }
 
@@ -14,15 +15,26 @@ view Page(lease: LeaseId? = none) at "/" {
     <header>
       <a class="brand" href="/"><Icon name={icons.chart_no_axes_combined}/>"Rent Reviews"</a>
       <nav>
+        <a href="/" aria-current={if @account is none { "page" }}>
+          <Icon name={icons.layout_grid}/>"All leases"
+        </a>
         for listed in state.portfolio.leases {
-          <a href="/?lease={Int(listed.id)}" aria-current={if listed.id == lease { "page" }}>
+          <a
+            class="wide-only"
+            href="/?lease={Int(listed.id)}"
+            aria-current={if listed.id == lease { "page" }}
+          >
             <Icon name={icons.house}/>{listed.name}
           </a>
         }
       </nav>
     </header>
     <main class="flow">
-      if @account is some(account) { <LeaseScreen key={account.lease.id} account={account}/> }
+      if @account is some(account) {
+        <LeaseScreen key={account.lease.id} account={account}/>
+      } else {
+        <Overview accounts={state.accounts}/>
+      }
     </main>
   </div>
 }

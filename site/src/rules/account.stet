@@ -6,7 +6,7 @@ import ./portfolio { Lease, Portfolio, PriceIndex }
 import ./review { Review }
 import ./schedule { Schedule }
 import ./standing { Standing }
-import ./units { Rent }
+import ./units { Pounds, Rent }
 
 pub data Account { lease: Lease, index: PriceIndex, today: Day, schedule: Schedule, ledger: Ledger }
 
@@ -53,4 +53,25 @@ pub fn Account.is_provisional(self, date: Date) -> Bool {
 
 pub fn Account.is_balance_provisional(self) -> Bool {
   @ledger.lines.last() is some(line) and @is_provisional(line.date)
+}
+
+pub fn Account.needing_attention(self) -> List<Review> {
+  @schedule.reviews.filter(it => @standing(it).needs_attention())
+}
+
+// One tenant's credit doesn't pay another's debt, so the two are added up separately.
+pub data Totals { rent: Pounds, underpaid: Pounds, overpaid: Pounds }
+
+pub fn totals(accounts: [Account]) -> Totals {
+  claim result.underpaid.units - result.overpaid.units
+    == accounts.sum(it => it.ledger.balance.units)
+
+  var total = Totals { rent: 0, underpaid: 0, overpaid: 0 }
+  for account in accounts {
+    balance = account.ledger.balance
+    if balance > 0 { total.underpaid += balance } else { total.overpaid -= balance }
+    if account.is_running() { total.rent += account.rent_now() }
+  }
+
+  total
 }

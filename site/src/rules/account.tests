@@ -1,5 +1,7 @@
-import ../helpers { day }
+import ../helpers { account_of, april_lease, day }
+import ./clause { Clause }
 import ./examples
+import ./lease { Terms }
 
 test "the examples tell the same story on any day" {
   today = day(each("2027-01-01", "2027-01-08", "2028-02-29", "2031-08-31"))
@@ -8,4 +10,11 @@ test "the examples tell the same story on any day" {
   expect wharf.ledger.balance == -450 and wharf.new_rent()?.standing is some(:missed(_, _))
   expect attic.ledger.balance == 0 and attic.is_balance_provisional()
   expect not garden.is_balance_provisional() and not wharf.is_balance_provisional()
+}
+
+test "the total rent leaves out a lease that has ended or hasn't begun" {
+  terms = Terms { ..april_lease(Clause {}, []), last_day: day("2021-03-31") }
+  days = ["2020-03-31", "2020-04-01", "2021-03-31", "2021-04-01"]
+  expect days.map(today => "{totals([account_of(terms, Map(), today)]).rent}")
+    == ["0.00", "1000.00", "1000.00", "0.00"]
 }

@@ -1,0 +1,90 @@
+// The first screen: every lease at a glance, and what needs doing.
+import ../chart/plot { Plot }
+import ../rules/account { Account }
+import ../words/sentences
+import ../words/show
+import ./parts { Balance, StandingBadge, Stat }
+import ./rent_chart { Drawing }
+
+pub view Overview(accounts: List<Account>) {
+  <title>"Index Linked Rent Reviews"</title>
+  <header>
+    <hgroup>
+      <h1>"Your leases"</h1>
+      <p>"What each rent should be, from when, and who owes what."</p>
+    </hgroup>
+  </header>
+  if accounts.is_empty() {
+    <div class="empty">
+      <h2>"No leases yet"</h2>
+      <p>
+        "Have the rent clause to hand, and add your first lease. Everything stays in this browser."
+      </p>
+    </div>
+  } else {
+    <Totals accounts={accounts}/>
+    <div class="leases">
+      for account in accounts key account.lease.id { <LeaseCard account={account}/> }
+    </div>
+    <ToDo accounts={accounts}/>
+  }
+}
+
+view Totals(accounts: List<Account>) {
+  total = account.totals(accounts)
+
+  <dl class="stats">
+    <Stat label="Rent now" note="a month, from every running lease">{show.money(total.rent)}</Stat>
+    <Stat label="Underpaid" note="owed to you">
+      <span class.underpaid={total.underpaid > 0}>{show.money(total.underpaid)}</span>
+    </Stat>
+    <Stat label="Overpaid" note="owed to your tenants">
+      <span class.overpaid={total.overpaid > 0}>{show.money(total.overpaid)}</span>
+    </Stat>
+  </dl>
+}
+
+view LeaseCard(account: Account) {
+  <article class="card lease">
+    <h2><a href="/?lease={Int(account.lease.id)}">{account.lease.name}</a></h2>
+    <p class="muted">"{account.index.name}. {sentences.limits(account.lease.terms.clause)}"</p>
+    <div class="sketch"><Drawing account={account} chart={Plot(account)}/></div>
+    <p class="figures">
+      <strong>
+        if account.lease.terms.has_ended(account.today) {
+          "Ended"
+        } else {
+          {show.money(account.rent_now())}
+        }
+      </strong>
+      <span>
+        <Balance amount={account.ledger.balance}/>
+        if account.is_balance_provisional() { <small class="muted">" (provisional)"</small> }
+      </span>
+    </p>
+  </article>
+}
+
+view ToDo(accounts: List<Account>) {
+  <section>
+    <h2>"Needs your attention"</h2>
+    if accounts.all(it => it.needing_attention().is_empty()) {
+      <p class="muted">"No review is waiting for you."</p>
+    }
+    <ul class="list">
+      for account in accounts key account.lease.id {
+        for review in account.needing_attention() {
+          <li>
+            <div>
+              <a href="/?lease={Int(account.lease.id)}">
+                "{account.lease.name}, review of {show.date(review.date)}"
+              </a>
+              <small>{sentences.advice(account, review)}</small>
+            </div>
+            <StandingBadge stands={account.standing(review)}/>
+          </li>
+        }
+      }
+    </ul>
+  </section>
+}
