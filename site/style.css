@@ -21,3 +21,7 @@ h3 { font-size: 1.15rem }
 
 .underpaid { color: var(--underpaid) }
 .overpaid { color: var(--overpaid) }
+
+/* A short form whose fields and buttons share a line. */
+form.inline { display: flex; flex-flow: row wrap; align-items: end; gap: 0.5rem }
+form.inline .field-error { order: 1; flex-basis: 100% }

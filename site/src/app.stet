@@ -1,9 +1,11 @@
-import icons { Icon }
 import site
+import widgets/toasts
+import widgets/tooltips
 import ./rules/portfolio { LeaseId }
 import ./state
 import ./views/lease_screen { LeaseScreen }
 import ./views/overview { Overview }
+import ./views/sidebar { Sidebar }
 
 const config = site.Config { language: "en-GB" }
 
@@ -12,23 +14,7 @@ view Page(lease: LeaseId? = none) at "/" {
   live account = state.accounts.first_where(it => it.lease.id == lease)
 
   <div class="shell side">
-    <header>
-      <a class="brand" href="/"><Icon name={icons.chart_no_axes_combined}/>"Rent Reviews"</a>
-      <nav>
-        <a href="/" aria-current={if @account is none { "page" }}>
-          <Icon name={icons.layout_grid}/>"All leases"
-        </a>
-        for listed in state.portfolio.leases {
-          <a
-            class="wide-only"
-            href="/?lease={Int(listed.id)}"
-            aria-current={if listed.id == lease { "page" }}
-          >
-            <Icon name={icons.house}/>{listed.name}
-          </a>
-        }
-      </nav>
-    </header>
+    <Sidebar lease={@account?.lease.id}/>
     <main class="flow">
       if @account is some(account) {
         <LeaseScreen key={account.lease.id} account={account}/>
@@ -37,4 +23,6 @@ view Page(lease: LeaseId? = none) at "/" {
       }
     </main>
   </div>
+  <toasts.ToastList/>
+  <tooltips.Tooltips/>
 }

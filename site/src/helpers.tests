@@ -1,10 +1,11 @@
+import test_tabs { BrowserTab, css }
 import time { Date, YearMonth }
 import ./rules/account { Account }
-import ./rules/payments { Payments }
-import ./rules/portfolio { Lease, PriceIndex }
 import ./rules/calendar { Day }
 import ./rules/clause { Clause }
 import ./rules/lease { ReviewDate, Terms }
+import ./rules/payments { Payments }
+import ./rules/portfolio { Lease, PriceIndex }
 import ./rules/review { Figures }
 import ./rules/units { Figure }
 
@@ -43,3 +44,6 @@ pub fn account_of(
   lease = Lease { id: 1, name: "Flat 1", tenant: "Ann Lee", index: 1, terms, payments }
   Account(lease, PriceIndex { id: 1, name: "CPI", figures }, day(today))
 }
+
+// The large figures at the top of a screen.
+pub fn headlines(tab: BrowserTab) -> List<Text> { tab.texts(css(".stats dt + dd")) }

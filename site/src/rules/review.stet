@@ -37,6 +37,8 @@ pub fn Review.sum(self) -> Sum? {
   if @outcome is :worked(sum, _) { sum } else { none }
 }
 
+pub fn Review.takes_notice(self) -> Bool { @sum() is some(sum) and sum.is_rise() }
+
 // Whether this is the first rent day by which the review date has come and its notice has run out.
 pub spec fn has_had_notice(terms: Terms, entry: ReviewDate, rent_day: Int) -> Bool {
   served = entry.notice_served else return false

@@ -6,6 +6,7 @@ import ../words/sentences
 import ../words/show
 import ../words/workings
 import ./parts { StandingBadge }
+import ./review_forms { FigureForm, NoticeForm }
 
 pub view ReviewList(account: Account) {
   reviews = account.schedule.reviews
@@ -28,7 +29,7 @@ pub view ReviewList(account: Account) {
 view ReviewCard(account: Account, review: Review, starts_open: Bool) {
   var is_open = starts_open
 
-  <article class="review card">
+  <article class="review card" tabindex="-1">
     <h3>
       <button class="plain" aria-expanded={@is_open} on.click={@is_open = not @is_open}>
         <Icon name={if @is_open { icons.chevron_down } else { icons.chevron_right }}/>
@@ -44,6 +45,10 @@ view ReviewCard(account: Account, review: Review, starts_open: Bool) {
     if @is_open {
       <div class="body stack">
         <p class="advice">{sentences.advice(account, review)}</p>
+        if review.outcome is :missing(months) and account.standing(review) is :stopped {
+          for month in months key "{month}" { <FigureForm index={account.index} month={month}/> }
+        }
+        if review.takes_notice() { <NoticeForm account={account} review={review}/> }
         if review.sum() is not none { <Workings account={account} review={review}/> }
       </div>
     }

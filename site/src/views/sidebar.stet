@@ -1,0 +1,43 @@
+import icons { Icon }
+import ../rules/portfolio { LeaseId }
+import ../state
+
+pub view Sidebar(lease: LeaseId?) {
+  <header>
+    <a class="brand" href="/"><Icon name={icons.chart_no_axes_combined}/>"Rent Reviews"</a>
+    <nav>
+      <a href="/" aria-current={if lease is none { "page" }}>
+        <Icon name={icons.layout_grid}/>"All leases"
+      </a>
+      for listed in state.portfolio.leases {
+        <a
+          class="wide-only"
+          href="/?lease={Int(listed.id)}"
+          aria-current={if listed.id == lease { "page" }}
+        >
+          <Icon name={icons.house}/>{listed.name}
+        </a>
+      }
+    </nav>
+    <div class="row">
+      <button
+        class="ghost icon"
+        aria-label="Undo"
+        data-tip="Undo"
+        disabled={not state.can_undo}
+        on.click={state.undo_change()}
+      >
+        <Icon name={icons.undo_2}/>
+      </button>
+      <button
+        class="ghost icon"
+        aria-label="Redo"
+        data-tip="Redo"
+        disabled={not state.can_redo}
+        on.click={state.redo_change()}
+      >
+        <Icon name={icons.redo_2}/>
+      </button>
+    </div>
+  </header>
+}
