@@ -16,6 +16,7 @@
 }
 
 h1 { font-size: clamp(1.6rem, 4vw, 2.2rem) }
+h2, h3 { font-family: var(--font-heading) }
 h2 { font-size: 1.35rem }
 h3 { font-size: 1.15rem }
 
@@ -25,3 +26,18 @@ h3 { font-size: 1.15rem }
 /* A short form whose fields and buttons share a line. */
 form.inline { display: flex; flex-flow: row wrap; align-items: end; gap: 0.5rem }
 form.inline .field-error { order: 1; flex-basis: 100% }
+
+dialog.wide-dialog { width: 48rem; padding-bottom: 0; scroll-padding-bottom: 6rem }
+dialog.wide-dialog form { max-width: none }
+
+dialog.wide-dialog footer {
+  position: sticky;
+  bottom: 0;
+  display: flex;
+  flex-wrap: wrap;
+  justify-content: end;
+  gap: 0.5rem;
+  padding-block: 1rem;
+  border-top: 1px solid var(--border);
+  background: var(--popover);
+}

@@ -1,4 +1,5 @@
 import site
+import widgets/dialog
 import widgets/toasts
 import widgets/tooltips
 import ./rules/portfolio { LeaseId }
@@ -23,6 +24,7 @@ view Page(lease: LeaseId? = none) at "/" {
       }
     </main>
   </div>
+  <dialog.ConfirmDialog/>
   <toasts.ToastList/>
   <tooltips.Tooltips/>
 }

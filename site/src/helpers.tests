@@ -1,4 +1,3 @@
-import test_tabs { BrowserTab, css }
 import time { Date, YearMonth }
 import ./rules/account { Account }
 import ./rules/calendar { Day }
@@ -44,6 +43,3 @@ pub fn account_of(
   lease = Lease { id: 1, name: "Flat 1", tenant: "Ann Lee", index: 1, terms, payments }
   Account(lease, PriceIndex { id: 1, name: "CPI", figures }, day(today))
 }
-
-// The large figures at the top of a screen.
-pub fn headlines(tab: BrowserTab) -> List<Text> { tab.texts(css(".stats dt + dd")) }

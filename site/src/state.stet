@@ -51,6 +51,9 @@ fn restore(version: Version) {
   @last_change = version.last_change
 }
 
+// Ids are random, so that two tabs or an old backup can't hand out the same one.
+pub fn new_id() -> Int { Random.below(1 << 50) }
+
 fn local_day() -> Day {
   locale.local_date(Clock.now()) else panic("the clock has no date")
 }

@@ -1,15 +1,22 @@
-// Every change that can be made to a portfolio. One that names a lease or an index that has gone,
-// as it may have in another tab, does nothing.
+// Every change that can be made to a portfolio. A change to part of a lease or an index does
+// nothing if that has gone, as it may have in another tab.
 import time { YearMonth }
+import unicode
 import ./calendar { Day }
+import ./lease_entry { CheckedLease }
 import ./portfolio { IndexId, Lease, LeaseId, Portfolio, PriceIndex }
 import ./units { Figure }
 
 pub type Change =
+  // `spare` is the id for its index, if that's new too.
+  | save_lease(LeaseId, CheckedLease, spare: IndexId)
+  | delete_lease(LeaseId)
   | set_notice(LeaseId, review_date: Day, served: Day?)
   | set_figures(IndexId, List<(YearMonth, Figure?)>)
 
 pub table describe(change: Change) -> Str {
+  :save_lease(_, _, _) => "saving the lease"
+  :delete_lease(_)     => "deleting the lease"
   :set_notice(_, _, _) => "the change to a notice"
   :set_figures(_, _)   => "the change to the index figures"
 }
@@ -17,6 +24,9 @@ pub table describe(change: Change) -> Str {
 pub fn apply(edit saved: Portfolio, change: Change) {
   var leases = copy saved.leases, indexes = copy saved.indexes
   match change {
+    :save_lease(id, checked, spare) =>
+      save_lease(edit leases, id, checked, index_named(edit indexes, checked.index_name, spare))
+    :delete_lease(id) => leases.retain(it => it.id != id)
     :set_notice(id, review_date, served) =>
       change_lease(edit leases, id, it => set_notice(edit it, review_date, served))
     :set_figures(id, figures) => change_index(edit indexes, id, it => set_figures(edit it, figures))
@@ -35,6 +45,23 @@ fn change_index(edit indexes: List<PriceIndex>, id: IndexId, make_change: fn(edi
   for edit index in indexes {
     if index.id == id { make_change(edit index) }
   }
+}
+
+fn index_named(edit indexes: List<PriceIndex>, name: Str, spare: IndexId) -> IndexId {
+  if indexes.first_where(it => unicode.lower(it.name) == unicode.lower(name)) is some(found) {
+    return found.id
+  }
+
+  indexes.push(PriceIndex { id: spare, name })
+  spare
+}
+
+// An example that has been renamed has become the landlord's own.
+fn save_lease(edit leases: List<Lease>, id: LeaseId, checked: CheckedLease, index: IndexId) {
+  lease = Lease { id, name: checked.name, tenant: checked.tenant, index, terms: checked.terms }
+  at = leases.find_where(it => it.id == id) else return leases.push(lease)
+  is_example = leases[at].is_example and leases[at].name == lease.name
+  leases[at] = Lease { ..lease, payments: leases[at].payments, is_example }
 }
 
 fn set_notice(edit lease: Lease, review_date: Day, served: Day?) {

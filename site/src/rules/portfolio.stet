@@ -1,11 +1,13 @@
 // Everything that a landlord has entered. This is what's saved.
 import json { Json }
+import unicode
 import ./lease { Terms }
 import ./payments { Payments }
 import ./review { Figures }
 
 pub type LeaseId = distinct Int
 pub type IndexId = distinct Int
+pub type Name = Text where not unicode.trim(it).is_empty(), "Enter a name."
 
 // Leases that follow the same index share its figures.
 pub data PriceIndex {
@@ -17,7 +19,7 @@ pub data PriceIndex {
 
 pub data Lease {
   key id: LeaseId,
-  name: Text,
+  name: Name,
   tenant: Text = "",
   index: IndexId,
   terms: Terms,

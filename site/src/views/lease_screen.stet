@@ -1,6 +1,13 @@
+import icons { Icon }
+import router
+import widgets/dialog
 import ../rules/account { Account }
+import ../rules/lease_entry { LeaseEntry }
+import ../rules/portfolio { IndexId }
+import ../state
 import ../words/sentences
 import ../words/show
+import ./lease_form { LeaseForm }
 import ./parts { Balance, Stat }
 import ./rent_chart { RentChart }
 import ./review_list { ReviewList }
@@ -12,11 +19,50 @@ pub view LeaseScreen(account: Account) {
       <h1>{account.lease.name}</h1>
       if not account.lease.tenant.is_empty() { <p>"Let to {account.lease.tenant}"</p> }
     </hgroup>
+    <LeaseButtons account={account}/>
   </header>
   <p class="clause">{sentences.clause_summary(account)}</p>
   <Headlines account={account}/>
   <RentChart account={account}/>
   <ReviewList account={account}/>
+}
+
+view LeaseButtons(account: Account) {
+  var is_editing = false
+
+  action delete() {
+    skip if running
+
+    id = account.lease.id
+    if await dialog.confirm(
+      "Delete {account.lease.name}?",
+      detail: "Its reviews and payments go with it.",
+      accept: "Delete",
+      is_destructive: true,
+    ) {
+      state.make(:delete_lease(id))
+      router.replace("/")
+    }
+  }
+
+  <div class="row">
+    <button on.click={@is_editing = true}><Icon name={icons.pencil}/>"Edit lease"</button>
+    <button
+      class="ghost icon"
+      aria-label="Delete lease"
+      data-tip="Delete lease"
+      on.click={delete()}
+    >
+      <Icon name={icons.trash_2}/>
+    </button>
+  </div>
+  if @is_editing {
+    <LeaseForm
+      saved={LeaseEntry.of(account.lease, account.index.name)}
+      on.save={state.make(:save_lease(account.lease.id, value, IndexId(state.new_id())))}
+      on.close={@is_editing = false}
+    />
+  }
 }
 
 view Headlines(account: Account) {

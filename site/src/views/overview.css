@@ -1,6 +1,7 @@
 .leases { display: grid; grid-template-columns: repeat(auto-fill, minmax(min(18rem, 100%), 1fr)); gap: 1rem; margin-top: 1.5rem }
 
 .lease { position: relative; display: flex; flex-direction: column; gap: 0.4rem; overflow-wrap: anywhere }
+.lease h2, .lease p { margin: 0 }
 .lease:hover { border-color: var(--rent); box-shadow: 0 4px 16px #0001 }
 .lease a { color: inherit; text-decoration: none }
 

@@ -1,8 +1,14 @@
 // The first screen: every lease at a glance, and what needs doing.
+import icons { Icon }
+import router
 import ../chart/plot { Plot }
 import ../rules/account { Account }
+import ../rules/lease_entry { CheckedLease }
+import ../rules/portfolio { IndexId, LeaseId }
+import ../state
 import ../words/sentences
 import ../words/show
+import ./lease_form { LeaseForm }
 import ./parts { Balance, StandingBadge, Stat }
 import ./rent_chart { Drawing }
 
@@ -13,6 +19,7 @@ pub view Overview(accounts: List<Account>) {
       <h1>"Your leases"</h1>
       <p>"What each rent should be, from when, and who owes what."</p>
     </hgroup>
+    <AddLease/>
   </header>
   if accounts.is_empty() {
     <div class="empty">
@@ -27,6 +34,21 @@ pub view Overview(accounts: List<Account>) {
       for account in accounts key account.lease.id { <LeaseCard account={account}/> }
     </div>
     <ToDo accounts={accounts}/>
+  }
+}
+
+view AddLease() {
+  var is_open = false
+
+  fn add(checked: CheckedLease) {
+    id = state.new_id()
+    state.make(:save_lease(LeaseId(id), checked, IndexId(state.new_id())))
+    router.push("/?lease={id}")
+  }
+
+  <button class="primary" on.click={@is_open = true}><Icon name={icons.plus}/>"Add lease"</button>
+  if @is_open {
+    <LeaseForm saved={none} on.save={add(value)} on.close={@is_open = false}/>
   }
 }
 

@@ -1,5 +1,5 @@
 import test_tabs { css, open_tab }
-import ../helpers { headlines }
+import ./reading { headlines }
 
 with test_tabs
 

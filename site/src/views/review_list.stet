@@ -29,6 +29,13 @@ pub view ReviewList(account: Account) {
 view ReviewCard(account: Account, review: Review, starts_open: Bool) {
   var is_open = starts_open
 
+  // Settling one review can bring the next into play.
+  task open_for_attention {
+    run while account.standing(review).needs_attention()
+
+    @is_open = true
+  }
+
   <article class="review card" tabindex="-1">
     <h3>
       <button class="plain" aria-expanded={@is_open} on.click={@is_open = not @is_open}>

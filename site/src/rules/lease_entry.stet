@@ -1,0 +1,109 @@
+// A lease as it's filled in, before its parts have been checked against each other.
+import unicode
+import ./calendar { Day, NoticePeriod }
+import ./clause { Clause }
+import ./lease { Lag, ReviewDate, Terms, are_in_order }
+import ./portfolio { Lease, Name }
+import ./units { Rent }
+
+pub data ReviewRow { key id: Int, date: Day, notice_served: Day? = none }
+
+pub data LeaseEntry {
+  name: Name,
+  tenant: Text = "",
+  rent: Rent,
+  start: Day,
+  last_day: Day? = none,
+  index_name: Text = "CPI",
+  lag: Lag = 2,
+  clause: Clause = Clause { floor: 0 },
+  notice: NoticePeriod = NoticePeriod {},
+  reviews: List<ReviewRow> = [],
+}
+
+pub data CheckedLease { name: Name, tenant: Text, index_name: Text, terms: Terms }
+
+pub table Problem | message: Str {
+  no_index        | "Name the index that the rent follows."
+  floor_above_cap | "The minimum rise can’t be more than the maximum."
+  ends_too_soon   | "The tenancy can’t end before it starts."
+  review_too_soon | "Each review has to come after the tenancy starts."
+  review_too_late | "Remove the reviews that come after the tenancy ends."
+  review_repeated | "Two reviews have the same date."
+  notice_misdated | "A notice has to be dated between the start of the tenancy and today."
+}
+
+pub fn LeaseEntry.of(saved: Lease, index_name: Str) -> LeaseEntry {
+  Terms { start, last_day, rent, clause, lag, notice, reviews } = saved.terms
+  rows = reviews.map(it => ReviewRow {
+    id: it.date.day_number(),
+    date: it.date,
+    notice_served: it.notice_served,
+  })
+
+  LeaseEntry {
+    name: saved.name,
+    tenant: saved.tenant,
+    rent,
+    start,
+    last_day,
+    index_name,
+    lag,
+    clause,
+    notice,
+    reviews: rows,
+  }
+}
+
+pub fn LeaseEntry.checked(self, today: Day) -> CheckedLease {
+  if @problem(today) is some(problem) { fail problem }
+  var reviews = @reviews.map(row => ReviewDate { date: row.date, notice_served: row.notice_served })
+  reviews.sort_by(it => it.date)
+  if not are_in_order(@start, reviews) { fail Problem.review_repeated }
+  CheckedLease {
+    name: unicode.trim(@name),
+    tenant: unicode.trim(@tenant),
+    index_name: unicode.trim(@index_name),
+    terms: Terms {
+      start: @start,
+      last_day: @last_day,
+      rent: @rent,
+      clause: @clause,
+      lag: @lag,
+      notice: @notice,
+      reviews,
+    },
+  }
+}
+
+fn LeaseEntry.problem(self, today: Day) -> Problem? {
+  if unicode.trim(@index_name).is_empty() { return :no_index }
+  if @clause.floor is some(floor) and @clause.cap is some(cap) and floor > cap {
+    return :floor_above_cap
+  }
+
+  if @last_day is some(last) and last < @start { return :ends_too_soon }
+  for row in @reviews {
+    if row.date <= @start { return :review_too_soon }
+    if @last_day is some(last) and row.date > last { return :review_too_late }
+    if row.notice_served is some(served) and not (@start <= served <= today) {
+      return :notice_misdated
+    }
+  }
+
+  none
+}
+
+// The anniversaries of `from` that fall within the tenancy, as far as the first that's still to
+// come.
+pub fn yearly_dates(from: Day, last_day: Day?, today: Day) -> List<Day> {
+  var dates = List<Day>()
+  loop {
+    date = Day.of(calendar.rent_day(from, 12 * (dates.size + 1))) else break
+    if last_day is some(last) and date > last { break }
+    dates.push(date)
+    if date > today { break }
+  }
+
+  dates
+}

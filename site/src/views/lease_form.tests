@@ -1,0 +1,102 @@
+import test_tabs { BrowserTab, css, open_tab, role }
+import ./reading { headlines }
+
+with test_tabs
+
+const minimum = "Minimum rise (%) Leave blank if the rent can fall."
+const maximum = "Maximum rise (%) Leave blank if there’s no cap."
+
+fn begin_lease() -> BrowserTab {
+  tab = open_tab("/")
+  tab.click("Add lease")
+  tab.type("Property", " Mill Cottage ")
+  tab.type("Starting rent (£ a month)", "1,000")
+  tab.type("Start date", "2024-12-15")
+  tab.type(maximum, "4")
+  tab.click("Add yearly reviews")
+  tab
+}
+
+test "a lease is entered from nothing, and asks for each figure that it needs" {
+  tab = begin_lease()
+  tab.click("Any excess over the maximum carries forward to the next review")
+  tab.type("Notice", "6")
+  tab.type("Notice is counted in", "weeks")
+  tab.type("Notice 1 served", "2025-11-04")
+  tab.click("Save lease")
+  expect tab.texts(css("h1")) == ["Mill Cottage"]
+  expect tab.texts(css(".review .badge")) == ["Upcoming", "Waiting", "Stopped"]
+  for (year, figure) in [(2024, "200"), (2025, "212"), (2026, "214.12")] {
+    tab.type("CPI for October {year}", figure)
+    tab.press("enter")
+  }
+
+  // The first rise is 6% capped at 4%. Its notice ends a day after the review, so it has been due
+  // for 14 months. The second is 1%, and the 2% that was carried.
+  expect headlines(tab) == ["£1,040.00", "£1,071.20", "15 Apr 2027", "£560.00 underpaid"]
+}
+
+test "terms that contradict each other are explained, and nothing is saved" {
+  (field, typed, message) = each(
+    (minimum, "4.01", "The minimum rise can’t be more than the maximum."),
+    ("Review 1", "2024-12-15", "Each review has to come after the tenancy starts."),
+    ("Review 1", "2027-12-15", "Two reviews have the same date."),
+    ("Last day (optional)", "2024-12-14", "The tenancy can’t end before it starts."),
+    ("Last day (optional)", "2027-12-14", "Remove the reviews that come after the tenancy ends."),
+    (
+      "Notice 3 served",
+      "2027-03-02",
+      "A notice has to be dated between the start of the tenancy and today.",
+    ),
+    ("Price index", " ", "Name the index that the rent follows."),
+  )
+  tab = begin_lease()
+  tab.type(field, typed)
+  tab.click("Save lease")
+  expect tab.is_visible(message) and tab.stored(:local, "portfolio") is none
+}
+
+test "a field that's blank or out of range is marked" {
+  (field, typed) = each(
+    ("Property", " "),
+    ("Starting rent (£ a month)", "0"),
+    ("Review 2", ""),
+    (maximum, "five"),
+    ("Start date", "0024-12-15"),
+  )
+  tab = begin_lease()
+  tab.type(field, typed)
+  tab.click("Save lease")
+  expect tab.count(css(".field-error")) == 1 and tab.stored(:local, "portfolio") is none
+}
+
+test "editing the clause reworks every review, and keeps the payments" {
+  tab = open_tab("/?lease=2")
+  tab.click("Edit lease")
+  tab.type(maximum, "10")
+  tab.click("Save lease")
+
+  // The first rise was right after all, and 17 months have been £1,416.25 − £1,377.63 short.
+  expect headlines(tab) == ["£1,416.25", "£1,477.15", "1 May 2027", "£656.54 underpaid"]
+}
+
+test "an edit that's cancelled leaves no trace" {
+  tab = open_tab("/?lease=2")
+  tab.click("Edit lease")
+  tab.type(maximum, "10")
+  tab.click("Remove review 1")
+  tab.click("Cancel")
+  tab.click("Edit lease")
+  expect tab.value("Review 1") == "2024-11-01"
+  tab.click("Save lease")
+  expect tab.count(role(:dialog)) == 0 and tab.is_disabled("Undo")
+}
+
+test "a deleted lease can be brought back" {
+  tab = open_tab("/?lease=2")
+  tab.click("Delete lease")
+  tab.click("Delete")
+  expect headlines(tab) == ["£1,924.28", "£479.49", "£0.00"]
+  tab.click("Undo")
+  expect headlines(tab) == ["£3,301.91", "£479.49", "£450.00"]
+}
