@@ -41,3 +41,7 @@ dialog.wide-dialog footer {
   border-top: 1px solid var(--border);
   background: var(--popover);
 }
+
+td.editable { cursor: cell; text-decoration: underline dotted var(--input); text-underline-offset: 0.3em }
+[role=grid] tr > :first-child { padding-inline-start: 0.5rem }
+[role=grid] tr > :last-child { padding-inline-end: 0.5rem }

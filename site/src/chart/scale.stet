@@ -12,11 +12,11 @@ pub fn Scale.around(values: [F64]) -> Scale {
 // How far down the chart a value is, from 0 to 100.
 pub fn Scale.y(self, value: F64) -> F64 { (@high - value) / (@high - @low) * 100.0 }
 
-// Up to six round numbers, none of them closer together than `finest`.
+// Up to eight round numbers, none of them closer together than `finest`.
 pub fn Scale.ticks(self, finest: F64) -> List<F64> {
-  step = round_step(max((@high - @low) / 5.0, finest))
+  step = round_step(max((@high - @low) / 7.0, finest))
   first = (@low / step).ceil()
-  List.filled_by(6, i => (first + F64(i)) * step).filter(tick => tick <= @high)
+  List.filled_by(8, i => (first + F64(i)) * step).filter(tick => tick <= @high)
 }
 
 fn round_step(at_least: F64) -> F64 {

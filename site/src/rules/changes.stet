@@ -5,20 +5,24 @@ import unicode
 import ./calendar { Day }
 import ./lease_entry { CheckedLease }
 import ./portfolio { IndexId, Lease, LeaseId, Portfolio, PriceIndex }
-import ./units { Figure }
+import ./units { Figure, Payment }
 
 pub type Change =
   // `spare` is the id for its index, if that's new too.
   | save_lease(LeaseId, CheckedLease, spare: IndexId)
   | delete_lease(LeaseId)
   | set_notice(LeaseId, review_date: Day, served: Day?)
+  | set_regular(LeaseId, from: YearMonth, amount: Payment?)
+  | set_paid(LeaseId, List<(YearMonth, Payment)>)
   | set_figures(IndexId, List<(YearMonth, Figure?)>)
 
 pub table describe(change: Change) -> Str {
-  :save_lease(_, _, _) => "saving the lease"
-  :delete_lease(_)     => "deleting the lease"
-  :set_notice(_, _, _) => "the change to a notice"
-  :set_figures(_, _)   => "the change to the index figures"
+  :save_lease(_, _, _)  => "saving the lease"
+  :delete_lease(_)      => "deleting the lease"
+  :set_notice(_, _, _)  => "the change to a notice"
+  :set_regular(_, _, _) => "the change to a regular payment"
+  :set_paid(_, _)       => "the change to what was paid"
+  :set_figures(_, _)    => "the change to the index figures"
 }
 
 pub fn apply(edit saved: Portfolio, change: Change) {
@@ -29,6 +33,9 @@ pub fn apply(edit saved: Portfolio, change: Change) {
     :delete_lease(id) => leases.retain(it => it.id != id)
     :set_notice(id, review_date, served) =>
       change_lease(edit leases, id, it => set_notice(edit it, review_date, served))
+    :set_regular(id, from, amount) =>
+      change_lease(edit leases, id, it => it.payments.set_regular(from, amount))
+    :set_paid(id, amounts) => change_lease(edit leases, id, it => set_paid(edit it, amounts))
     :set_figures(id, figures) => change_index(edit indexes, id, it => set_figures(edit it, figures))
   }
 
@@ -67,6 +74,10 @@ fn save_lease(edit leases: List<Lease>, id: LeaseId, checked: CheckedLease, inde
 fn set_notice(edit lease: Lease, review_date: Day, served: Day?) {
   at = lease.terms.reviews.find_where(it => it.date == review_date) else return
   lease.terms.reviews[at].notice_served = served
+}
+
+fn set_paid(edit lease: Lease, amounts: [(YearMonth, Payment)]) {
+  for (month, paid) in amounts { lease.payments.record(month, paid, lease.terms.rent) }
 }
 
 fn set_figures(edit index: PriceIndex, figures: [(YearMonth, Figure?)]) {

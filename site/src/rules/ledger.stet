@@ -1,4 +1,5 @@
 // Month by month: the rent that was due, against what was paid.
+import fields
 import time { Date }
 import ./calendar { Day }
 import ./clause { is_within_cap }
@@ -9,6 +10,7 @@ import ./units { Payment, Pounds, Rent }
 
 // A difference or a balance is positive when the tenant has underpaid.
 pub data Line { date: Date, due: Rent, paid: Payment, difference: Pounds, balance: Pounds }
+pub Line is fields.Fields
 
 pub type Ledger { pub readonly lines: List<Line>, pub readonly balance: Pounds }
   claim @balance.units == @lines.sum(line => line.difference.units)

@@ -19,6 +19,10 @@ pub fn Payments.paid_in(self, month: YearMonth, starting_rent: Rent) -> Payment 
   @one_off.get(month) else @regular_in(month, starting_rent)
 }
 
+pub fn Payments.set_regular(edit self, from: YearMonth, amount: Payment?) {
+  if amount is some(paid) { @regular[from] = paid } else { _ = @regular.swap_remove(from) }
+}
+
 // Records one month's payment. The regular amount isn't an exception, so it isn't kept as one.
 pub fn Payments.record(edit self, month: YearMonth, paid: Payment, starting_rent: Rent) {
   claim @paid_in(month, starting_rent) == paid

@@ -1,6 +1,7 @@
 import icons { Icon }
 import router
 import widgets/dialog
+import widgets/tabs
 import ../rules/account { Account }
 import ../rules/lease_entry { LeaseEntry }
 import ../rules/portfolio { IndexId }
@@ -9,10 +10,18 @@ import ../words/sentences
 import ../words/show
 import ./lease_form { LeaseForm }
 import ./parts { Balance, Stat }
+import ./payments_panel { PaymentsPanel }
 import ./rent_chart { RentChart }
 import ./review_list { ReviewList }
 
+table Part | label: Str {
+  reviews  | "Reviews"
+  payments | "Payments"
+}
+
 pub view LeaseScreen(account: Account) {
+  var part = Part.reviews
+
   <title>"{account.lease.name} · Rent Reviews"</title>
   <header>
     <hgroup>
@@ -24,7 +33,21 @@ pub view LeaseScreen(account: Account) {
   <p class="clause">{sentences.clause_summary(account)}</p>
   <Headlines account={account}/>
   <RentChart account={account}/>
-  <ReviewList account={account}/>
+  <tabs.Tabs
+    id="parts"
+    aria-label="Parts of this lease"
+    items={Part.all}
+    selected={@part}
+    on.select={@part = value}
+  >
+    view label(item) { {item.label} }
+  </tabs.Tabs>
+  <tabs.Panel id="parts">
+    match @part {
+      :reviews => <ReviewList account={account}/>
+      :payments => <PaymentsPanel account={account}/>
+    }
+  </tabs.Panel>
 }
 
 view LeaseButtons(account: Account) {

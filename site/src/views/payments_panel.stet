@@ -1,0 +1,154 @@
+// What was paid: the regular payments, and every month set against its rent.
+import browser
+import icons { Icon }
+import time { YearMonth }
+import extra/data_table
+import extra/data_table/grid
+import ../rules/account { Account }
+import ../rules/ledger { Line }
+import ../rules/units { Payment, Pounds }
+import ../state
+import ../words/show
+import ../words/spreadsheet
+import ./parts { Balance }
+import ./steady { SteadyGrid }
+
+pub view PaymentsPanel(account: Account) {
+  if account.ledger.lines.is_empty() {
+    <p class="empty">"No rent is due until {show.date(account.lease.terms.start)}."</p>
+  } else {
+    <div class="payments">
+      <MonthByMonth account={account}/>
+      <RegularPayments account={account}/>
+    </div>
+  }
+}
+
+view MonthByMonth(account: Account) {
+  live columns = [
+    data_table.column("date", "Rent day"),
+    data_table.column("due", "Due"),
+    data_table.column("paid", "Paid", cell_class: "editable"),
+    data_table.column("difference", "Difference"),
+    data_table.column("balance", "Balance"),
+  ]
+  live table = data_table.table(
+    account.ledger.lines,
+    line => "{line.date}",
+    @columns,
+    default_sort: "-date",
+    is_paged: false,
+  )
+  live cursor = grid.cursor(@table, can_edit: (_, field) => field == "paid", on.edit: record(value))
+
+  fn record(edits: [grid.Edit<Line>]) {
+    state.make(
+      :set_paid(account.lease.id, edits.map(it => (it.after.date.year_month(), it.after.paid)))
+    )
+  }
+
+  <div class="card stack">
+    <div class="row">
+      <h3>"Month by month"</h3>
+      <button
+        class="ghost small end"
+        on.click={Files.download(File([spreadsheet.of(account)], "rent-statement.csv"))}
+      >
+        <Icon name={icons.download}/>"Download CSV"
+      </button>
+    </div>
+    <p class="muted">
+      "To correct a month, double-click what was paid. You can paste a column too."
+    </p>
+    <SteadyGrid>
+      <grid.Grid table={@table} cursor={@cursor} label="Month by month" style.max-height="30rem">
+        view cell(line, field) {
+          match field {
+            "date" => {
+              {show.short_date(line.date)}
+              if account.is_provisional(line.date) { " *" }
+            }
+            "due" => "{show.money(line.due)}"
+            "paid" => {
+              if account.lease.payments.one_off.has(line.date.year_month()) {
+                <span class="badge">"one-off"</span> " "
+              }
+              "{show.money(line.paid)}"
+            }
+            "difference" => <Signed amount={line.difference}/>
+            else => <Signed amount={line.balance}/>
+          }
+        }
+      </grid.Grid>
+    </SteadyGrid>
+    <p class="total">
+      "{show.money(account.ledger.total_due())} due − {show.money(account.ledger.total_paid())} paid = "
+      <strong><Balance amount={account.ledger.balance}/></strong>
+    </p>
+    if account.is_balance_provisional() {
+      <p class="muted">"* A review has stopped, so these months are at the last settled rent."</p>
+    }
+  </div>
+}
+
+view Signed(amount: Pounds) {
+  <span class.underpaid={amount > 0} class.overpaid={amount < 0} class.muted={amount == 0}>
+    {show.signed_money(amount)}
+  </span>
+}
+
+view RegularPayments(account: Account) {
+  live changes = account.lease.payments.regular.map((month, amount) => (month, amount)).sorted()
+
+  <div class="card stack">
+    <h3>"Regular payments"</h3>
+    <p class="muted">
+      "Each amount is taken as paid every month, until the next, apart from any one-offs."
+    </p>
+    <ul class="list" tabindex="-1">
+      <li>
+        <div>"At first"</div>{show.money(account.lease.terms.rent)}<span class="no-button"></span>
+      </li>
+      for (month, amount) in @changes key "{month}" {
+        <li>
+          <div>"From {show.month(month)}"</div>
+          {show.money(amount)}
+          <button
+            class="ghost icon small"
+            aria-label="Remove the payment from {show.month(month)}"
+            on.click={state.make(:set_regular(account.lease.id, month, none))}
+          >
+            <Icon name={icons.x}/>
+          </button>
+        </li>
+      }
+    </ul>
+    <RegularPaymentForm account={account}/>
+  </div>
+}
+
+view RegularPaymentForm(account: Account) {
+  fn record(from: YearMonth, amount: Payment) {
+    state.make(:set_regular(account.lease.id, from, amount))
+  }
+
+  <form
+    on.submit={
+      record(form)
+      form.reset()
+    }
+  >
+    <label>
+      "Payment changed in"
+      <select name="from">
+        <option value="">"Choose a month"</option>
+        for line in account.ledger.lines.reversed() key line.date {
+          month = line.date.year_month()
+          <option value="{month}">"{show.month(month)} ({show.money(line.due)} due)"</option>
+        }
+      </select>
+    </label>
+    <label>"New amount (£)" <input name="amount" inputmode="decimal" autocomplete="off"/></label>
+    <button>"Add regular payment"</button>
+  </form>
+}

@@ -1,0 +1,74 @@
+import csv
+import test_tabs { BrowserTab, css, open_tab }
+import ./reading { headlines }
+
+with test_tabs
+
+fn open_payments(lease: Int) -> BrowserTab {
+  tab = open_tab("/?lease={lease}")
+  tab.click("Payments")
+  tab
+}
+
+fn paid_on(date: Str) -> Text { test_tabs.in_row(date, css("td.editable")) }
+
+test "each month has its difference, and they add up to the balance" {
+  tab = open_payments(1)
+  expect tab.texts(css("tr:has(.editable) > *"))[..10] == [
+    "1 Mar 2027", "£1,154.71", "£1,099.73", "+£54.98", "+£479.49",
+    "1 Feb 2027", "£1,154.71", "£1,099.73", "+£54.98", "+£424.51",
+  ]
+
+  // 12 × (£950 + £997.50 + £1,047.37 + £1,099.73) + 6 × £1,154.71 was due.
+  expect tab.texts(css(".total")) == ["£56,063.46 due − £55,583.97 paid = £479.49 underpaid"]
+}
+
+test "one month's payment is corrected in place" {
+  tab = open_payments(2)
+  tab.double_click(paid_on("1 Feb 2027"))
+  tab.type(css("td input"), "-5")
+  tab.press("enter")
+  expect headlines(tab)[3] == "£450.00 overpaid"
+  tab.type(css("td input"), "0")
+  tab.press("enter")
+  expect headlines(tab)[3] == "£927.63 underpaid"
+  expect tab.texts(paid_on("1 Feb 2027")) == ["one-off £0.00"]
+}
+
+test "a pasted column is one change" {
+  tab = open_payments(2)
+  tab.click(paid_on("1 Mar 2027"))
+  tab.paste(css("[role=grid]"), "1177.63\n1127.63")
+  expect headlines(tab)[3] == "Nothing owed"
+  tab.click("Undo")
+  expect headlines(tab)[3] == "£450.00 overpaid"
+}
+
+test "a regular payment counts from its month on, until it's removed" {
+  tab = open_payments(1)
+  tab.type("New amount (£)", "1154.71")
+  tab.click("Add regular payment")
+  expect tab.count(css(".field-error")) == 1
+  tab.type("Payment changed in", "October 2026 (£1,154.71 due)")
+  tab.click("Add regular payment")
+  expect headlines(tab)[2] == "£149.61 underpaid" and tab.value("New amount (£)") == ""
+  tab.click("Remove the payment from October 2026")
+  expect headlines(tab)[2] == "£479.49 underpaid"
+}
+
+test "the CSV has every month, and marks those that are provisional" {
+  tab = open_payments(3)
+  expect tab.is_visible("1 Jan 2027 *") and tab.is_visible("1 Dec 2026")
+  tab.click("Download CSV")
+  rows = tab.downloads()[0].text().lines()
+  expect rows.size == 1 + 39
+  expect rows[36..38]
+    == ["2026-12-01,769.57,769.57,0.00,0.00,", "2027-01-01,769.57,769.57,0.00,0.00,Provisional"]
+}
+
+test "an overpayment is a plain negative number in the CSV" {
+  tab = open_payments(2)
+  tab.click("Download CSV")
+  expect csv.rows(tab.downloads()[0].text(), ',')[14]
+    == ["2024-12-01", "1337.50", "1375.00", "-37.50", "-75.00", ""]
+}
