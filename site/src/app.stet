@@ -2,8 +2,9 @@ import site
 import widgets/dialog
 import widgets/toasts
 import widgets/tooltips
-import ./rules/portfolio { LeaseId }
+import ./rules/portfolio { IndexId, LeaseId }
 import ./state
+import ./views/index_screen { IndexScreen }
 import ./views/lease_screen { LeaseScreen }
 import ./views/overview { Overview }
 import ./views/sidebar { Sidebar }
@@ -11,14 +12,17 @@ import ./views/sidebar { Sidebar }
 const config = site.Config { language: "en-GB" }
 
 // The screen is named in the query string, so a static host only has to serve one file.
-view Page(lease: LeaseId? = none) at "/" {
+view Page(lease: LeaseId? = none, index: IndexId? = none) at "/" {
   live account = state.accounts.first_where(it => it.lease.id == lease)
+  live price_index = state.portfolio.indexes.first_where(it => it.id == index)
 
   <div class="shell side">
-    <Sidebar lease={@account?.lease.id}/>
+    <Sidebar lease={@account?.lease.id} index={@price_index?.id}/>
     <main class="flow">
       if @account is some(account) {
         <LeaseScreen key={account.lease.id} account={account}/>
+      } else if @price_index is some(shown) {
+        <IndexScreen key={shown.id} index={shown}/>
       } else {
         <Overview accounts={state.accounts}/>
       }

@@ -1,5 +1,5 @@
 // One lease with everything worked out for it, as of today. The views draw from this.
-import time { Date }
+import time { Date, YearMonth }
 import ./calendar { Day }
 import ./ledger { Ledger }
 import ./portfolio { Lease, Portfolio, PriceIndex }
@@ -57,6 +57,12 @@ pub fn Account.is_balance_provisional(self) -> Bool {
 
 pub fn Account.needing_attention(self) -> List<Review> {
   @schedule.reviews.filter(it => @standing(it).needs_attention())
+}
+
+// The months whose figures this lease needs by now.
+pub fn Account.months_needed(self) -> List<YearMonth> {
+  reached = @schedule.reviews.filter(it => @standing(it) is not :upcoming)
+  [@lease.terms.index_month(@lease.terms.start)] + reached.map(it => it.index_month)
 }
 
 // One tenant's credit doesn't pay another's debt, so the two are added up separately.

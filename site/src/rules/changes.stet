@@ -15,6 +15,7 @@ pub type Change =
   | set_regular(LeaseId, from: YearMonth, amount: Payment?)
   | set_paid(LeaseId, List<(YearMonth, Payment)>)
   | set_figures(IndexId, List<(YearMonth, Figure?)>)
+  | delete_index(IndexId)
 
 pub table describe(change: Change) -> Str {
   :save_lease(_, _, _)  => "saving the lease"
@@ -23,6 +24,7 @@ pub table describe(change: Change) -> Str {
   :set_regular(_, _, _) => "the change to a regular payment"
   :set_paid(_, _)       => "the change to what was paid"
   :set_figures(_, _)    => "the change to the index figures"
+  :delete_index(_)      => "deleting the index"
 }
 
 pub fn apply(edit saved: Portfolio, change: Change) {
@@ -37,6 +39,7 @@ pub fn apply(edit saved: Portfolio, change: Change) {
       change_lease(edit leases, id, it => it.payments.set_regular(from, amount))
     :set_paid(id, amounts) => change_lease(edit leases, id, it => set_paid(edit it, amounts))
     :set_figures(id, figures) => change_index(edit indexes, id, it => set_figures(edit it, figures))
+    :delete_index(id) => indexes.retain(it => it.id != id or is_followed(it, leases))
   }
 
   saved = Portfolio { leases, indexes }
@@ -52,6 +55,10 @@ fn change_index(edit indexes: List<PriceIndex>, id: IndexId, make_change: fn(edi
   for edit index in indexes {
     if index.id == id { make_change(edit index) }
   }
+}
+
+fn is_followed(index: PriceIndex, leases: [Lease]) -> Bool {
+  leases.any(it => it.index == index.id)
 }
 
 fn index_named(edit indexes: List<PriceIndex>, name: Str, spare: IndexId) -> IndexId {

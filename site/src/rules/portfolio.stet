@@ -42,7 +42,3 @@ fn is_consistent(leases: [Lease], indexes: [PriceIndex]) -> Bool {
 pub fn Portfolio.lease(self, id: LeaseId) -> Lease? { @leases.first_where(it => it.id == id) }
 
 pub fn Portfolio.index(self, id: IndexId) -> PriceIndex? { @indexes.first_where(it => it.id == id) }
-
-pub fn Portfolio.followers(self, id: IndexId) -> List<Lease> {
-  @leases.filter(it => it.index == id)
-}

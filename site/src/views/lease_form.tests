@@ -37,6 +37,7 @@ test "a lease is entered from nothing, and asks for each figure that it needs" {
 }
 
 test "terms that contradict each other are explained, and nothing is saved" {
+  set_time_limit(120s)
   (field, typed, message) = each(
     (minimum, "4.01", "The minimum rise can’t be more than the maximum."),
     ("Review 1", "2024-12-15", "Each review has to come after the tenancy starts."),

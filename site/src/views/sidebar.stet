@@ -1,12 +1,12 @@
 import icons { Icon }
-import ../rules/portfolio { LeaseId }
+import ../rules/portfolio { IndexId, LeaseId }
 import ../state
 
-pub view Sidebar(lease: LeaseId?) {
+pub view Sidebar(lease: LeaseId?, index: IndexId?) {
   <header>
     <a class="brand" href="/"><Icon name={icons.chart_no_axes_combined}/>"Rent Reviews"</a>
     <nav>
-      <a href="/" aria-current={if lease is none { "page" }}>
+      <a href="/" aria-current={if lease is none and index is none { "page" }}>
         <Icon name={icons.layout_grid}/>"All leases"
       </a>
       for listed in state.portfolio.leases {
@@ -15,7 +15,15 @@ pub view Sidebar(lease: LeaseId?) {
           href="/?lease={Int(listed.id)}"
           aria-current={if listed.id == lease { "page" }}
         >
-          <Icon name={icons.house}/>{listed.name}
+          <Icon name={icons.house}/><span>{listed.name}</span>
+        </a>
+      }
+      if not state.portfolio.indexes.is_empty() {
+        <small class="wide-only muted">"Price indexes"</small>
+      }
+      for listed in state.portfolio.indexes {
+        <a href="/?index={Int(listed.id)}" aria-current={if listed.id == index { "page" }}>
+          <Icon name={icons.trending_up}/><span>{listed.name}</span>
         </a>
       }
     </nav>

@@ -1,0 +1,100 @@
+// One price index, with a row of figures for each year.
+import locale
+import router
+import time { YearMonth }
+import extra/data_table
+import extra/data_table/grid
+import ../rules/portfolio { PriceIndex }
+import ../rules/units { Figure }
+import ../state
+import ../words/show
+import ./steady { SteadyGrid }
+import ./year_rows { YearRow }
+
+pub view IndexScreen(index: PriceIndex) {
+  live followers = state.accounts.filter(it => it.index.id == index.id)
+  live needed = Set.of(@followers.flat_map(it => it.months_needed()))
+
+  fn delete() {
+    state.make(:delete_index(index.id))
+    router.replace("/")
+  }
+
+  <title>"{index.name} · Rent Reviews"</title>
+  <header>
+    <hgroup>
+      <h1>{index.name}</h1>
+      <p>
+        if @followers.is_empty() {
+          "No lease follows this index."
+        } else {
+          "Followed by {locale.list(@followers.map(it => "“{it.lease.name}”"))}"
+        }
+      </p>
+    </hgroup>
+    <div class="row">
+      if @followers.is_empty() { <button on.click={delete()}>"Delete index"</button> }
+    </div>
+  </header>
+  <div class="card stack">
+    <p>
+      "Double-click a month and enter the index’s level, such as 131.5, and not the rate of "
+      "inflation. Only the marked months are needed. The others fill in the chart."
+    </p>
+    <SteadyGrid><FigureGrid index={index} needed={@needed}/></SteadyGrid>
+    <div class="row">
+      <span class="figure used">"Used by a review"</span>
+      <span class="figure missing">"Needed, and missing"</span>
+    </div>
+  </div>
+}
+
+view FigureGrid(index: PriceIndex, needed: Set<YearMonth>) {
+  live columns = [data_table.column("year", "Year")] + List.filled_by(12, month_column)
+  live table = data_table.table(
+    year_rows.covering(index.figures, needed, state.today.year),
+    row => "{row.year}",
+    @columns,
+    default_sort: "-year",
+    is_paged: false,
+  )
+  live cursor = grid.cursor(
+    @table,
+    can_edit: (_, field) => field != "year",
+    on.edit: state.make(:set_figures(index.id, value.flat_map(edited_figures))),
+  )
+
+  <grid.Grid
+    table={@table}
+    cursor={@cursor}
+    label="Index figures"
+    class="pin-first"
+    style.max-height="60vh"
+  >
+    view cell(row, field) {
+      if row.cell(field) is some((month, figure)) {
+        <FigureCell figure={figure} is_needed={needed.has(month)}/>
+      } else {
+        <strong>"{row.year}"</strong>
+      }
+    }
+  </grid.Grid>
+}
+
+view FigureCell(figure: Figure?, is_needed: Bool) {
+  if figure is some(level) {
+    <span class="figure" class.used={is_needed}>{show.figure(level)}</span>
+  } else if is_needed {
+    <span class="figure missing">"Enter"</span>
+  } else {
+    <span class="figure muted">"–"</span>
+  }
+}
+
+fn month_column(at: Int) -> data_table.Column {
+  data_table.column(year_rows.field_for(at + 1), show.short_month_name(at + 1), sortable: false)
+}
+
+fn edited_figures(change: grid.Edit<YearRow>) -> List<(YearMonth, Figure?)> {
+  change.fields.filter_map(field => change.after.cell(field))
+}
