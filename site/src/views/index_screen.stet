@@ -1,4 +1,5 @@
 // One price index, with a row of figures for each year.
+import icons { Icon }
 import locale
 import router
 import time { YearMonth }
@@ -8,10 +9,12 @@ import ../rules/portfolio { PriceIndex }
 import ../rules/units { Figure }
 import ../state
 import ../words/show
+import ./import_dialog { ImportDialog }
 import ./steady { SteadyGrid }
 import ./year_rows { YearRow }
 
 pub view IndexScreen(index: PriceIndex) {
+  var is_importing = false
   live followers = state.accounts.filter(it => it.index.id == index.id)
   live needed = Set.of(@followers.flat_map(it => it.months_needed()))
 
@@ -34,8 +37,14 @@ pub view IndexScreen(index: PriceIndex) {
     </hgroup>
     <div class="row">
       if @followers.is_empty() { <button on.click={delete()}>"Delete index"</button> }
+      <button class="primary" on.click={@is_importing = true}>
+        <Icon name={icons.clipboard_paste}/>"Import figures"
+      </button>
     </div>
   </header>
+  if @is_importing {
+    <ImportDialog index={index} on.close={@is_importing = false}/>
+  }
   <div class="card stack">
     <p>
       "Double-click a month and enter the index’s level, such as 131.5, and not the rate of "
