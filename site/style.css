@@ -45,3 +45,8 @@ dialog.wide-dialog footer {
 td.editable { cursor: cell; text-decoration: underline dotted var(--input); text-underline-offset: 0.3em }
 [role=grid] tr > :first-child { padding-inline-start: 0.5rem }
 [role=grid] tr > :last-child { padding-inline-end: 0.5rem }
+
+@media print {
+  dialog.wide-dialog { width: auto }
+  dialog.wide-dialog footer, form.inline, main > header button { display: none }
+}

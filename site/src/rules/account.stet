@@ -59,6 +59,10 @@ pub fn Account.needing_attention(self) -> List<Review> {
   @schedule.reviews.filter(it => @standing(it).needs_attention())
 }
 
+pub fn Account.awaiting_notice(self) -> Review? {
+  @schedule.reviews.first_where(it => @standing(it).needs_notice())
+}
+
 // The months whose figures this lease needs by now.
 pub fn Account.months_needed(self) -> List<YearMonth> {
   reached = @schedule.reviews.filter(it => @standing(it) is not :upcoming)

@@ -9,6 +9,7 @@ import ../state
 import ../words/sentences
 import ../words/show
 import ./lease_form { LeaseForm }
+import ./letter_dialog { LetterDialog }
 import ./parts { Balance, Stat }
 import ./payments_panel { PaymentsPanel }
 import ./rent_chart { RentChart }
@@ -52,6 +53,7 @@ pub view LeaseScreen(account: Account) {
 
 view LeaseButtons(account: Account) {
   var is_editing = false
+  var is_writing = false
 
   action delete() {
     skip if running
@@ -69,6 +71,10 @@ view LeaseButtons(account: Account) {
   }
 
   <div class="row">
+    <button on.click={@is_writing = true}>
+      <Icon name={icons.mail}/>
+      if account.awaiting_notice() is none { "Write a statement" } else { "Write the notice" }
+    </button>
     <button on.click={@is_editing = true}><Icon name={icons.pencil}/>"Edit lease"</button>
     <button
       class="ghost icon"
@@ -79,6 +85,9 @@ view LeaseButtons(account: Account) {
       <Icon name={icons.trash_2}/>
     </button>
   </div>
+  if @is_writing {
+    <LetterDialog account={account} on.close={@is_writing = false}/>
+  }
   if @is_editing {
     <LeaseForm
       saved={LeaseEntry.of(account.lease, account.index.name)}

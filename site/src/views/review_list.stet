@@ -4,7 +4,7 @@ import ../rules/account { Account }
 import ../rules/review { Review }
 import ../words/sentences
 import ../words/show
-import ../words/workings
+import ../words/workings { Working }
 import ./parts { StandingBadge }
 import ./review_forms { FigureForm, NoticeForm }
 
@@ -56,15 +56,15 @@ view ReviewCard(account: Account, review: Review, starts_open: Bool) {
           for month in months key "{month}" { <FigureForm index={account.index} month={month}/> }
         }
         if review.takes_notice() { <NoticeForm account={account} review={review}/> }
-        if review.sum() is not none { <Workings account={account} review={review}/> }
+        if review.sum() is not none { <Workings steps={workings.of(account, review)}/> }
       </div>
     }
   </article>
 }
 
-pub view Workings(account: Account, review: Review) {
+pub view Workings(steps: List<Working>) {
   <dl class="workings">
-    for step in workings.of(account, review) {
+    for step in steps {
       <div class.result={step.is_result}>
         <dt>{step.label}</dt>
         <dd class="how">{step.how}</dd>

@@ -41,7 +41,9 @@ pub fn date(day: Date) -> Text { "{day.day} {month(day.year_month())}" }
 
 pub fn short_month_name(number: time.Month) -> Text { time.month_names[number - 1].first_bytes(3) }
 
-pub fn short_date(day: Date) -> Text { "{day.day} {short_month_name(day.month)} {day.year}" }
+pub fn short_month(day: Date) -> Text { "{short_month_name(day.month)} {day.year}" }
+
+pub fn short_date(day: Date) -> Text { "{day.day} {short_month(day)}" }
 
 pub fn period(notice: NoticePeriod) -> Text {
   notice.length.with_noun(notice.unit.singular, notice.unit.name)

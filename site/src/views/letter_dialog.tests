@@ -1,0 +1,38 @@
+import test_tabs { css, open_tab }
+
+with test_tabs
+
+test "a missed review gets a notice, and writing it doesn't count as serving it" {
+  tab = open_tab("/?lease=2")
+  tab.click("Write the notice")
+  expect tab.texts(css(".prose"))[3..5] == [
+    "Following the review of 1 November 2026, I’m giving you notice that the rent will rise from "
+      + "£1,377.63 to £1,436.87 a month. The new rent is first payable on 1 May 2027.",
+    "In all, you have paid £450.00 more than the rent due to date.",
+  ]
+  tab.click("Copy text")
+  expect (tab.copied() else "").contains("\nNew rent: £1,377.63 + £59.24 = £1,436.87\n")
+  tab.click("Close")
+  expect tab.is_visible("Record notice")
+}
+
+test "a statement shows every review, and where the balance comes from" {
+  tab = open_tab("/?lease=1")
+  tab.click("Write a statement")
+  expect tab.is_visible("In all, you have paid £479.49 less than the rent due to date.")
+  expect tab.count(css(".enclosure")) == 5
+  expect tab.texts(css(".enclosure:last-child .workings > div > *")) == [
+    "Oct 2024 to Dec 2024", "3 × (£1,047.37 due − £997.50 paid)", "+£149.61",
+    "Oct 2026 to Mar 2027", "6 × (£1,154.71 due − £1,099.73 paid)", "+£329.88",
+    "Balance", "The sum of the differences", "£479.49 underpaid",
+  ]
+}
+
+test "a stopped review gets no notice, and its statement says that it isn't final" {
+  tab = open_tab("/?lease=3")
+  tab.click("Write a statement")
+  expect tab.texts(css(".prose"))[3..5] == [
+    "The rent is £769.57 a month.",
+    "In all, you have paid exactly the rent due to date. That may change, as a review is still to be settled.",
+  ]
+}
