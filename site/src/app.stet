@@ -4,6 +4,7 @@ import widgets/toasts
 import widgets/tooltips
 import ./rules/portfolio { IndexId, LeaseId }
 import ./state
+import ./views/banners { Banners }
 import ./views/index_screen { IndexScreen }
 import ./views/lease_screen { LeaseScreen }
 import ./views/overview { Overview }
@@ -19,6 +20,7 @@ view Page(lease: LeaseId? = none, index: IndexId? = none) at "/" {
   <div class="shell side">
     <Sidebar lease={@account?.lease.id} index={@price_index?.id}/>
     <main class="flow">
+      <Banners open={@account}/>
       if @account is some(account) {
         <LeaseScreen key={account.lease.id} account={account}/>
       } else if @price_index is some(shown) {

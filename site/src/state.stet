@@ -20,6 +20,7 @@ live saved =
   storage.slot("portfolio", examples.three_flats(@today), on.outside_change: @history.clear())
 
 pub live portfolio = @saved.value
+pub live is_unreadable = @saved.is_unreadable
 pub live accounts = account.all_in(@portfolio, @today)
 pub live can_undo = @history.can_undo()
 pub live can_redo = @history.can_redo()

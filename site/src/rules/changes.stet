@@ -16,6 +16,8 @@ pub type Change =
   | set_paid(LeaseId, List<(YearMonth, Payment)>)
   | set_figures(IndexId, List<(YearMonth, Figure?)>)
   | delete_index(IndexId)
+  | clear_examples
+  | restore(Portfolio)
 
 pub table describe(change: Change) -> Str {
   :save_lease(_, _, _)  => "saving the lease"
@@ -25,6 +27,8 @@ pub table describe(change: Change) -> Str {
   :set_paid(_, _)       => "the change to what was paid"
   :set_figures(_, _)    => "the change to the index figures"
   :delete_index(_)      => "deleting the index"
+  :clear_examples       => "clearing the examples"
+  :restore(_)           => "restoring the backup"
 }
 
 pub fn apply(edit saved: Portfolio, change: Change) {
@@ -40,6 +44,11 @@ pub fn apply(edit saved: Portfolio, change: Change) {
     :set_paid(id, amounts) => change_lease(edit leases, id, it => set_paid(edit it, amounts))
     :set_figures(id, figures) => change_index(edit indexes, id, it => set_figures(edit it, figures))
     :delete_index(id) => indexes.retain(it => it.id != id or is_followed(it, leases))
+    :clear_examples => {
+      leases.retain(it => not it.is_example)
+      indexes.retain(it => not it.is_example or is_followed(it, leases))
+    }
+    :restore(backup) => (leases, indexes) = (backup.leases, backup.indexes)
   }
 
   saved = Portfolio { leases, indexes }

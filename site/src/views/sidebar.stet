@@ -1,6 +1,7 @@
 import icons { Icon }
 import ../rules/portfolio { IndexId, LeaseId }
 import ../state
+import ./backup_menu { BackupMenu }
 
 pub view Sidebar(lease: LeaseId?, index: IndexId?) {
   <header>
@@ -46,6 +47,7 @@ pub view Sidebar(lease: LeaseId?, index: IndexId?) {
       >
         <Icon name={icons.redo_2}/>
       </button>
+      <BackupMenu/>
     </div>
   </header>
 }
