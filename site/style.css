@@ -20,11 +20,15 @@ h2, h3 { font-family: var(--font-heading) }
 h2 { font-size: 1.35rem }
 h3 { font-size: 1.15rem }
 
+.stats { margin-block: 1.5rem }
+.stats dt + dd { font-size: clamp(1.35rem, 1.9vw, 1.75rem) }
+
 .underpaid { color: var(--underpaid) }
 .overpaid { color: var(--overpaid) }
 
 /* A short form whose fields and buttons share a line. */
 form.inline { display: flex; flex-flow: row wrap; align-items: end; gap: 0.5rem }
+form.inline > * { align-self: end }
 form.inline .field-error { order: 1; flex-basis: 100% }
 
 dialog.wide-dialog { width: 48rem; padding-bottom: 0; scroll-padding-bottom: 6rem }

@@ -22,3 +22,16 @@ test "two tabs keep each other's changes, and one can't undo the other's" {
   expect first.texts(css(".list a")) == ["The Attic, Kiln Lane, review of 1 January 2027"]
   expect first.texts(css(".list .badge")) == ["Missed"]
 }
+
+test "every screen fits a phone" {
+  tab = open_tab(each("/", "/?lease=2", "/?index=1"))
+  tab.resize(360, 740)
+  expect not tab.overflows_horizontally(css("html"))
+}
+
+test "a whole year of figures fits a laptop" {
+  tab = open_tab("/?index=1")
+  tab.resize(1280, 800)
+  december = tab.bounding_box(css("th", text: "Dec"))
+  expect december.x + december.width < 1240.0
+}

@@ -59,7 +59,7 @@ pub view IndexScreen(index: PriceIndex) {
 }
 
 view FigureGrid(index: PriceIndex, needed: Set<YearMonth>) {
-  live columns = [data_table.column("year", "Year")] + List.filled_by(12, month_column)
+  live columns = [data_table.column("year", "Year", width: 76)] + List.filled_by(12, month_column)
   live table = data_table.table(
     year_rows.covering(index.figures, needed, state.today.year),
     row => "{row.year}",
@@ -101,7 +101,13 @@ view FigureCell(figure: Figure?, is_needed: Bool) {
 }
 
 fn month_column(at: Int) -> data_table.Column {
-  data_table.column(year_rows.field_for(at + 1), show.short_month_name(at + 1), sortable: false)
+  data_table.column(
+    year_rows.field_for(at + 1),
+    show.short_month_name(at + 1),
+    sortable: false,
+    width: 68,
+    cell_class: "snug",
+  )
 }
 
 fn edited_figures(change: grid.Edit<YearRow>) -> List<(YearMonth, Figure?)> {

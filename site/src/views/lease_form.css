@@ -14,5 +14,5 @@ footer p:empty { flex-basis: 0 }
 
 @media (width < 40rem) {
   .fields > * { grid-column: span 3 }
-  .fields > .half { grid-column: span 6 }
+  .fields > :is(.half, .roomy, .notice) { grid-column: span 6 }
 }

@@ -45,7 +45,9 @@ view TenancyFields(edit draft: Draft<LeaseEntry?>) {
   <div class="fields">
     <label class="half">"Property" <input value={edit @draft.name} autofocus/></label>
     <label class="half">"Tenant (optional)" <input value={edit @draft.tenant}/></label>
-    <label>"Starting rent (£ a month)" <input inputmode="decimal" value={edit @draft.rent}/></label>
+    <label class="roomy">
+      "Starting rent (£ a month)" <input inputmode="decimal" value={edit @draft.rent}/>
+    </label>
     <label>"Start date" <input type="date" value={edit @draft.start}/></label>
     <label>"Last day (optional)" <input type="date" value={edit @draft.last_day}/></label>
   </div>
@@ -72,7 +74,7 @@ view ClauseFields(edit draft: Draft<LeaseEntry?>) {
       <input inputmode="numeric" value={edit @draft.lag}/>
       <small>"With 2, April uses February’s figure."</small>
     </label>
-    <label>
+    <label class="roomy">
       "Round its change to"
       <select value={edit @draft.clause.precision}>
         for choice in Precision.all { <option value={choice.name}>{choice.label}</option> }

@@ -1,4 +1,5 @@
-.letter { padding-bottom: 1.5rem; outline: none }
+.letter { padding-bottom: 1.5rem }
+h2 { outline: none }
 .letter > * { max-width: none; margin: 0 0 0.9rem }
 .prose { font: 1.05rem/1.5 var(--font-heading) }
 .letter .enclosure { margin-top: 2rem; break-inside: avoid }

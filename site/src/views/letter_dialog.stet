@@ -17,7 +17,7 @@ pub view LetterDialog(account: Account, on.close) {
   }
 
   <dialog.Dialog class="wide-dialog" aria-label="Letter to the tenant" on.close={on.close()}>
-    <div class="letter" tabindex="-1" autofocus>
+    <div class="letter">
       if account.awaiting_notice() is some(review)
           and account.standing(review) is :notice_due(serve_by, _) | :missed(serve_by, _) {
         <p class="alert warning">
@@ -25,7 +25,7 @@ pub view LetterDialog(account: Account, on.close) {
           "the review. The law or your lease may require a set form of notice."
         </p>
       }
-      <h2>{@written.subject}</h2>
+      <h2 tabindex="-1" autofocus>{@written.subject}</h2>
       for i, paragraph in @written.paragraphs key i { <p class="prose">{paragraph}</p> }
       for enclosure in @written.enclosures {
         <div class="enclosure"><h3>{enclosure.heading}</h3><Workings steps={enclosure.steps}/></div>

@@ -5,3 +5,6 @@
 .total { max-width: none; text-align: end }
 li { min-height: 2.75rem }
 li button, .no-button { flex: none; width: 1.75rem; margin: 0 }
+
+/* The badge sits above its amount, so that a narrow column has room for both. */
+.badge { display: block; width: fit-content; margin-inline-start: auto }

@@ -26,9 +26,9 @@ pub view PaymentsPanel(account: Account) {
 
 view MonthByMonth(account: Account) {
   live columns = [
-    data_table.column("date", "Rent day"),
-    data_table.column("due", "Due"),
-    data_table.column("paid", "Paid", cell_class: "editable"),
+    data_table.column("date", "Rent day", width: 116),
+    data_table.column("due", "Due", width: 100),
+    data_table.column("paid", "Paid", width: 104, cell_class: "editable"),
     data_table.column("difference", "Difference"),
     data_table.column("balance", "Balance"),
   ]
@@ -61,7 +61,13 @@ view MonthByMonth(account: Account) {
       "To correct a month, double-click what was paid. You can paste a column too."
     </p>
     <SteadyGrid>
-      <grid.Grid table={@table} cursor={@cursor} label="Month by month" style.max-height="30rem">
+      <grid.Grid
+        table={@table}
+        cursor={@cursor}
+        label="Month by month"
+        class="pin-first"
+        style.max-height="30rem"
+      >
         view cell(line, field) {
           match field {
             "date" => {
