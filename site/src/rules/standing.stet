@@ -60,8 +60,8 @@ pub fn Standing.needs_notice(self) -> Bool { self is :notice_due(_, _) | :missed
 
 pub fn Standing.needs_attention(self) -> Bool { @needs_notice() or self is :stopped }
 
-// The rent that late notice has cost the landlord. The tenant doesn't owe it.
-pub data Delay { months: Int, cost: Pounds }
+// The months of a rise that late notice has cost the landlord. The tenant doesn't owe them.
+pub data Delay { months: Int, rise: Pounds }
 
 pub fn delay(review: Review, terms: Terms, today: Day) -> Delay? {
   sum = try review.sum()
@@ -73,5 +73,5 @@ pub fn delay(review: Review, terms: Terms, today: Day) -> Delay? {
 
   months = ends - terms.first_rent_day_from(review.date)
   if months <= 0 or not sum.is_rise() { return none }
-  Delay { months, cost: (sum.new_rent - sum.old_rent) * months }
+  Delay { months, rise: sum.new_rent - sum.old_rent }
 }

@@ -13,15 +13,15 @@ fn first_review(served: Str, today: Str, figure: Figure? = 104) -> (Standing, De
 test "with no notice, a rise is first due, then missed, and then lapses" {
   expect first_review("", "2021-03-01") == (:notice_due(day("2021-03-01"), day("2021-04-01")), none)
   expect first_review("", "2021-03-02")
-    == (:missed(day("2021-04-01"), day("2021-05-01")), Delay { months: 1, cost: 40 })
+    == (:missed(day("2021-04-01"), day("2021-05-01")), Delay { months: 1, rise: 40 })
   expect first_review("", "2022-02-01").0 == :missed(day("2022-02-01"), day("2022-03-01"))
-  expect first_review("", "2022-02-02") == (:lapsed, Delay { months: 12, cost: 480 })
+  expect first_review("", "2022-02-02") == (:lapsed, Delay { months: 12, rise: 40 })
 }
 
 test "a rise that has had notice is in force from its first rent day" {
   expect first_review("2021-05-20", "2021-06-30").0 == :starting(day("2021-07-01"))
   expect first_review("2021-05-20", "2021-07-01")
-    == (:in_force(day("2021-07-01")), Delay { months: 3, cost: 120 })
+    == (:in_force(day("2021-07-01")), Delay { months: 3, rise: 40 })
 }
 
 test "a figure isn't asked for until its month is over" {

@@ -15,6 +15,10 @@ test "a missed review gives the new rent, its first payable date and the balance
     "£450.00 overpaid", "over 41 months",
   ]
   expect tab.texts(css(".review .badge")) == ["Upcoming", "Missed", "Applied", "Applied"]
+  expect tab.texts(css(".advice")) == [
+    "No notice is recorded, so the rise isn’t payable. Serve it by 1 March 2027 and the rise starts "
+      + "on 1 May 2027. It lapses if there’s no notice by 1 August 2027.",
+  ]
   expect tab.texts(css(".answer")) == [
     "377.5", "393.6", "4.3%", "4.3%", "£59.24", "£1,436.87", "1 May 2027", "1 May 2027", "£355.44",
   ]

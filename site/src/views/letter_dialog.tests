@@ -12,6 +12,7 @@ test "a missed review gets a notice, and writing it doesn't count as serving it"
   ]
   tab.click("Copy text")
   expect (tab.copied() else "").contains("\nNew rent: £1,377.63 + £59.24 = £1,436.87\n")
+  expect not (tab.copied() else "").contains("Cost of the delay")
   tab.click("Close")
   expect tab.is_visible("Record notice")
 }

@@ -56,7 +56,7 @@ view ReviewCard(account: Account, review: Review, starts_open: Bool) {
           for month in months key "{month}" { <FigureForm index={account.index} month={month}/> }
         }
         if review.takes_notice() { <NoticeForm account={account} review={review}/> }
-        if review.sum() is not none { <Workings steps={workings.of(account, review)}/> }
+        if review.sum() is not none { <Workings steps={workings.for_landlord(account, review)}/> }
       </div>
     }
   </article>

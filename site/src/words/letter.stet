@@ -73,7 +73,7 @@ fn balance_paragraph(account: Account) -> Text {
 fn calculation(account: Account, review: Review) -> Enclosure {
   Enclosure {
     heading: "The review of {show.date(review.date)}",
-    steps: workings.of(account, review),
+    steps: workings.for_tenant(account, review),
   }
 }
 

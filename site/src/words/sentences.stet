@@ -36,13 +36,19 @@ pub fn advice(account: Account, review: Review) -> Text {
     :starting(on) => "First payable on {show.date(on)}."
     :notice_due(serve_by, first) =>
       "Serve notice by {show.date(serve_by)} for the rise to start on time, on {show.date(first)}."
-    :missed(serve_by, first) => "No notice is recorded, so the rise isn’t payable. Serve it by {show.date(serve_by)} and the rise starts on {show.date(first)}."
+    :missed(serve_by, first) => "No notice is recorded, so the rise isn’t payable. Serve it by {show.date(serve_by)} and the rise starts on {show.date(first)}.{last_chance(account, review)}"
     :lapsed => why_lapsed(review)
     :stopped => why_stopped(account, review)
     :waiting => "An earlier review has stopped, so there’s no rent to start from."
     :upcoming =>
       "This will need the {account.index.name} figure for {show.month(review.index_month)}."
   }
+}
+
+fn last_chance(account: Account, review: Review) -> Text {
+  cutoff = review.cutoff else return ""
+  terms = account.lease.terms
+  " It lapses if there’s no notice by {show.date(terms.notice.deadline(terms.rent_day(cutoff - 1)))}."
 }
 
 fn why_lapsed(review: Review) -> Text {

@@ -11,8 +11,12 @@ fn step(label: Str, how: Str, answer: Str, is_result: Bool = false) -> Working {
   Working { label, how, answer, is_result }
 }
 
+pub fn for_landlord(account: Account, review: Review) -> List<Working> {
+  for_tenant(account, review) + delay_steps(account, review)
+}
+
 // There are none for a review that has stopped.
-pub fn of(account: Account, review: Review) -> List<Working> {
+pub fn for_tenant(account: Account, review: Review) -> List<Working> {
   sum = review.sum() else return []
   clause = account.lease.terms.clause
   index_steps(account, review, sum)
@@ -24,8 +28,15 @@ pub fn of(account: Account, review: Review) -> List<Working> {
 fn index_steps(account: Account, review: Review, sum: Sum) -> List<Working> {
   (base, latest) = (show.figure(sum.base), show.figure(sum.latest))
   precision = account.lease.terms.clause.precision
+  previous = account.schedule.reviews.last_where(it => it.date < review.date)
+  why = if previous?.outcome is some(:worked(_, :needs_notice | :too_late)) {
+    ", as the review before hasn’t taken effect"
+  } else {
+    ""
+  }
+
   [
-    step("Base figure", "{account.index.name} for {show.month(review.base_month)}", base),
+    step("Base figure", "{account.index.name} for {show.month(review.base_month)}{why}", base),
     step("Review figure", "{account.index.name} for {show.month(review.index_month)}", latest),
     step(
       "Index change",
@@ -97,11 +108,12 @@ fn date_steps(account: Account, review: Review, sum: Sum) -> List<Working> {
     )
   }
 
-  if standing.delay(review, terms, account.today) is some(delay) {
-    months = delay.months.with_noun("month", "months")
-    how = "{months} × {show.money(sum.new_rent - sum.old_rent)}, which the tenant doesn’t owe"
-    steps.push(step("Cost of the delay", how, show.money(delay.cost)))
-  }
-
   steps
+}
+
+fn delay_steps(account: Account, review: Review) -> List<Working> {
+  delay = standing.delay(review, account.lease.terms, account.today) else return []
+  months = delay.months.with_noun("month", "months")
+  how = "{months} × {show.money(delay.rise)}, which the tenant doesn’t owe"
+  [step("Cost of the delay", how, show.money(delay.rise * delay.months))]
 }

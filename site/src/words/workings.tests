@@ -5,7 +5,7 @@ const carrying = Clause { floor: 1, cap: 5, carries_excess: true, precision: :tw
 
 fn last_review(clause: Clause, notices: [Str], levels: [Figure?], today: Str) -> List<Text> {
   account = account_of(april_lease(clause, notices), februaries(levels), today)
-  of(account, account.schedule.reviews[notices.size - 1])
+  for_landlord(account, account.schedule.reviews[notices.size - 1])
     .map(it => "{it.label}: {it.how} = {it.answer}")
 }
 
@@ -48,4 +48,9 @@ test "an excess that isn't carried is shown as lost" {
 
 test "a stopped review has no workings" {
   expect last_review(carrying, ["2021-03-01"], [100], "2021-06-10").is_empty()
+}
+
+test "the review after a missed one says why its base is older" {
+  expect last_review(carrying, ["", ""], [100, 104, 108], "2022-03-01")[0]
+    == "Base figure: CPI for February 2020, as the review before hasn’t taken effect = 100.0"
 }
