@@ -59,6 +59,11 @@ pub fn Account.needing_attention(self) -> List<Review> {
   @schedule.reviews.filter(it => @standing(it).needs_attention())
 }
 
+// A review that was never entered can't be flagged as missed.
+pub fn Account.has_run_out_of_reviews(self) -> Bool {
+  @lease.terms.last_day is none and @lease.terms.reviews.all(it => it.date <= @today)
+}
+
 pub fn Account.awaiting_notice(self) -> Review? {
   @schedule.reviews.first_where(it => @standing(it).needs_notice())
 }

@@ -90,7 +90,7 @@ fn attic(today: Day) -> Lease {
     rent: 725,
     clause: Clause { floor: 0 },
     notice: NoticePeriod { length: 1, unit: :weeks },
-    reviews: anniversaries(start, [-70, 10, none]),
+    reviews: anniversaries(start, [-70, 10, none, none]),
   }
 
   payments = standing_orders(start, [(15, 758.43), (24, 769.57)])

@@ -101,3 +101,25 @@ test "a deleted lease can be brought back" {
   tab.click("Undo")
   expect headlines(tab) == ["£3,301.91", "£479.49", "£450.00"]
 }
+
+test "a tenancy that has ended has a final rent, and its missed review lapses" {
+  tab = open_tab("/?lease=2")
+  tab.click("Edit lease")
+  tab.type("Last day (optional)", "2026-12-31")
+  tab.click("Remove review 4")
+  tab.click("Add yearly reviews")
+  tab.click("Save lease")
+  expect tab.is_visible("Final rent") and tab.is_visible("over 38 months")
+  expect tab.texts(css(".review .badge")) == ["Lapsed", "Applied", "Applied"]
+}
+
+test "a tenancy that hasn't begun owes nothing" {
+  tab = begin_lease()
+  for _ in 0..3 { tab.click("Remove review 1") }
+  tab.type("Start date", "2027-06-01")
+  tab.click("Save lease")
+  expect tab.is_visible("Starting rent") and headlines(tab) == ["£1,000.00", "None", "Nothing owed"]
+  expect tab.is_visible("This lease has no review dates. Edit it to add them.")
+  tab.click("Payments")
+  expect tab.is_visible("No rent is due until 1 June 2027.")
+}

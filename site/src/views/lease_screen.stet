@@ -105,6 +105,10 @@ view Headlines(account: Account) {
       <Stat label="Final rent" note="Ended {show.short_date(last)}">
         {show.money(account.rent_now())}
       </Stat>
+    } else if account.today < terms.start {
+      <Stat label="Starting rent" note="from {show.short_date(terms.start)}">
+        {show.money(terms.rent)}
+      </Stat>
     } else {
       <Stat label="Rent now" note="a month">{show.money(account.rent_now())}</Stat>
     }

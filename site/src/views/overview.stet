@@ -54,13 +54,14 @@ view AddLease() {
 
 view Totals(accounts: List<Account>) {
   total = account.totals(accounts)
+  caveat = if accounts.any(it => it.is_balance_provisional()) { ", on settled rents" } else { "" }
 
   <dl class="stats">
     <Stat label="Rent now" note="a month, from every running lease">{show.money(total.rent)}</Stat>
-    <Stat label="Underpaid" note="owed to you">
+    <Stat label="Underpaid" note="owed to you{caveat}">
       <span class.underpaid={total.underpaid > 0}>{show.money(total.underpaid)}</span>
     </Stat>
-    <Stat label="Overpaid" note="owed to your tenants">
+    <Stat label="Overpaid" note="owed to your tenants{caveat}">
       <span class.overpaid={total.overpaid > 0}>{show.money(total.overpaid)}</span>
     </Stat>
   </dl>
@@ -90,7 +91,7 @@ view LeaseCard(account: Account) {
 view ToDo(accounts: List<Account>) {
   <section>
     <h2>"Needs your attention"</h2>
-    if accounts.all(it => it.needing_attention().is_empty()) {
+    if accounts.all(it => it.needing_attention().is_empty() and not it.has_run_out_of_reviews()) {
       <p class="muted">"No review is waiting for you."</p>
     }
     <ul class="list">
@@ -104,6 +105,16 @@ view ToDo(accounts: List<Account>) {
               <small>{sentences.advice(account, review)}</small>
             </div>
             <StandingBadge stands={account.standing(review)}/>
+          </li>
+        }
+        if account.has_run_out_of_reviews() {
+          <li>
+            <div>
+              <a href="/?lease={Int(account.lease.id)}">"{account.lease.name}, next review"</a>
+              <small>
+                "No later review date is entered. If there is one, edit the lease to add it."
+              </small>
+            </div>
           </li>
         }
       }

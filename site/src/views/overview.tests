@@ -24,3 +24,14 @@ test "the missed and the stopped reviews are listed, and lead to their leases" {
 test "an address that names no lease shows them all" {
   expect open_tab(each("/?lease=99", "/?lease=x")).texts(css("h1")) == ["Your leases"]
 }
+
+test "a lease whose review dates have run out is listed" {
+  tab = open_tab("/")
+  expect tab.count(css(".list a")) == 2
+  tab.visit("/?lease=1")
+  tab.click("Edit lease")
+  tab.click("Remove review 5")
+  tab.click("Save lease")
+  tab.click("All leases")
+  expect tab.texts(css(".list a"))[0] == "Garden Flat, Alma Road, next review"
+}
