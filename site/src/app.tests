@@ -11,6 +11,15 @@ test "a change can be undone and redone" {
   expect tab.is_visible("Scheduled") and tab.is_disabled("Redo")
 }
 
+test "the usual keys undo and redo" {
+  tab = open_tab("/")
+  tab.click("Clear the examples")
+  tab.press("ctrl+z")
+  expect tab.count(css(".lease")) == 3
+  tab.press("ctrl+shift+z")
+  expect tab.count(css(".lease")) == 0
+}
+
 test "two tabs keep each other's changes, and one can't undo the other's" {
   first = open_tab("/?lease=2")
   second = open_tab("/?lease=3")
