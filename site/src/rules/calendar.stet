@@ -15,6 +15,13 @@ pub data NoticePeriod { length: NoticeLength = 1, unit: Unit = :months }
 
 // The day on which a notice has run its full length.
 pub fn NoticePeriod.end(self, served: Date) -> Date {
+  claim match @unit {
+    :months => served.year_month().months_until(result.year_month()) == @length
+      and result == result.with_day(served.day)
+    :weeks => time.days_between(served, result) == 7 * @length
+    :days => time.days_between(served, result) == @length
+  }
+
   ended = match @unit {
     :months => served.plus_months(@length)
     :weeks => served.plus_days(@length * 7)

@@ -91,6 +91,10 @@ pub fn Clause.work_out(
 }
 
 fn index_change(base: Figure, latest: Figure, precision: Precision) -> Percent {
+  // It's within half a step of the exact change.
+  spec error = result.units * base.units - (latest.units - base.units) * whole
+  claim -base.units * precision.step <= 2 * error <= base.units * precision.step
+
   steps = divide_to_nearest((latest.units - base.units) * whole, base.units * precision.step)
   Percent.units(Int(steps) * precision.step)
 }

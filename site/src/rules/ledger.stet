@@ -25,6 +25,10 @@ pub fn Ledger.new(schedule: Schedule, payments: Payments, today: Day) -> Ledger 
     line.date == schedule.terms.rent_day(number) and line.due == schedule.rent_on(number)
   }
 
+  claim every line in result.lines {
+    line.paid == payments.paid_in(line.date.year_month(), schedule.terms.rent)
+  }
+
   terms = schedule.terms
   var ledger = Ledger { lines: [], balance: 0 }
   for number in 0..terms.rent_days_through(min(today, terms.last_day else today)) {

@@ -45,6 +45,8 @@ pub fn Schedule.new(terms: Terms, figures: Figures) -> Schedule {
   claim identical(result.terms, terms) and result.reviews.size == terms.reviews.size
   claim every shown in result.reviews { is_sound(terms, shown, figures) }
 
+  claim figures.has(terms.index_month(terms.start)) or result.steps.is_empty()
+
   // Once a review's figure is missing, neither it nor any later review changes the rent.
   claim every entry in terms.reviews {
     figures.has(terms.index_month(entry.date))
@@ -56,6 +58,8 @@ pub fn Schedule.new(terms: Terms, figures: Figures) -> Schedule {
   for at, entry in terms.reviews {
     invariant are_lawful(terms, steps)
     invariant footing.rent == (steps.last()?.rent else terms.rent)
+    invariant figures.has(terms.index_month(terms.start))
+      or (steps.is_empty() and footing.index_month == terms.index_month(terms.start))
     invariant every shown in reviews { is_sound(terms, shown, figures) }
     invariant every later in at..terms.reviews.size {
       date = terms.reviews[later].date
