@@ -84,7 +84,7 @@ fn save_lease(edit leases: List<Lease>, id: LeaseId, checked: CheckedLease, inde
   lease = Lease { id, name: checked.name, tenant: checked.tenant, index, terms: checked.terms }
   at = leases.find_where(it => it.id == id) else return leases.push(lease)
   is_example = leases[at].is_example and leases[at].name == lease.name
-  leases[at] = Lease { ..lease, payments: leases[at].payments, is_example }
+  leases[at] = Lease { ..lease, payments: copy leases[at].payments, is_example }
 }
 
 fn set_notice(edit lease: Lease, review_date: Day, served: Day?) {

@@ -1,5 +1,7 @@
 // The dialog in which a lease is added or edited.
+import calls
 import editing { Draft }
+import form_state
 import icons { Icon }
 import widgets/combobox
 import widgets/dialog
@@ -16,6 +18,9 @@ pub view LeaseForm(saved: LeaseEntry?, on.save: CheckedLease, on.close) {
   var problem = ""
   live title = if saved is none { "Add a lease" } else { "Edit the lease" }
 
+  // Taking an Edit makes the form ask before it overwrites another tab's change.
+  fn save_edit(change: calls.Edit<LeaseEntry>) { save(form_state.typed(change)) }
+
   fn save(entry: LeaseEntry) {
     checked = entry.checked(state.today) catch found {
       @problem = found.message
@@ -27,7 +32,12 @@ pub view LeaseForm(saved: LeaseEntry?, on.save: CheckedLease, on.close) {
   }
 
   <dialog.AlertDialog class="wide-dialog" aria-label={@title} on.close={on.close()}>
-    <form edits={edit @draft} key="lease" on.submit={save(form)} on.input={@problem = ""}>
+    <form
+      edits={edit @draft}
+      key="lease"
+      on.submit={if saved is none { save(form) } else { save_edit(form) }}
+      on.input={@problem = ""}
+    >
       <h2>{@title}</h2>
       <TenancyFields draft={edit @draft}/>
       <ClauseFields draft={edit @draft}/>

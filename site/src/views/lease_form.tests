@@ -123,3 +123,15 @@ test "a tenancy that hasn't begun owes nothing" {
   tab.click("Payments")
   expect tab.is_visible("No rent is due until 1 June 2027.")
 }
+
+test "a notice that's recorded in another tab survives a form that was already open" {
+  editing = open_tab("/?lease=2")
+  editing.click("Edit lease")
+  editing.type("Tenant (optional)", "Tom and Ada")
+  open_tab("/?lease=2").click("Record notice")
+
+  // The first press only points out the other tab's change.
+  editing.click("Save lease")
+  editing.click("Save lease")
+  expect editing.is_visible("Let to Tom and Ada") and editing.is_visible("Scheduled")
+}

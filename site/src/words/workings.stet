@@ -28,7 +28,7 @@ pub fn for_tenant(account: Account, review: Review) -> List<Working> {
 fn index_steps(account: Account, review: Review, sum: Sum) -> List<Working> {
   (base, latest) = (show.figure(sum.base), show.figure(sum.latest))
   precision = account.lease.terms.clause.precision
-  previous = account.schedule.reviews.last_where(it => it.date < review.date)
+  previous: read Review? = account.schedule.reviews.last_where(it => it.date < review.date)
   why = if previous?.outcome is some(:worked(_, :needs_notice | :too_late)) {
     ", as the review before hasn’t taken effect"
   } else {
