@@ -44,3 +44,8 @@ test "a whole year of figures fits a laptop" {
   december = tab.bounding_box(css("th", text: "Dec"))
   expect december.x + december.width < 1240.0
 }
+
+test "clicking and typing at random never breaks the page" {
+  set_time_limit(120s)
+  open_tab(each("/", "/?lease=2", "/?lease=3", "/?index=1")).run_random_steps(80)
+}

@@ -1,0 +1,52 @@
+// Whatever can be entered has to come out as a page, and never as a panic.
+import ./chart/plot { Plot }
+import ./helpers { account_of, april_lease, day, februaries }
+import ./rules/account { Account }
+import ./rules/calendar { NoticePeriod }
+import ./rules/clause { Clause }
+import ./rules/lease { ReviewDate, Terms }
+import ./rules/review { Figures }
+import ./rules/units { Figure, Points, Rent }
+import ./words/letter { Letter }
+import ./words/sentences
+import ./words/workings
+
+fn expect_presentable(shown: Account) {
+  chart = Plot(shown)
+  drawn = chart.rent_path(0, chart.columns.size) + chart.index_path()
+  expect not drawn.lower_ascii().contains("n")  // That would be a NaN or an infinity.
+  for ticks in [chart.rent_ticks(), chart.index_ticks(), chart.year_ticks()] {
+    expect Set.of(ticks.map(it => it.label)).size == ticks.size
+  }
+
+  expect not Letter(shown).as_text().is_empty()
+  for listed in shown.schedule.reviews {
+    expect not sentences.advice(shown, listed).is_empty()
+    expect workings.for_landlord(shown, listed).is_empty() == (listed.sum() is none)
+  }
+}
+
+test "any rent, clause, notice period and figures" (
+  rent: Rent,
+  wording: Clause,
+  notice: NoticePeriod,
+  levels: [Figure; 4],
+) {
+  terms = Terms { ..april_lease(wording, ["2020-04-01", "", "2023-06-30"]), rent, notice }
+  expect_presentable(account_of(terms, februaries(levels.map(it => some(it))), "2023-06-30"))
+}
+
+test "the longest lease that the dates allow" {
+  start = day("1950-01-31")
+  var reviews = List<ReviewDate>(), figures = Figures()
+  for year in 0..=150 {
+    date = calendar.rent_day(start, 12 * year)
+    figures[calendar.months_before(date, 24)] = Points(100 + year)
+    if year > 0 {
+      reviews.push(ReviewDate { date, notice_served: if year < 150 { date } else { none } })
+    }
+  }
+
+  terms = Terms { start, rent: 1000, lag: 24, reviews }
+  expect_presentable(account_of(terms, figures, each("1950-01-01", "2100-12-31")))
+}
