@@ -6,8 +6,9 @@ input, select, label { min-width: 0 }
 .fields > .half { grid-column: span 3 }
 .fields input, .fields select, .review-row input { width: 100% }
 
-.notice { display: grid; grid-template-columns: 4.5rem 1fr; gap: 0.5rem; align-items: end }
-.review-row { display: grid; grid-template-columns: 1fr 1fr auto; gap: 0.5rem; align-items: end }
+.notice { display: grid; grid-template-columns: 4.5rem 1fr; gap: 0.5rem; align-items: start }
+.review-row { display: grid; grid-template-columns: 1fr 1fr auto; gap: 0.5rem; align-items: start }
+.review-row button { margin-top: 1.6rem }
 
 footer p { flex: 1 1 14rem; margin: 0; max-width: none; font-weight: 600 }
 footer p:empty { flex-basis: 0 }

@@ -53,13 +53,13 @@ pub view LeaseForm(saved: LeaseEntry?, on.save: CheckedLease, on.close) {
 
 view TenancyFields(edit draft: Draft<LeaseEntry?>) {
   <div class="fields">
-    <label class="half">"Property" <input value={edit @draft.name} autofocus/></label>
-    <label class="half">"Tenant (optional)" <input value={edit @draft.tenant}/></label>
-    <label class="roomy">
-      "Starting rent (£ a month)" <input inputmode="decimal" value={edit @draft.rent}/>
-    </label>
-    <label>"Start date" <input type="date" value={edit @draft.start}/></label>
-    <label>"Last day (optional)" <input type="date" value={edit @draft.last_day}/></label>
+    <Field label="Property" class="half"><input value={edit @draft.name} autofocus/></Field>
+    <Field label="Tenant (optional)" class="half"><input value={edit @draft.tenant}/></Field>
+    <Field label="Starting rent (£ a month)" class="roomy">
+      <input inputmode="decimal" value={edit @draft.rent}/>
+    </Field>
+    <Field label="Start date"><input type="date" value={edit @draft.start}/></Field>
+    <Field label="Last day (optional)"><input type="date" value={edit @draft.last_day}/></Field>
   </div>
 }
 
@@ -68,8 +68,7 @@ view ClauseFields(edit draft: Draft<LeaseEntry?>) {
 
   <h3>"The rent clause"</h3>
   <div class="fields">
-    <label>
-      "Price index"
+    <Field label="Price index">
       <combobox.Combobox
         text={@draft.index_name.text()}
         options={@own_indexes + usual_indexes.filter(name => not @own_indexes.has(name))}
@@ -78,34 +77,28 @@ view ClauseFields(edit draft: Draft<LeaseEntry?>) {
       >
         view row(name) { {name} }
       </combobox.Combobox>
-    </label>
-    <label>
-      "Index lag (months)"
+    </Field>
+    <Field label="Index lag (months)" hint="With 2, April uses February’s figure.">
       <input inputmode="numeric" value={edit @draft.lag}/>
-      <small>"With 2, April uses February’s figure."</small>
-    </label>
-    <label class="roomy">
-      "Round its change to"
+    </Field>
+    <Field label="Round its change to" hint="Use six if the lease doesn’t say." class="roomy">
       <select value={edit @draft.clause.precision}>
         for choice in Precision.all { <option value={choice.name}>{choice.label}</option> }
       </select>
-      <small>"Use six if the lease doesn’t say."</small>
-    </label>
-    <label>
-      "Minimum rise (%)"
+    </Field>
+    <Field label="Minimum rise (%)" hint="Leave blank if the rent can fall.">
       <input inputmode="decimal" value={edit @draft.clause.floor}/>
-      <small>"Leave blank if the rent can fall."</small>
-    </label>
-    <label>
-      "Maximum rise (%)"
+    </Field>
+    <Field label="Maximum rise (%)" hint="Leave blank if there’s no cap.">
       <input inputmode="decimal" value={edit @draft.clause.cap}/>
-      <small>"Leave blank if there’s no cap."</small>
-    </label>
+    </Field>
     <div class="notice">
-      <label>"Notice" <input inputmode="numeric" value={edit @draft.notice.length}/></label>
-      <select aria-label="Notice is counted in" value={edit @draft.notice.unit}>
-        for unit in Unit.all { <option value={unit.name}>{unit.name}</option> }
-      </select>
+      <Field label="Notice"><input inputmode="numeric" value={edit @draft.notice.length}/></Field>
+      <Field label="Counted in">
+        <select value={edit @draft.notice.unit}>
+          for unit in Unit.all { <option value={unit.name}>{unit.name}</option> }
+        </select>
+      </Field>
     </div>
   </div>
   <label>
@@ -129,10 +122,10 @@ view ReviewFields(edit draft: Draft<LeaseEntry?>) {
   </p>
   for i, _row in @draft.reviews {
     <div class="review-row">
-      <label>"Review {i + 1}" <input type="date" value={edit @draft.reviews[i].date}/></label>
-      <label>
-        "Notice {i + 1} served" <input type="date" value={edit @draft.reviews[i].notice_served}/>
-      </label>
+      <Field label="Review {i + 1}"><input type="date" value={edit @draft.reviews[i].date}/></Field>
+      <Field label="Notice {i + 1} served">
+        <input type="date" value={edit @draft.reviews[i].notice_served}/>
+      </Field>
       <button
         type="button"
         class="ghost icon"
@@ -150,5 +143,16 @@ view ReviewFields(edit draft: Draft<LeaseEntry?>) {
     <button type="button" class="ghost" on.click={@draft.reviews.add().id.set(state.new_id())}>
       "Add one date"
     </button>
+  </div>
+}
+
+// A field's error is put after its label, so the two need a box to share one cell of the grid.
+view Field(label: Str, hint: Str = "", children: view(), ...div) {
+  <div ...>
+    <label>
+      {label}
+      children()
+      if not hint.is_empty() { <small>{hint}</small> }
+    </label>
   </div>
 }

@@ -21,7 +21,7 @@ test "a lease is entered from nothing, and asks for each figure that it needs" {
   tab = begin_lease()
   tab.click("Any excess over the maximum carries forward to the next review")
   tab.type("Notice", "6")
-  tab.type("Notice is counted in", "weeks")
+  tab.type("Counted in", "weeks")
   tab.type("Notice 1 served", "2025-11-04")
   tab.click("Save lease")
   expect tab.texts(css("h1")) == ["Mill Cottage"]
@@ -134,4 +134,12 @@ test "a notice that's recorded in another tab survives a form that was already o
   editing.click("Save lease")
   editing.click("Save lease")
   expect editing.is_visible("Let to Tom and Ada") and editing.is_visible("Scheduled")
+}
+
+test "an error doesn't push the next field out of its place" {
+  tab = open_tab("/")
+  tab.click("Add lease")
+  tab.click("Save lease")
+  expect tab.is_visible("Enter a name.")
+  expect tab.bounding_box("Property").y == tab.bounding_box("Tenant (optional)").y
 }
