@@ -39,6 +39,4 @@ fn is_consistent(leases: [Lease], indexes: [PriceIndex]) -> Bool {
     and leases.all(it => index_ids.has(it.index))
 }
 
-pub fn Portfolio.lease(self, id: LeaseId) -> Lease? { @leases.first_where(it => it.id == id) }
-
 pub fn Portfolio.index(self, id: IndexId) -> PriceIndex? { @indexes.first_where(it => it.id == id) }
