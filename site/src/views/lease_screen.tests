@@ -46,3 +46,16 @@ test "the first payable date moves on when a tab is left open overnight" {
   wait(16h)
   expect tab.texts(css(".stats dd"))[4] == "1 Jun 2027"
 }
+
+test "each review's card gives its old and new rent, and opens to show its own calculation" {
+  tab = open_tab("/?lease=1")
+  expect tab.texts(css(".change")) == [
+    "£1,099.73 → £1,154.71",
+    "£1,047.37 → £1,099.73",
+    "£997.50 → £1,047.37",
+    "£950.00 → £997.50",
+  ]
+  tab.click(css(".date", text: "1 October 2023"))
+  expect tab.texts(css(".review:last-child .answer"))[..7]
+    == ["110.0", "120.1", "9.18%", "5%", "4.18%", "£47.50", "£997.50"]
+}

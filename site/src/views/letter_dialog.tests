@@ -37,3 +37,10 @@ test "a stopped review gets no notice, and its statement says that it isn't fina
     "In all, you have paid exactly the rent due to date. That may change, as a review is still to be settled.",
   ]
 }
+
+test "once notice is recorded, the statement gives the rent that's coming" {
+  tab = open_tab("/?lease=2")
+  tab.click("Record notice")
+  tab.click("Write a statement")
+  expect tab.is_visible("The rent is £1,377.63 a month. From 1 May 2027 it will be £1,436.87.")
+}

@@ -24,3 +24,12 @@ test "the arrow keys and the pointer read out a month" {
   tab.point_at("Month on the chart", 2.0, 50.0)
   expect tab.texts(css(".readout b")) == ["£950.00", "£950.00", "110.0"]
 }
+
+test "the index starts level with the rent, breaks at its missing figure, and has its own axis" {
+  tab = open_tab("/?lease=3")
+  rent = tab.attribute(css("path.rent"), "d") else ""
+  index = tab.attribute(css("path.index"), "d") else ""
+  expect index.cut('L').0 == rent.cut('H').0 and index.bytes.count(it => it == 'M') == 2
+  expect tab.texts(css(".rent-tick")) == ["£720", "£740", "£760", "£780", "£800"]
+  expect tab.texts(css(".index-tick")) == ["125", "130", "135"]
+}
