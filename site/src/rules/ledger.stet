@@ -2,7 +2,6 @@
 import fields
 import time { Date }
 import ./calendar { Day }
-import ./clause { is_within_cap }
 import ./lease { Terms }
 import ./payments { Payments }
 import ./schedule { Schedule }
