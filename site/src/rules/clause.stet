@@ -8,6 +8,9 @@ pub table Precision | label: Str           | step: Int {
   six_places        | "six decimal places" | 1
 }
 
+claim Precision.one_place.step * 1000 == whole and Precision.two_places.step * 10_000 == whole
+claim Precision.six_places.step * 100_000_000 == whole
+
 // With no floor, the rent falls when the index does.
 pub data Clause {
   floor: Limit? = none,
@@ -41,6 +44,55 @@ pub spec fn is_within_cap(before: Pounds, after: Pounds, cap: Limit?) -> Bool {
   }
 }
 
+// The quotient to the nearest whole number, where a half goes away from zero.
+spec fn is_nearest(quotient: Int, dividend: Int, divisor: Int) -> Bool {
+  twice_error = 2 * (quotient * divisor - dividend)
+  if dividend < 0 { -divisor <= twice_error < divisor } else { -divisor < twice_error <= divisor }
+}
+
+// The change is (latest − base) ÷ base, to the lease's number of decimal places.
+spec fn has_index_change(clause: Clause, sum: Sum) -> Bool {
+  step = clause.precision.step
+  sum.change.units % step == 0
+    and is_nearest(
+      sum.change.units / step,
+      (sum.latest.units - sum.base.units) * whole,
+      sum.base.units * step,
+    )
+}
+
+// The rate is the change plus what was brought forward, lifted to the minimum and held to the cap.
+spec fn has_limited_rate(clause: Clause, sum: Sum) -> Bool {
+  wanted = sum.change.units + sum.brought_forward.units
+  lifted = if clause.floor is some(floor) { max(wanted, floor.units * 10_000) } else { wanted }
+  sum.rate.units == if clause.cap is some(cap) { min(lifted, cap.units * 10_000) } else { lifted }
+}
+
+// The rise is to the nearest penny, or a penny less where that would break the cap.
+spec fn has_rounded_rise(clause: Clause, sum: Sum) -> Bool {
+  rise = sum.new_rent.units - sum.old_rent.units
+  exact = sum.old_rent.units * sum.rate.units
+  is_within_cap(sum.old_rent, sum.new_rent, clause.cap)
+    and (is_nearest(rise, exact, whole)
+      or (is_nearest(rise + 1, exact, whole)
+        and clause.cap is some(cap)
+        and (rise + 1) * 10_000 > sum.old_rent.units * cap.units))
+}
+
+// What's carried forward is exactly what the cap held back, and only if the lease says so.
+spec fn has_excess(clause: Clause, sum: Sum) -> Bool {
+  held_back = max(0, sum.change.units + sum.brought_forward.units - sum.rate.units)
+  sum.carried_forward.units == if clause.carries_excess { held_back } else { 0 }
+}
+
+// Given the old rent, the two figures and what was brought forward, only one sum follows a clause.
+pub spec fn follows(clause: Clause, sum: Sum) -> Bool {
+  has_index_change(clause, sum)
+    and has_limited_rate(clause, sum)
+    and has_rounded_rise(clause, sum)
+    and has_excess(clause, sum)
+}
+
 // Returns none if the new rent would be more or less than a Rent can be.
 pub fn Clause.work_out(
   self,
@@ -49,37 +101,32 @@ pub fn Clause.work_out(
   latest: Figure,
   brought_forward: Percent,
 ) -> Sum? {
+  claim if result is some(sum) { follows(self, sum) }
+  claim if result is some(sum) {
+    (sum.old_rent, sum.base, sum.latest, sum.brought_forward)
+      == (old_rent, base, latest, brought_forward)
+  }
+
+  // Nothing is refused that has an answer.
+  claim every sum: Sum {
+    if follows(self, sum)
+        and (sum.old_rent, sum.base, sum.latest, sum.brought_forward)
+          == (old_rent, base, latest, brought_forward) {
+      result == sum
+    }
+  }
+
+  // The tenant never pays more than the cap, or a rise that nothing in the lease asks for.
   claim if result is some(sum) { is_within_cap(old_rent, sum.new_rent, @cap) }
-  claim if result is some(sum) and @floor is not none { sum.new_rent >= old_rent }
-  claim if result is some(sum) {
-    sum.old_rent == old_rent and sum.base == base and sum.latest == latest
+  claim if result is some(sum) and sum.new_rent > old_rent {
+    latest > base or brought_forward > 0 or (@floor else 0) > 0
   }
 
-  // The rate is the one that the index asks for, unless it had to stop at a limit.
-  claim if result is some(sum) {
-    wanted = sum.change.units + brought_forward.units
-    sum.rate.units == wanted
-      or (@cap is some(cap)
-        and sum.rate.units == cap.units * 10_000
-        and (wanted > sum.rate.units or (@floor else 0) > cap))
-      or (@floor is some(floor)
-        and sum.rate.units == floor.units * 10_000
-        and wanted < sum.rate.units)
-  }
-
-  // The new rent is less than a penny from the old rent at that rate.
-  claim if result is some(sum) {
-    -whole < (sum.new_rent.units - old_rent.units) * whole - old_rent.units * sum.rate.units < whole
-  }
-
-  // What's carried forward is exactly what the cap held back, and only if the lease says so.
-  claim if result is some(sum) {
-    sum.carried_forward.units
-      == if @carries_excess {
-        max(0, sum.change.units + brought_forward.units - sum.rate.units)
-      } else {
-        0
-      }
+  // The landlord is never a whole penny short of the minimum, unless the cap is lower still.
+  claim if result is some(sum) and @floor is some(floor) {
+    least = min(floor, @cap else floor)
+    sum.new_rent >= old_rent
+      and (sum.new_rent.units - old_rent.units + 1) * 10_000 > old_rent.units * least.units
   }
 
   change = index_change(base, latest, @precision)

@@ -38,3 +38,14 @@ test "a rent that leaves the range is refused" {
   expect Clause {}.work_out(1_000_000, 1, 100_000, 0) is none
   expect Clause {}.work_out(0.01, 100_000, 1, 0) is none
 }
+
+test "the minimum lifts a small rise or a fall, to the nearest penny" {
+  expect collared.work_out(1000, 100, each(90, 100, 101.99), 0)?.new_rent == 1020
+  expect collared.work_out(1000.20, 100, 100, 0)?.new_rent == 1020.20
+  expect collared.work_out(1000.25, 100, 100, 0)?.new_rent == 1020.26
+}
+
+test "a change that's exactly halfway is rounded away from zero" {
+  expect Clause { precision: :one_place }.work_out(1000, 200, 202.5, 0)?.change == 1.3
+  expect Clause { precision: :one_place }.work_out(1000, 200, 197.5, 0)?.change == -1.3
+}
