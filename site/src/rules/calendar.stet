@@ -4,6 +4,9 @@ import time { Date, YearMonth }
 // A date that someone has entered. The range catches a year that's only half typed.
 pub type Day = Date where 1950 <= it.year <= 2100, "Enter a date from 1950 to 2100."
 
+// A Date stops at the years 0 and 9999. This covers any date that follows from a Day.
+pub spec fn is_far_from_the_ends(date: Date) -> Bool { 100 <= date.year <= 9900 }
+
 pub table Unit | singular: Str {
   months       | "month"
   weeks        | "week"
@@ -33,6 +36,8 @@ pub fn NoticePeriod.end(self, served: Date) -> Date {
 
 // The last day on which a notice can be served and still end by `date`.
 pub fn NoticePeriod.deadline(self, date: Date) -> Date {
+  claim if is_far_from_the_ends(date) { @end(result) <= date < @end(days_after(result, 1)) }
+
   match @unit {
     :months => {
       same_day = date.plus_months(-@length) else out_of_calendar()
@@ -48,6 +53,9 @@ pub fn NoticePeriod.deadline(self, date: Date) -> Date {
 // Rent falls due monthly, on the day of the month that the lease began, or on the last day of a
 // month that's too short. These rent days are numbered from 0.
 pub fn rent_day(start: Day, number: Int) -> Date {
+  claim start.year_month().months_until(result.year_month()) == number
+  claim result.day == min(start.day, result.year_month().last_day().day)
+
   start.plus_months(number) else out_of_calendar()
 }
 
@@ -66,6 +74,8 @@ pub proof fn is_first_rent_day(start: Day, date: Date, number: Int) {
 pub fn days_after(date: Date, count: Int) -> Date { date.plus_days(count) else out_of_calendar() }
 
 pub fn months_before(date: Date, count: Int) -> YearMonth {
+  claim result.months_until(date.year_month()) == count
+
   date.year_month().plus_months(-count) else out_of_calendar()
 }
 

@@ -1,6 +1,6 @@
 // What a lease says, and the dates that follow from it.
 import time { Date, YearMonth }
-import ./calendar { Day, NoticePeriod }
+import ./calendar { Day, NoticePeriod, is_far_from_the_ends }
 import ./clause { Clause }
 import ./units { Rent }
 
@@ -27,21 +27,36 @@ pub fn are_in_order(start: Day, reviews: [ReviewDate]) -> Bool {
   }
 }
 
-pub fn Terms.index_month(self, date: Day) -> YearMonth { calendar.months_before(date, @lag) }
+pub fn Terms.index_month(self, date: Day) -> YearMonth {
+  claim result.months_until(date.year_month()) == @lag
+
+  calendar.months_before(date, @lag)
+}
 
 pub fn Terms.rent_day(self, number: Int) -> Date { calendar.rent_day(@start, number) }
 
 pub fn Terms.first_rent_day_from(self, date: Date) -> Int {
+  claim if is_far_from_the_ends(date) { @is_first_on_or_after(date, result) }
+
   calendar.first_rent_day_from(@start, date)
+}
+
+// Whether `number` is the first rent day on or after `date`, as the calendar shows it.
+pub spec fn Terms.is_first_on_or_after(self, date: Date, number: Int) -> Bool {
+  @rent_day(number - 1) < date <= @rent_day(number)
 }
 
 // The number of the first rent day on which a rise can be charged.
 pub fn Terms.first_rent_day_after_notice(self, review_date: Day, served: Day) -> Int {
+  claim @is_first_on_or_after(max(review_date, @notice.end(served)), result)
+
   max(@first_rent_day_from(review_date), @first_rent_day_from(@notice.end(served)))
 }
 
 // How many rent days there are up to `date`, including that day.
 pub fn Terms.rent_days_through(self, date: Day) -> Int {
+  claim @rent_day(result - 1) <= date < @rent_day(result)
+
   @first_rent_day_from(calendar.days_after(date, 1))
 }
 
