@@ -1,7 +1,7 @@
 // One review: whether it can be worked out, and when its rent starts.
 import time { YearMonth }
 import ./calendar { Day }
-import ./clause { Sum, is_within_cap }
+import ./clause { Sum, follows, is_within_cap }
 import ./lease { ReviewDate, Terms }
 import ./units { Figure, Percent, Rent }
 
@@ -48,6 +48,45 @@ pub spec fn has_had_notice(terms: Terms, entry: ReviewDate, rent_day: Int) -> Bo
   )
 }
 
+// A rise waits for its notice, and any other change starts with the review, if there's still time.
+pub spec fn is_right_start(
+  terms: Terms,
+  entry: ReviewDate,
+  cutoff: Int?,
+  sum: Sum,
+  begins: Start,
+) -> Bool {
+  is_rise = sum.new_rent > sum.old_rent
+  if is_rise and entry.notice_served is none { return begins is :needs_notice }
+  at_review = terms.first_rent_day_from(entry.date)
+  first = if is_rise and entry.notice_served is some(served) {
+    max(at_review, terms.first_rent_day_from(terms.notice.end(served)))
+  } else {
+    at_review
+  }
+
+  if cutoff is some(too_late) and first >= too_late {
+    begins is :too_late
+  } else {
+    begins is :payable(number) and number == first
+  }
+}
+
+// Whether this is the clause's sum for this footing, from the figures entered for its two months.
+pub spec fn is_right_sum(
+  terms: Terms,
+  date: Day,
+  footing: Footing,
+  figures: Figures,
+  sum: Sum,
+) -> Bool {
+  follows(terms.clause, sum)
+    and sum.old_rent == footing.rent
+    and sum.brought_forward == footing.carried
+    and figures.get(footing.index_month) == sum.base
+    and figures.get(terms.index_month(date)) == sum.latest
+}
+
 pub fn work_out(
   terms: Terms,
   entry: ReviewDate,
@@ -66,6 +105,25 @@ pub fn work_out(
 
   claim if result is :worked(sum, :payable(first)) and sum.is_rise() {
     has_had_notice(terms, entry, first)
+  }
+
+  claim result is not :waiting
+  claim if result is :worked(sum, begins) {
+    is_right_sum(terms, entry.date, footing, figures, sum)
+      and is_right_start(terms, entry, cutoff, sum, begins)
+  }
+
+  claim if result is :out_of_range {
+    every sum: Sum { not is_right_sum(terms, entry.date, footing, figures, sum) }
+  }
+
+  // The landlord is asked for just the figures that are missing.
+  claim if result is :missing(months) {
+    every month: YearMonth {
+      months.has(month)
+        == ((month == footing.index_month or month == terms.index_month(entry.date))
+          and not figures.has(month))
+    }
   }
 
   index_month = terms.index_month(entry.date)

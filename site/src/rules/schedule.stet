@@ -1,7 +1,7 @@
 // A lease's reviews in turn, and the steps that they make in its rent.
-import ./clause { is_within_cap }
+import ./clause { Sum, follows, is_within_cap }
 import ./lease { ReviewDate, Terms }
-import ./review { Figures, Footing, Outcome, Review, has_had_notice }
+import ./review { Figures, Footing, Outcome, Review, has_had_notice, is_right_start, is_right_sum }
 import ./units { Rent }
 
 // From the rent day numbered `from`, the rent is `rent`.
@@ -13,6 +13,77 @@ pub type Schedule {
   pub readonly steps: List<Step>,
 }
   claim are_lawful(@terms, @steps)
+  claim @reviews.size == @terms.reviews.size and are_in_turn(@terms, @reviews)
+  // The rent changes for each review that takes effect, to the rent in its sum, and for nothing
+  // else.
+  claim @steps == @reviews.filter_map(step_of)
+
+spec fn entry_of(shown: Review) -> ReviewDate {
+  ReviewDate { date: shown.date, notice_served: shown.notice_served }
+}
+
+spec fn step_of(shown: Review) -> Step? {
+  :worked(sum, :payable(from)) = shown.outcome else return none
+  Step { from, rent: sum.new_rent, cause: entry_of(shown) }
+}
+
+// What the last of these reviews to take effect left behind, or else what the lease began with.
+spec fn footing_after(terms: Terms, reviews: [Review]) -> Footing {
+  last = reviews.last()
+    else return Footing { rent: terms.rent, index_month: terms.index_month(terms.start) }
+  :worked(sum, :payable(_)) =
+    last.outcome else return footing_after(terms, reviews[..reviews.size - 1])
+  Footing { rent: sum.new_rent, index_month: last.index_month, carried: sum.carried_forward }
+}
+
+// A rent can't start once the next review has come, or the tenancy has ended.
+spec fn is_right_cutoff(terms: Terms, at: Int, cutoff: Int?) -> Bool {
+  match (terms.reviews.get(at + 1), terms.last_day) {
+    (none, none) => cutoff is none
+    (some(next), none) => cutoff == terms.first_rent_day_from(next.date)
+    (none, some(last)) => cutoff == terms.rent_days_through(last)
+    (some(next), some(last)) =>
+      cutoff == min(terms.first_rent_day_from(next.date), terms.rent_days_through(last))
+  }
+}
+
+// Whether `shown` is the lease's next review, and builds on the earlier ones.
+spec fn comes_next(terms: Terms, earlier: [Review], shown: Review) -> Bool {
+  footing = footing_after(terms, earlier)
+  terms.reviews.get(earlier.size) == entry_of(shown)
+    and shown.base_month == footing.index_month
+    and shown.index_month == terms.index_month(shown.date)
+    and is_right_cutoff(terms, earlier.size, shown.cutoff)
+    and (shown.outcome is :waiting) == earlier.any(it => it.outcome is not :worked(_, _))
+    and if shown.outcome is :worked(sum, start) {
+      follows(terms.clause, sum)
+        and sum.old_rent == footing.rent
+        and sum.brought_forward == footing.carried
+        and is_right_start(terms, entry_of(shown), shown.cutoff, sum, start)
+    } else {
+      true
+    }
+}
+
+spec fn are_in_turn(terms: Terms, reviews: [Review]) -> Bool {
+  every at in 0..reviews.size { comes_next(terms, reviews[..at], reviews[at]) }
+}
+
+// A review only stops if one of its own two figures is missing, or its new rent is out of range.
+spec fn has_reason_to_stop(
+  terms: Terms,
+  footing: Footing,
+  shown: Review,
+  figures: Figures,
+) -> Bool {
+  match shown.outcome {
+    :missing(_) => not figures.has(shown.base_month) or not figures.has(shown.index_month)
+    :out_of_range => figures.has(shown.base_month)
+      and figures.has(shown.index_month)
+      and every sum: Sum { not is_right_sum(terms, shown.date, footing, figures, sum) }
+    :worked(_, _) | :waiting => true
+  }
+}
 
 // Each step comes after the one before and keeps to the cap, and a rise has had its notice.
 spec fn are_lawful(terms: Terms, steps: [Step]) -> Bool {
@@ -44,6 +115,9 @@ spec fn is_sound(terms: Terms, shown: Review, figures: Figures) -> Bool {
 pub fn Schedule.new(terms: Terms, figures: Figures) -> Schedule {
   claim identical(result.terms, terms) and result.reviews.size == terms.reviews.size
   claim every shown in result.reviews { is_sound(terms, shown, figures) }
+  claim every at, shown in result.reviews {
+    has_reason_to_stop(terms, footing_after(terms, result.reviews[..at]), shown, figures)
+  }
 
   claim figures.has(terms.index_month(terms.start)) or result.steps.is_empty()
 
@@ -57,6 +131,14 @@ pub fn Schedule.new(terms: Terms, figures: Figures) -> Schedule {
   var reviews = List<Review>(), steps = List<Step>(), has_stopped = false
   for at, entry in terms.reviews {
     invariant are_lawful(terms, steps)
+    invariant reviews.size == at and are_in_turn(terms, reviews)
+    invariant steps == reviews.filter_map(step_of)
+    invariant footing == footing_after(terms, reviews)
+    invariant has_stopped == reviews.any(it => it.outcome is not :worked(_, _))
+    invariant every done, shown in reviews {
+      has_reason_to_stop(terms, footing_after(terms, reviews[..done]), shown, figures)
+    }
+
     invariant footing.rent == (steps.last()?.rent else terms.rent)
     invariant figures.has(terms.index_month(terms.start))
       or (steps.is_empty() and footing.index_month == terms.index_month(terms.start))
@@ -105,6 +187,8 @@ pub fn Schedule.new(terms: Terms, figures: Figures) -> Schedule {
 }
 
 fn cutoff_for(terms: Terms, at: Size) -> Int? {
+  claim is_right_cutoff(terms, at, result)
+
   after_tenancy = terms.last_day.map(last => terms.rent_days_through(last))
   next = terms.reviews.get(at + 1) else return after_tenancy
   next_review = terms.first_rent_day_from(next.date)
