@@ -218,3 +218,109 @@ pub proof fn no_month_overcharges(schedule: Schedule, number: Int) {
     }
   }
 }
+
+proof fn footing_is_last_step(terms: Terms, reviews: [Review]) {
+  claim footing_after(terms, reviews).rent
+    == (reviews.filter_map(step_of).last()?.rent else terms.rent)
+
+  if reviews.size > 0 { footing_is_last_step(terms, reviews[..reviews.size - 1]) }
+}
+
+proof fn step_is_charged(schedule: Schedule, at: Int) {
+  require 0 <= at < schedule.steps.size
+
+  spec steps = schedule.steps
+  claim schedule.rent_on(steps[at].from) == steps[at].rent
+  claim schedule.rent_on(steps[at].from - 1)
+    == if at == 0 { schedule.terms.rent } else { steps[at - 1].rent }
+}
+
+// A review that takes effect moves the rent, on that day, from its sum's old rent to its new one.
+proof fn sum_is_charged(schedule: Schedule, at: Int) {
+  require 0 <= at < schedule.reviews.size
+
+  spec reviews = schedule.reviews
+  claim if reviews[at].outcome is :worked(sum, :payable(first)) {
+    first > 0
+      and schedule.rent_on(first - 1) == sum.old_rent
+      and schedule.rent_on(first) == sum.new_rent
+  }
+
+  if step_of(reviews[at]) is some(step) {
+    earlier = reviews[..at].filter_map(step_of)
+    prove reviews == reviews[..at] + [reviews[at]] + reviews[at + 1..]
+    prove schedule.steps == earlier + [step] + reviews[at + 1..].filter_map(step_of)
+    prove comes_next(schedule.terms, reviews[..at], reviews[at])
+    footing_is_last_step(schedule.terms, reviews[..at])
+    step_is_charged(schedule, earlier.size)
+  }
+}
+
+spec fn starts_on(shown: Review, number: Int) -> Bool {
+  shown.outcome is :worked(_, :payable(first)) and first == number
+}
+
+// What's charged is what's written out: the rent changes on a day only if a review's rent starts
+// then, and it changes as that review's sum says.
+pub proof fn every_change_is_written_out(schedule: Schedule, number: Int) {
+  require number >= 1
+
+  spec last_month = schedule.rent_on(number - 1)
+  spec this_month = schedule.rent_on(number)
+
+  claim this_month == last_month or schedule.reviews.any(it => starts_on(it, number))
+  claim every at, shown in schedule.reviews {
+    if starts_on(shown, number) and shown.sum() is some(sum) {
+      last_month == sum.old_rent and this_month == sum.new_rent
+    }
+  } by {
+    sum_is_charged(schedule, at)
+  }
+
+  if schedule.steps.first_where(it => it.from == number) is some(step) {
+    prove any shown in schedule.reviews { step_of(shown) == step }
+  } else {
+    prove this_month == last_month
+  }
+}
+
+// This is the landlord's harm, of a rise that was due and isn't charged.
+pub proof fn no_due_rise_is_lost(schedule: Schedule, at: Int, number: Int) {
+  require 0 <= at < schedule.reviews.size and 1 <= number <= 2_000
+
+  spec terms = schedule.terms
+  spec entry = terms.reviews[at]
+  spec day = terms.rent_day(number)
+
+  claim if schedule.reviews[at].sum() is some(sum)
+      and sum.new_rent > sum.old_rent
+      and entry.notice_served is some(served)
+      and terms.is_first_on_or_after(max(entry.date, terms.notice.end(served)), number)
+      and day <= (terms.last_day else day)
+      and (at + 1 == terms.reviews.size or day < terms.reviews[at + 1].date) {
+    schedule.rent_on(number - 1) == sum.old_rent and schedule.rent_on(number) == sum.new_rent
+  }
+
+  shown = schedule.reviews[at]
+  prove comes_next(terms, schedule.reviews[..at], shown)
+  sum_is_charged(schedule, at)
+  if shown.outcome is :worked(sum, start)
+      and sum.new_rent > sum.old_rent
+      and entry.notice_served is some(served) {
+    prove entry_of(shown) == entry
+    prove is_right_start(terms, entry, shown.cutoff, sum, start)
+    if terms.is_first_on_or_after(max(entry.date, terms.notice.end(served)), number) {
+      prove number == max(
+        terms.first_rent_day_from(entry.date),
+        terms.first_rent_day_from(terms.notice.end(served)),
+      )
+      prove if terms.last_day is some(last) and day <= last {
+        number < terms.rent_days_through(last)
+      }
+
+      prove if terms.reviews.get(at + 1) is some(next) and day < next.date {
+        number < terms.first_rent_day_from(next.date)
+      }
+    }
+  }
+}
