@@ -20,6 +20,13 @@ pub type Ledger { pub readonly lines: List<Line>, pub readonly balance: Pounds }
 
 // Has a line for each rent day up to today, or to the end of the tenancy if that came first.
 pub fn Ledger.new(schedule: Schedule, payments: Payments, today: Day) -> Ledger {
+  // No month is left out, and none is added. No date that can be entered is 2,000 months in.
+  claim result.lines.size <= 2_000
+  claim every number in 0..2_000 {
+    date = schedule.terms.rent_day(number)
+    (number < result.lines.size) == (date <= today and date <= (schedule.terms.last_day else date))
+  }
+
   claim every number, line in result.lines {
     line.date == schedule.terms.rent_day(number) and line.due == schedule.rent_on(number)
   }
@@ -44,6 +51,14 @@ fn Ledger.add(edit self, date: Date, due: Rent, paid: Payment) {
   @lines.push(Line { date, due, paid, difference, balance: @balance })
 }
 
-pub fn Ledger.total_due(self) -> Pounds { @lines.sum(line => line.due) }
+pub fn Ledger.total_due(self) -> Pounds {
+  claim result.units == @lines.sum(line => line.due.units)
 
-pub fn Ledger.total_paid(self) -> Pounds { @lines.sum(line => line.paid) }
+  @lines.sum(line => line.due)
+}
+
+pub fn Ledger.total_paid(self) -> Pounds {
+  claim result.units == @lines.sum(line => line.due.units) - @balance.units
+
+  @lines.sum(line => line.paid)
+}

@@ -11,15 +11,32 @@ pub data Payments {
 }
 
 pub fn Payments.regular_in(self, month: YearMonth, starting_rent: Rent) -> Payment {
+  claim if every from, _ in @regular { from > month } { result == starting_rent }
+  claim every from, amount in @regular {
+    is_latest = from <= month and every other, _ in @regular { other <= from or other > month }
+    if is_latest { result == amount }
+  }
+
   changed = @regular.keys().filter(from => from <= month).max() else return starting_rent
   @regular.get(changed) else panic("that month is one of the keys")
 }
 
 pub fn Payments.paid_in(self, month: YearMonth, starting_rent: Rent) -> Payment {
+  claim if @one_off.get(month) is some(paid) {
+    result == paid
+  } else {
+    result == @regular_in(month, starting_rent)
+  }
+
   @one_off.get(month) else @regular_in(month, starting_rent)
 }
 
 pub fn Payments.set_regular(edit self, from: YearMonth, amount: Payment?) {
+  claim @regular.get(from) == amount and identical(@one_off, old @one_off)
+  claim every other: YearMonth {
+    other == from or @regular.get(other) == (old @regular).get(other)
+  }
+
   if amount is some(paid) { @regular[from] = paid } else { _ = @regular.swap_remove(from) }
 }
 
