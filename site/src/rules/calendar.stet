@@ -34,6 +34,12 @@ pub fn NoticePeriod.end(self, served: Date) -> Date {
   ended else out_of_calendar()
 }
 
+// Serving a notice later never makes it end sooner.
+pub proof fn later_notice_ends_later(notice: NoticePeriod, earlier: Date, later: Date) {
+  require is_far_from_the_ends(earlier) and is_far_from_the_ends(later)
+  claim if earlier <= later { notice.end(earlier) <= notice.end(later) }
+}
+
 // The last day on which a notice can be served and still end by `date`.
 pub fn NoticePeriod.deadline(self, date: Date) -> Date {
   claim if is_far_from_the_ends(date) { @end(result) <= date < @end(days_after(result, 1)) }
@@ -48,6 +54,17 @@ pub fn NoticePeriod.deadline(self, date: Date) -> Date {
     :weeks => days_after(date, -7 * @length)
     :days => days_after(date, -@length)
   }
+}
+
+// Any notice that's served by the deadline is in time, and no other is.
+pub proof fn is_deadline(notice: NoticePeriod, date: Date, served: Day) {
+  require 1000 <= date.year <= 9000
+  claim (served <= notice.deadline(date)) == (notice.end(served) <= date)
+
+  deadline = notice.deadline(date)
+  prove 900 <= deadline.year <= 9000
+  later_notice_ends_later(notice, served, deadline)
+  later_notice_ends_later(notice, days_after(deadline, 1), served)
 }
 
 // Rent falls due monthly, on the day of the month that the lease began, or on the last day of a

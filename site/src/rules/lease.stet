@@ -53,6 +53,28 @@ pub fn Terms.first_rent_day_after_notice(self, review_date: Day, served: Day) ->
   max(@first_rent_day_from(review_date), @first_rent_day_from(@notice.end(served)))
 }
 
+// The date that a notice would give today holds if it's served by its deadline, and not after.
+pub proof fn notice_date_holds(terms: Terms, review_date: Day, today: Day, served: Day) {
+  spec first = terms.first_rent_day_after_notice(review_date, today)
+  spec serve_by = terms.notice.deadline(terms.rent_day(first))
+
+  claim today <= serve_by
+  claim if today <= served {
+    (terms.first_rent_day_after_notice(review_date, served) == first) == (served <= serve_by)
+  }
+
+  prove 1950 <= terms.notice.end(today).year <= 2140
+  prove 1950 <= terms.notice.end(served).year <= 2140
+  prove -2_000 <= first <= 3_000
+  date = terms.rent_day(first)
+  prove 1700 <= date.year <= 2400
+  calendar.is_deadline(terms.notice, date, today)
+  calendar.is_deadline(terms.notice, date, served)
+  calendar.later_notice_ends_later(terms.notice, today, served)
+  prove (terms.notice.end(served) <= date)
+    == (terms.first_rent_day_from(terms.notice.end(served)) <= first)
+}
+
 // How many rent days there are up to `date`, including that day.
 pub fn Terms.rent_days_through(self, date: Day) -> Int {
   claim @rent_day(result - 1) <= date < @rent_day(result)

@@ -18,7 +18,39 @@ pub type Standing =
   // The review is still to come, and its figure can't have been published yet.
   | upcoming
 
+// The rise would start on the first rent day by which its review has come and a notice that's
+// served today has run out. It has lapsed if that's too late, and is missed if that isn't the
+// review's own.
+spec fn is_right_if_served(review: Review, terms: Terms, today: Day, stands: Standing) -> Bool {
+  on_time = terms.first_rent_day_from(review.date)
+  first = max(on_time, terms.first_rent_day_from(terms.notice.end(today)))
+  if review.cutoff is some(too_late) and first >= too_late { return stands is :lapsed }
+  :notice_due(serve_by, date) | :missed(serve_by, date) = stands else return false
+  date == terms.rent_day(first)
+    and serve_by == terms.notice.deadline(date)
+    and (stands is :missed(_, _)) == (first > on_time)
+}
+
 pub fn of(review: Review, terms: Terms, today: Day) -> Standing {
+  claim match review.outcome {
+    :worked(_, :payable(first)) => match result {
+      :in_force(date) => date == terms.rent_day(first) and date <= today
+      :starting(date) => date == terms.rent_day(first) and date > today
+      else => false
+    }
+    :worked(_, :needs_notice) => is_right_if_served(review, terms, today, result)
+    :worked(_, :too_late) => result is :lapsed
+    // A review whose date has come is never passed off as still to come.
+    :missing(_) | :out_of_range =>
+      result is :stopped or (result is :upcoming and review.date > today)
+    :waiting => result is :waiting or (result is :upcoming and review.date > today)
+  }
+
+  // The tenant is never told a date that's before the review, or before a notice could run out.
+  claim if result is :notice_due(serve_by, date) | :missed(serve_by, date) {
+    date >= review.date and date >= terms.notice.end(today) and date >= terms.notice.end(serve_by)
+  }
+
   match review.outcome {
     :worked(_, :payable(first)) => {
       date = terms.rent_day(first)
