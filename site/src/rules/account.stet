@@ -1,6 +1,7 @@
 // One lease with everything worked out for it, as of today. The views draw from this.
 import time { Date, YearMonth }
 import ./calendar { Day }
+import ./clause { is_within_cap }
 import ./ledger { Ledger }
 import ./portfolio { Lease, Portfolio, PriceIndex }
 import ./review { Review }
@@ -8,14 +9,36 @@ import ./schedule { Schedule }
 import ./standing { Standing }
 import ./units { Pounds, Rent }
 
-pub data Account { lease: Lease, index: PriceIndex, today: Day, schedule: Schedule, ledger: Ledger }
+pub type Account {
+  pub readonly lease: Lease,
+  pub readonly index: PriceIndex,
+  pub readonly today: Day,
+  pub readonly schedule: Schedule,
+  pub readonly ledger: Ledger,
+}
+  // So what's proved of a schedule and a ledger is about this lease's terms, figures and payments.
+  claim Schedule(@lease.terms, @index.figures) returns _
+    and identical(@schedule, Schedule(@lease.terms, @index.figures))
+  claim identical(@schedule.terms, @lease.terms)
+  claim Ledger(@schedule, @lease.payments, @today) returns _
+    and identical(@ledger, Ledger(@schedule, @lease.payments, @today))
 
 pub fn Account.new(lease: Lease, index: PriceIndex, today: Day) -> Account {
+  claim identical(result.lease, lease) and identical(result.index, index) and result.today == today
+
   schedule = Schedule(lease.terms, index.figures)
   Account { lease, index, today, schedule, ledger: Ledger(schedule, lease.payments, today) }
 }
 
 pub fn all_in(portfolio: Portfolio, today: Day) -> List<Account> {
+  claim result.size == portfolio.leases.size
+  claim every at, shown in result {
+    identical(shown.lease, portfolio.leases[at])
+      and shown.today == today
+      and shown.index.id == shown.lease.index
+      and portfolio.indexes.any(it => identical(it, shown.index))
+  }
+
   portfolio.leases.map(lease => {
     Account(lease, portfolio.index(lease.index) else panic("every lease has an index"), today)
   })
@@ -25,7 +48,11 @@ pub fn Account.standing(self, review: Review) -> Standing {
   standing.of(review, @lease.terms, @today)
 }
 
-pub fn Account.rent_now(self) -> Rent { @ledger.lines.last()?.due else @lease.terms.rent }
+pub fn Account.rent_now(self) -> Rent {
+  claim result == @schedule.rent_on(max(0, @ledger.lines.size - 1))
+
+  @ledger.lines.last()?.due else @lease.terms.rent
+}
 
 pub fn Account.is_running(self) -> Bool {
   @lease.terms.start <= @today and not @lease.terms.has_ended(@today)
@@ -34,12 +61,30 @@ pub fn Account.is_running(self) -> Bool {
 // The next change of rent that has been worked out, and hasn't started yet.
 pub data NewRent { rent: Rent, first_payable: Date, standing: Standing }
 
+spec fn Account.is_still_to_start(self, review: Review) -> Bool {
+  review.sum() is some(sum)
+    and sum.new_rent != sum.old_rent
+    and @standing(review) is :starting(_) | :notice_due(_, _) | :missed(_, _)
+}
+
 pub fn Account.new_rent(self) -> NewRent? {
+  claim match @schedule.reviews.first_where(it => @is_still_to_start(it)) {
+    none => result is none
+    some(review) => result is some(next)
+      and review.sum()?.new_rent == next.rent
+      and @standing(review) == next.standing
+      and next.standing is :starting(date) | :notice_due(_, date) | :missed(_, date)
+      and next.first_payable == date
+  }
+
   for review in @schedule.reviews {
     sum = review.sum() else continue
-    first_payable = @standing(review).first_payable() else continue
-    if first_payable > @today and sum.new_rent != sum.old_rent {
-      return NewRent { rent: sum.new_rent, first_payable, standing: @standing(review) }
+    stands = @standing(review)
+    first_payable = stands.first_payable() else continue
+
+    // With no notice period, a rise that hasn't started may be first payable today.
+    if stands is not :in_force(_) and sum.new_rent != sum.old_rent {
+      return NewRent { rent: sum.new_rent, first_payable, standing: stands }
     }
   }
 
@@ -48,6 +93,19 @@ pub fn Account.new_rent(self) -> NewRent? {
 
 // While a review is stopped the old rent carries on, but what's due since its date may yet change.
 pub fn Account.is_provisional(self, date: Date) -> Bool {
+  // A month's rent is never called settled if it follows a review whose figure is missing.
+  claim every entry in @lease.terms.reviews {
+    result or date < entry.date or @index.figures.has(@lease.terms.index_month(entry.date))
+  }
+
+  prove every at, entry in @lease.terms.reviews {
+    shown = @schedule.reviews[at]
+    shown.date == entry.date
+      and (shown.sum() is none or @index.figures.has(@lease.terms.index_month(entry.date)))
+  } by {
+    schedule.review_is_the_leases(@schedule, at)
+  }
+
   @schedule.reviews.any(review => review.date <= date and review.sum() is none)
 }
 
@@ -64,8 +122,26 @@ pub fn Account.has_run_out_of_reviews(self) -> Bool {
   @lease.terms.last_day is none and @lease.terms.reviews.all(it => it.date <= @today)
 }
 
+// The review that the letter to the tenant gives notice of.
 pub fn Account.awaiting_notice(self) -> Review? {
-  @schedule.reviews.first_where(it => @standing(it).needs_notice())
+  spec terms = @lease.terms
+
+  claim (result is none)
+    == @schedule.reviews.all(it => @standing(it) is not :notice_due(_, _) | :missed(_, _))
+  claim if result is some(review) {
+    @schedule.reviews.has(review)
+      and review.notice_served is none
+      and review.sum() is some(sum)
+      and sum.new_rent > sum.old_rent
+      and is_within_cap(sum.old_rent, sum.new_rent, terms.clause.cap)
+      and @standing(review).first_payable() is some(date)
+      and date >= review.date
+      and date >= terms.notice.end(@today)
+  }
+
+  found = try @schedule.reviews.find_where(it => @standing(it).needs_notice())
+  proof schedule.review_is_the_leases(@schedule, found)
+  @schedule.reviews[found]
 }
 
 // The months whose figures this lease needs by now.
@@ -80,6 +156,7 @@ pub data Totals { rent: Pounds, underpaid: Pounds, overpaid: Pounds }
 pub fn totals(accounts: [Account]) -> Totals {
   claim result.underpaid.units - result.overpaid.units
     == accounts.sum(it => it.ledger.balance.units)
+  claim result.underpaid.units == accounts.sum(it => max(0, it.ledger.balance.units))
 
   var total = Totals { rent: 0, underpaid: 0, overpaid: 0 }
   for account in accounts {

@@ -1,4 +1,5 @@
-import ../helpers { account_of, april_lease, day }
+import ../helpers { account_of, april_lease, day, februaries }
+import ./calendar { NoticePeriod }
 import ./clause { Clause }
 import ./examples
 import ./lease { Terms }
@@ -17,4 +18,11 @@ test "the total rent leaves out a lease that has ended or hasn't begun" {
   days = ["2020-03-31", "2020-04-01", "2021-03-31", "2021-04-01"]
   expect days.map(today => "{totals([account_of(terms, Map(), today)]).rent}")
     == ["0.00", "1000.00", "1000.00", "0.00"]
+}
+
+test "with no notice period, a missed rise is offered on a rent day too" {
+  terms = Terms { ..april_lease(Clause {}, [""]), notice: NoticePeriod { length: 0 } }
+  shown = account_of(terms, februaries([100, 104]), "2021-06-01")
+  expect shown.rent_now() == 1000
+  expect shown.new_rent()?.rent == 1040 and shown.new_rent()?.first_payable == day("2021-06-01")
 }

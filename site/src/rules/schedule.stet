@@ -256,6 +256,22 @@ proof fn sum_is_charged(schedule: Schedule, at: Int) {
   }
 }
 
+// Each review is the lease's own, and only waits for notice if it's a lawful rise that has had
+// none.
+pub proof fn review_is_the_leases(schedule: Schedule, at: Int) {
+  require 0 <= at < schedule.reviews.size
+
+  spec shown = schedule.reviews[at]
+  claim shown.date == schedule.terms.reviews[at].date
+  claim if shown.outcome is :worked(sum, :needs_notice) {
+    shown.notice_served is none
+      and sum.new_rent > sum.old_rent
+      and is_within_cap(sum.old_rent, sum.new_rent, schedule.terms.clause.cap)
+  }
+
+  prove comes_next(schedule.terms, schedule.reviews[..at], shown)
+}
+
 spec fn starts_on(shown: Review, number: Int) -> Bool {
   shown.outcome is :worked(_, :payable(first)) and first == number
 }
