@@ -113,6 +113,67 @@ pub fn walk(case: Case) -> Walk {
   walked
 }
 
+pub data Offer { started: Started, serve_by: Date }
+
+// What the page should say today.
+pub data Outlook {
+  months: List<Month>,
+  rent: Int,
+  balance: Int,
+  is_provisional: Bool,
+  stopped_at: Date?,
+  started: List<Started>,
+  scheduled: Started?,
+  offer: Offer?,
+}
+
+pub fn outlook(case: Case) -> Outlook {
+  walked = walk(case)
+  months = walked.months.filter(it => it.date <= case.today)
+  Outlook {
+    months,
+    rent: months.last()?.due else case.lease.terms.rent.units,
+    balance: months.sum(it => it.due - it.paid),
+    is_provisional: walked.stopped_at is some(stopped) and months.any(it => it.date >= stopped),
+    stopped_at: walked.stopped_at,
+    started: walked.started,
+    scheduled: walked.started.first_where(
+      it => it.on > case.today and it.proposal.new_rent != it.proposal.old_rent
+    ),
+    offer: first_offer(case),
+  }
+}
+
+// Serves each notice that's missing today, and walks the tenancy again to see if a rise follows.
+fn first_offer(case: Case) -> Offer? {
+  for at, entry in case.lease.terms.reviews {
+    if entry.notice_served is not none { continue }
+    var supposed = copy case
+    supposed.lease.terms.reviews[at].notice_served = case.today
+    started =
+      walk(supposed).started.first_where(it => it.proposal.review == entry.date) else continue
+    if started.proposal.new_rent <= started.proposal.old_rent { continue }
+    var serve_by = case.today
+    while has_run_out(case.lease.terms.notice, after(serve_by, 1), started.on) {
+      serve_by = after(serve_by, 1)
+    }
+
+    return Offer { started, serve_by }
+  }
+
+  none
+}
+
+// Of a scheduled change and an offered rise, the headlines give the one whose review comes first.
+pub fn Outlook.next_change(self) -> Started? {
+  offered = @offer?.started else return @scheduled
+  if @scheduled is some(other) and other.proposal.review < offered.proposal.review {
+    other
+  } else {
+    offered
+  }
+}
+
 test "the ledger agrees with a day-by-day model" (seed: u32) {
   case = drawn.on_any_day(seed)
   schedule = case.account().schedule
@@ -124,4 +185,40 @@ test "the ledger agrees with a day-by-day model" (seed: u32) {
       == expected
     expect ledger.balance.units == expected.sum(it => it.due - it.paid)
   }
+}
+
+test "the rent now, the new rent and its dates agree with the model" (seed: u32) {
+  case = drawn.on_any_day(seed)
+  (shown, expected) = (case.account(), outlook(case))
+  expect shown.rent_now().units == expected.rent
+  expect shown.is_balance_provisional() == expected.is_provisional
+  expect shown.new_rent().map(it => (it.rent.units, it.first_payable))
+    == expected.next_change().map(it => (it.proposal.new_rent, it.on))
+  expect shown.awaiting_notice()?.date == expected.offer?.started.proposal.review
+  if shown.awaiting_notice() is some(review) and expected.offer is some(offer) {
+    is_on_time = not walk(case).months.any(it => review.date <= it.date < offer.started.on)
+    expect shown.standing(review)
+      == if is_on_time {
+        :notice_due(offer.serve_by, offer.started.on)
+      } else {
+        :missed(offer.serve_by, offer.started.on)
+      }
+  }
+}
+
+// A comparison shows nothing about a case that's never drawn.
+test "the drawn leases reach each kind of outcome" {
+  cases = List.filled_by(300, seed => drawn.on_any_day(u32(seed)))
+  outlooks = cases.map(outlook)
+  proposals = outlooks.flat_map(it => it.started.map(each => each.proposal))
+  expect outlooks.count(it => it.offer is not none) >= 30
+  expect outlooks.count(it => it.scheduled is not none) >= 30
+  expect outlooks.count(it => it.is_provisional) >= 10
+  expect outlooks.count(it => it.balance > 0) >= 30 and outlooks.count(it => it.balance < 0) >= 30
+  expect outlooks.any(it => it.months.is_empty())
+  expect cases.any(it => it.lease.terms.has_ended(it.today))
+  expect cases.any(it => outlook(it).offer?.started.on == it.today)
+  expect proposals.count(it => it.carried > 0) >= 30
+  expect proposals.count(it => it.rate > it.change) >= 30
+  expect proposals.count(it => it.new_rent < it.old_rent) >= 10
 }

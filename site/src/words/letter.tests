@@ -1,0 +1,107 @@
+// Each amount and date that a tenant is sent, against the day-by-day model.
+import ../rules/drawn { Case, after }
+import ../rules/model { Outlook, Started }
+import ../rules/units { Percent, Points, Pounds }
+
+fn money(pence: Int) -> Text { show.money(Pounds.units(pence)) }
+
+fn expected_news(case: Case, expected: Outlook) -> Text {
+  if expected.offer is some(offer) {
+    rise = offer.started.proposal
+    return "Following the review of {show.date(rise.review)}, I’m giving you notice that the rent "
+      + "will rise from {money(rise.old_rent)} to {money(rise.new_rent)} a month. The new rent is "
+      + "first payable on {show.date(offer.started.on)}."
+  }
+
+  has_ended = case.lease.terms.last_day is some(last) and last < case.today
+  now = "The {if has_ended { "final rent was" } else { "rent is" }} {money(expected.rent)} a month."
+  next = expected.scheduled else return now
+  "{now} From {show.date(next.on)} it will be {money(next.proposal.new_rent)}."
+}
+
+fn expected_balance(expected: Outlook) -> Text {
+  comparison = if expected.balance > 0 {
+    "{money(expected.balance)} less than"
+  } else if expected.balance < 0 {
+    "{money(-expected.balance)} more than"
+  } else {
+    "exactly"
+  }
+
+  sentence = "In all, you have paid {comparison} the rent due to date."
+  if not expected.is_provisional { return sentence }
+  "{sentence} That may change, as a review is still to be settled."
+}
+
+test "a letter's rents, dates and balance agree with the model" (seed: u32) {
+  case = drawn.on_any_day(seed)
+  (written, expected) = (Letter(case.account()), model.outlook(case))
+  expect written.subject.starts_with("Notice") == (expected.offer is not none)
+  expect written.paragraphs[0] == show.date(case.today)
+  expect written.paragraphs[3..5] == [expected_news(case, expected), expected_balance(expected)]
+}
+
+fn expect_written_out(enclosure: Enclosure, case: Case, started: Started) {
+  sum = started.proposal
+  answers = Map.of(enclosure.steps, it => (it.label, it.answer))
+  expect enclosure.heading == "The review of {show.date(sum.review)}"
+  expect answers.get("Base figure") == show.figure(Points.units(sum.base))
+  expect answers.get("Review figure") == show.figure(Points.units(sum.latest))
+  expect answers.get("Index change") == show.percent(Percent.units(sum.change))
+  expect answers.get("Rate applied") == show.percent(Percent.units(sum.rate))
+  expect (answers.get("Carried forward") else "0%") == show.percent(Percent.units(sum.carried))
+  expect answers.get(if sum.new_rent < sum.old_rent { "Fall" } else { "Rise" })
+    == money((sum.new_rent - sum.old_rent).abs())
+  expect answers.get("New rent") == money(sum.new_rent)
+  expect answers.get("First payable") == show.date(started.on)
+  if sum.new_rent > sum.old_rent and sum.served is some(served) {
+    var ends = served
+    while not model.has_run_out(case.lease.terms.notice, served, ends) { ends = after(ends, 1) }
+    expect answers.get("Notice ends") == show.date(ends)
+  } else {
+    expect not answers.has("Notice ends")
+  }
+}
+
+test "a notice writes out its own review, and a statement each one that takes effect" (seed: u32) {
+  case = drawn.on_any_day(seed)
+  expected = model.outlook(case)
+  reviews: List<Started> = if expected.offer is some(offer) {
+    [offer.started]
+  } else {
+    expected.started
+  }
+
+  enclosures = Letter(case.account()).enclosures.filter(it => it.heading.starts_with("The review"))
+  expect enclosures.size == reviews.size
+  for at, started in reviews { expect_written_out(enclosures[at], case, started) }
+}
+
+// Reads an amount such as "−£1,234.50" as a tenant would.
+fn pence_in(amount: Str) -> Int {
+  digits = amount.bytes.filter(it => it.is_digit()).utf8()?.to_int() else panic("that isn't money")
+  if amount.starts_with("−") { -digits } else { digits }
+}
+
+test "a letter lists each month that differed, and its lines add up to the balance" (seed: u32) {
+  case = drawn.on_any_day(seed)
+  expected = model.outlook(case)
+  differing = expected.months.filter(it => it.due != it.paid)
+  listed = Letter(case.account()).enclosures.first_where(it => it.heading.starts_with("Payments"))
+  expect (listed is none) == differing.is_empty()
+  steps = listed?.steps else return
+  runs = steps[..steps.size - 1]
+  var at = 0
+  for run in runs {
+    months = run.how.cut(' ').0.to_int() else panic("it starts with the number of months")
+    covered = differing[at..at + months]
+    expect run.label.starts_with(show.short_month(covered[0].date))
+    expect run.label.ends_with(show.short_month(covered[months - 1].date))
+    expect covered.all(it => run.how == "{months} × ({money(it.due)} due − {money(it.paid)} paid)")
+    expect pence_in(run.answer) == covered.sum(it => it.due - it.paid)
+    at += months
+  }
+
+  expect at == differing.size
+  expect steps[steps.size - 1].answer == show.balance(Pounds.units(expected.balance))
+}
