@@ -1,6 +1,6 @@
 // A slow model that walks through a tenancy one day at a time. It calls none of the rules, and has
 // its own calendar and rounding. Money is in pence, and rates are in millionths of a percent.
-import time { Date }
+import time { Date, YearMonth }
 import ./calendar { NoticePeriod }
 import ./drawn { Case, after }
 import ./lease { Terms }
@@ -32,15 +32,15 @@ fn rounded(top: Int, bottom: Int) -> Int {
   if top < 0 { -size } else { size }
 }
 
-fn figure_for(terms: Terms, figures: Figures, date: Date) -> Int? {
+pub fn index_month(terms: Terms, date: Date) -> YearMonth {
   var in_month = date
   for _ in 0..terms.lag { in_month = after(in_month, -in_month.day) }
-  figures.get(in_month.year_month())?.units
+  in_month.year_month()
 }
 
 fn propose(terms: Terms, figures: Figures, now: Position, date: Date, served: Date?) -> Proposal? {
-  base = try figure_for(terms, figures, now.reviewed)
-  latest = try figure_for(terms, figures, date)
+  base = try figures.get(index_month(terms, now.reviewed))?.units
+  latest = try figures.get(index_month(terms, date))?.units
   parts = match terms.clause.precision {
     :one_place => 1000
     :two_places => 10_000
@@ -144,6 +144,12 @@ pub fn outlook(case: Case) -> Outlook {
   }
 }
 
+pub fn last_day_to_serve(case: Case, rent_day: Date) -> Date {
+  var served = rent_day
+  while not has_run_out(case.lease.terms.notice, served, rent_day) { served = after(served, -1) }
+  served
+}
+
 // Serves each notice that's missing today, and walks the tenancy again to see if a rise follows.
 fn first_offer(case: Case) -> Offer? {
   for at, entry in case.lease.terms.reviews {
@@ -153,12 +159,7 @@ fn first_offer(case: Case) -> Offer? {
     started =
       walk(supposed).started.first_where(it => it.proposal.review == entry.date) else continue
     if started.proposal.new_rent <= started.proposal.old_rent { continue }
-    var serve_by = case.today
-    while has_run_out(case.lease.terms.notice, after(serve_by, 1), started.on) {
-      serve_by = after(serve_by, 1)
-    }
-
-    return Offer { started, serve_by }
+    return Offer { started, serve_by: last_day_to_serve(case, started.on) }
   }
 
   none

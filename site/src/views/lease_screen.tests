@@ -1,5 +1,11 @@
 // A page test's today is 1 March 2027.
+import json
 import test_tabs { css, open_tab, wait }
+import ../helpers { day }
+import ../rules/drawn { Case }
+import ../rules/model
+import ../rules/portfolio { Portfolio }
+import ../rules/units { Pounds }
 
 with test_tabs
 
@@ -58,4 +64,88 @@ test "each review's card gives its old and new rent, and opens to show its own c
   tab.click(css(".date", text: "1 October 2023"))
   expect tab.texts(css(".review:last-child .answer"))[..7]
     == ["110.0", "120.1", "9.18%", "5%", "4.18%", "£47.50", "£997.50"]
+}
+
+fn money(pence: Int) -> Text { show.money(Pounds.units(pence)) }
+
+fn expected_headlines(case: Case) -> List<Text> {
+  (terms, expected) = (case.lease.terms, model.outlook(case))
+  var lines: List<Text> = if terms.last_day is some(last) and last < case.today {
+    ["Final rent", money(expected.rent), "Ended {show.short_date(last)}"]
+  } else if expected.months.is_empty() {
+    ["Starting rent", money(expected.rent), "from {show.short_date(terms.start)}"]
+  } else {
+    ["Rent now", money(expected.rent), "a month"]
+  }
+
+  lines += expected_next_change(case, expected)
+  note = if expected.is_provisional {
+    "Provisional while a review is stopped"
+  } else {
+    "over {expected.months.size.with_noun("month", "months")}"
+  }
+
+  lines + ["Balance", show.balance(Pounds.units(expected.balance)), note]
+}
+
+fn expected_next_change(case: Case, expected: model.Outlook) -> List<Text> {
+  if expected.next_change() is some(next) {
+    rise = show.signed_money(Pounds.units(next.proposal.new_rent - expected.rent))
+    when = if expected.offer?.started == next {
+      "if notice is served today"
+    } else {
+      "as scheduled"
+    }
+
+    return [
+      "New rent", money(next.proposal.new_rent), "{rise} a month",
+      "First payable", show.short_date(next.on), when,
+    ]
+  }
+
+  // A missing figure is only reported once the review has come, or the figure's month is over.
+  if expected.stopped_at is some(stopped)
+      and (stopped <= case.today
+        or model.index_month(case.lease.terms, stopped) < case.today.year_month()) {
+    return ["New rent", "Not known", "The {show.short_date(stopped)} review has stopped"]
+  }
+
+  review = case.lease.terms.reviews.first_where(it => it.date > case.today)
+    else return ["Next review", "None", "No later date is entered"]
+  month = show.month(model.index_month(case.lease.terms, review.date))
+  ["Next review", show.short_date(review.date), "Uses the index for {month}"]
+}
+
+// The seeds are fixed, since a page test with parameters may get as few as four.
+test "the headlines and a notice's deadline agree with the model" {
+  set_time_limit(120s)
+  tab = open_tab("/?lease=1")
+  var labels = Set<Text>()
+  for seed in 0..60 {
+    case = drawn.on_day(u32(seed), day("2027-03-01"))
+    tab.store(:local, "portfolio", json.encode(Portfolio {
+      leases: [case.lease],
+      indexes: [case.index],
+    }))
+
+    tab.reload()
+    expected = expected_headlines(case)
+    expect tab.texts(css(".stats dt, .stats dd")) == expected
+    for label in expected { labels.add(label) }
+    offer = model.outlook(case).offer else continue
+    tab.click("Write the notice")
+    expect tab.texts(css(".letter .alert"))[0]
+      .starts_with("These dates hold if the notice is served by {show.date(offer.serve_by)}.")
+  }
+
+  for label in [
+    "Final rent",
+    "Starting rent",
+    "Not known",
+    "Next review",
+    "as scheduled",
+    "if notice is served today",
+  ] {
+    expect labels.has(label)
+  }
 }
