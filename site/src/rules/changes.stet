@@ -88,6 +88,15 @@ fn save_lease(edit leases: List<Lease>, id: LeaseId, checked: CheckedLease, inde
 }
 
 fn set_notice(edit lease: Lease, review_date: Day, served: Day?) {
+  // One review's notice never counts for another.
+  spec before = old lease.terms.reviews
+  claim lease.terms.reviews.size == before.size
+  claim every i, entry in lease.terms.reviews {
+    entry.date == before[i].date
+      and entry.notice_served
+        == if entry.date == review_date { served } else { before[i].notice_served }
+  }
+
   at = lease.terms.reviews.find_where(it => it.date == review_date) else return
   lease.terms.reviews[at].notice_served = served
 }
@@ -96,8 +105,31 @@ fn set_paid(edit lease: Lease, amounts: [(YearMonth, Payment)]) {
   for (month, paid) in amounts { lease.payments.record(month, paid, lease.terms.rent) }
 }
 
+spec fn after_entries(
+  before: Figure?,
+  month: YearMonth,
+  entries: [(YearMonth, Figure?)],
+) -> Figure? {
+  (last_month, entered) = entries.last() else return before
+  if last_month == month {
+    entered
+  } else {
+    after_entries(before, month, entries[..entries.size - 1])
+  }
+}
+
 fn set_figures(edit index: PriceIndex, figures: [(YearMonth, Figure?)]) {
-  for (month, entered) in figures {
+  // A month has the last thing that was entered for it, and no other month is filled in.
+  claim every month: YearMonth {
+    index.figures.get(month) == after_entries((old index.figures).get(month), month, figures)
+  }
+
+  for at, (month, entered) in figures {
+    invariant every other: YearMonth {
+      index.figures.get(other)
+        == after_entries((old index.figures).get(other), other, figures[..at])
+    }
+
     if entered is some(figure) {
       index.figures[month] = figure
     } else {

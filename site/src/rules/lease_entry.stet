@@ -56,6 +56,14 @@ pub fn LeaseEntry.of(saved: Lease, index_name: Str) -> LeaseEntry {
 }
 
 pub fn LeaseEntry.checked(self, today: Day) -> CheckedLease {
+  // The terms are the ones that were typed, and each notice stays with its review.
+  claim if succeeds {
+    terms = result.terms
+    (terms.start, terms.last_day, terms.rent) == (@start, @last_day, @rent)
+      and (terms.clause, terms.lag, terms.notice) == (@clause, @lag, @notice)
+      and is_permutation(terms.reviews, @reviews.map(row => ReviewDate { date: row.date, notice_served: row.notice_served }))
+  }
+
   if @problem(today) is some(problem) { fail problem }
   var reviews = @reviews.map(row => ReviewDate { date: row.date, notice_served: row.notice_served })
   reviews.sort_by(it => it.date)
