@@ -110,6 +110,14 @@ pub fn Account.is_provisional(self, date: Date) -> Bool {
 }
 
 pub fn Account.is_balance_provisional(self) -> Bool {
+  // Nor is a balance that has such a month in it.
+  claim every entry in @lease.terms.reviews {
+    result
+      or @index.figures.has(@lease.terms.index_month(entry.date))
+      or @ledger.lines.is_empty()
+      or @ledger.lines[@ledger.lines.size - 1].date < entry.date
+  }
+
   @ledger.lines.last() is some(line) and @is_provisional(line.date)
 }
 

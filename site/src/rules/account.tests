@@ -26,3 +26,9 @@ test "with no notice period, a missed rise is offered on a rent day too" {
   expect shown.rent_now() == 1000
   expect shown.new_rent()?.rent == 1040 and shown.new_rent()?.first_payable == day("2021-06-01")
 }
+
+test "a lease runs out of reviews on the day of its last" {
+  terms = april_lease(Clause {}, [""])
+  expect not account_of(terms, Map(), "2021-03-31").has_run_out_of_reviews()
+  expect account_of(terms, Map(), "2021-04-01").has_run_out_of_reviews()
+}

@@ -61,7 +61,10 @@ pub fn LeaseEntry.checked(self, today: Day) -> CheckedLease {
     terms = result.terms
     (terms.start, terms.last_day, terms.rent) == (@start, @last_day, @rent)
       and (terms.clause, terms.lag, terms.notice) == (@clause, @lag, @notice)
-      and is_permutation(terms.reviews, @reviews.map(row => ReviewDate { date: row.date, notice_served: row.notice_served }))
+      and is_permutation(terms.reviews, @reviews.map(row => ReviewDate {
+        date: row.date,
+        notice_served: row.notice_served,
+      }))
   }
 
   if @problem(today) is some(problem) { fail problem }

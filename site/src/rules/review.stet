@@ -34,6 +34,8 @@ pub data Review {
 }
 
 pub fn Review.sum(self) -> Sum? {
+  claim if @outcome is :worked(sum, _) { result == sum } else { result is none }
+
   if @outcome is :worked(sum, _) { sum } else { none }
 }
 
