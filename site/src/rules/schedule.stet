@@ -217,6 +217,21 @@ pub proof fn no_month_overcharges(schedule: Schedule, number: Int) {
         and terms.rent_day(number) >= max(entry.date, terms.notice.end(served))
     }
   }
+
+  // Only a step can change the rent, and its cause is the review that had the notice.
+  if schedule.steps.find_where(it => it.from == number) is some(at) {
+    step_is_charged(schedule, at)
+    cause = schedule.steps[at].cause
+    if this_month > last_month {
+      prove terms.reviews.has(cause) and has_had_notice(terms, cause, number)
+      if cause.notice_served is some(served) {
+        prove number == terms.first_rent_day_after_notice(cause.date, served)
+        prove terms.is_first_on_or_after(max(cause.date, terms.notice.end(served)), number)
+      }
+    }
+  } else {
+    prove this_month == last_month
+  }
 }
 
 proof fn footing_is_last_step(terms: Terms, reviews: [Review]) {
