@@ -102,8 +102,6 @@ pub fn Account.is_provisional(self, date: Date) -> Bool {
     shown = @schedule.reviews[at]
     shown.date == entry.date
       and (shown.sum() is none or @index.figures.has(@lease.terms.index_month(entry.date)))
-  } by {
-    schedule.review_is_the_leases(@schedule, at)
   }
 
   @schedule.reviews.any(review => review.date <= date and review.sum() is none)

@@ -124,12 +124,7 @@ fn set_figures(edit index: PriceIndex, figures: [(YearMonth, Figure?)]) {
     index.figures.get(month) == after_entries((old index.figures).get(month), month, figures)
   }
 
-  for at, (month, entered) in figures {
-    invariant every other: YearMonth {
-      index.figures.get(other)
-        == after_entries((old index.figures).get(other), other, figures[..at])
-    }
-
+  for (month, entered) in figures {
     if entered is some(figure) {
       index.figures[month] = figure
     } else {

@@ -263,10 +263,10 @@ proof fn sum_is_charged(schedule: Schedule, at: Int) {
 
   if step_of(reviews[at]) is some(step) {
     earlier = reviews[..at].filter_map(step_of)
-    prove reviews == reviews[..at] + [reviews[at]] + reviews[at + 1..]
     prove schedule.steps == earlier + [step] + reviews[at + 1..].filter_map(step_of)
-    prove comes_next(schedule.terms, reviews[..at], reviews[at])
     footing_is_last_step(schedule.terms, reviews[..at])
+
+    // The step before this review's holds its old rent, and its own holds the new one.
     step_is_charged(schedule, earlier.size)
   }
 }
@@ -283,8 +283,6 @@ pub proof fn review_is_the_leases(schedule: Schedule, at: Int) {
       and sum.new_rent > sum.old_rent
       and is_within_cap(sum.old_rent, sum.new_rent, schedule.terms.clause.cap)
   }
-
-  prove comes_next(schedule.terms, schedule.reviews[..at], shown)
 }
 
 spec fn starts_on(shown: Review, number: Int) -> Bool {
@@ -306,12 +304,6 @@ pub proof fn every_change_is_written_out(schedule: Schedule, number: Int) {
     }
   } by {
     sum_is_charged(schedule, at)
-  }
-
-  if schedule.steps.first_where(it => it.from == number) is some(step) {
-    prove any shown in schedule.reviews { step_of(shown) == step }
-  } else {
-    prove this_month == last_month
   }
 }
 
