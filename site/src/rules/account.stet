@@ -45,6 +45,9 @@ pub fn all_in(portfolio: Portfolio, today: Day) -> List<Account> {
 }
 
 pub fn Account.standing(self, review: Review) -> Standing {
+  // The claims below call this, so they'd share a slip in its terms or its date.
+  claim result == standing.of(review, @schedule.terms, @today)
+
   standing.of(review, @lease.terms, @today)
 }
 
