@@ -1,4 +1,9 @@
+import json
 import test_tabs { css, open_tab }
+import ../helpers { day, februaries }
+import ../rules/clause { Clause }
+import ../rules/lease { ReviewDate, Terms }
+import ../rules/portfolio { Lease, Portfolio, PriceIndex }
 import ./reading { headlines }
 
 with test_tabs
@@ -20,6 +25,46 @@ test "a notice that was served earlier makes the rise due since it ran out" {
   expect headlines(tab) == ["£1,436.87", "1 Nov 2027", "£272.28 overpaid"]
   tab.click("Remove notice")
   expect headlines(tab)[3] == "£450.00 overpaid"
+}
+
+test "correcting a figure can lower a rent that has had its notice, but can't raise it" {
+  (figure, rent, balance) = each(
+    ("403.6", "£1,436.87", "£272.28 overpaid"),
+    // That's a rise of 4%, or £55.11.
+    ("392.6", "£1,432.74", "£284.67 overpaid"),
+  )
+  tab = open_tab("/?lease=2")
+  tab.type("Notice served on", "2026-10-15")
+  tab.click("Record notice")
+  tab.click("Example RPI")
+  tab.double_click(css("td .used", text: "393.6"))
+  tab.type(css("td input"), figure)
+  tab.press("enter")
+  tab.click("2B Wharf House")
+  expect headlines(tab) == [rent, "1 Nov 2027", balance]
+}
+
+test "serving a missed notice doesn't raise the rent in a later one that has gone out" {
+  terms = Terms {
+    start: day("2025-06-01"),
+    rent: 1000,
+    clause: Clause { cap: 5 },
+    lag: 4,
+    reviews: [ReviewDate { date: day("2026-06-01") }, ReviewDate { date: day("2027-06-01") }],
+  }
+
+  figures = februaries([none, none, none, none, none, 100, 104, 108])
+  tab = open_tab("/?lease=1")
+  tab.store(:local, "portfolio", json.encode(Portfolio {
+    leases: [Lease { id: 1, name: "Flat 1", index: 1, terms }],
+    indexes: [PriceIndex { id: 1, name: "CPI", figures }],
+  }))
+
+  tab.reload()
+  tab.click(css(".review:first-child .primary"))
+  expect tab.texts(css(".change")) == ["£1,000.00 → £1,050.00", "£1,000.00 → £1,040.00"]
+  tab.click("Record notice")
+  expect tab.texts(css(".change")) == ["£1,040.00 → £1,050.00", "£1,000.00 → £1,040.00"]
 }
 
 test "a notice date that's blank, in the future or before the lease is refused" {
