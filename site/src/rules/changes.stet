@@ -5,13 +5,15 @@ import unicode
 import ./calendar { Day }
 import ./lease_entry { CheckedLease }
 import ./portfolio { IndexId, Lease, LeaseId, Portfolio, PriceIndex }
-import ./units { Figure, Payment }
+import ./units { Figure, Payment, Rent }
+
+pub data Notice { served: Day, rent: Rent? }
 
 pub type Change =
   // `spare` is the id for its index, if that's new too.
   | save_lease(LeaseId, CheckedLease, spare: IndexId)
   | delete_lease(LeaseId)
-  | set_notice(LeaseId, review_date: Day, served: Day?)
+  | set_notice(LeaseId, review_date: Day, notice: Notice?)
   | set_regular(LeaseId, from: YearMonth, amount: Payment?)
   | set_paid(LeaseId, List<(YearMonth, Payment)>)
   | set_figures(IndexId, List<(YearMonth, Figure?)>)
@@ -37,8 +39,8 @@ pub fn apply(edit saved: Portfolio, change: Change) {
     :save_lease(id, checked, spare) =>
       save_lease(edit leases, id, checked, index_named(edit indexes, checked.index_name, spare))
     :delete_lease(id) => leases.retain(it => it.id != id)
-    :set_notice(id, review_date, served) =>
-      change_lease(edit leases, id, it => set_notice(edit it, review_date, served))
+    :set_notice(id, review_date, notice) =>
+      change_lease(edit leases, id, it => set_notice(edit it, review_date, notice))
     :set_regular(id, from, amount) =>
       change_lease(edit leases, id, it => it.payments.set_regular(from, amount))
     :set_paid(id, amounts) => change_lease(edit leases, id, it => set_paid(edit it, amounts))
@@ -87,18 +89,22 @@ fn save_lease(edit leases: List<Lease>, id: LeaseId, checked: CheckedLease, inde
   leases[at] = Lease { ..lease, payments: copy leases[at].payments, is_example }
 }
 
-fn set_notice(edit lease: Lease, review_date: Day, served: Day?) {
+fn set_notice(edit lease: Lease, review_date: Day, notice: Notice?) {
   // One review's notice never counts for another.
   spec before = old lease.terms.reviews
   claim lease.terms.reviews.size == before.size
   claim every i, entry in lease.terms.reviews {
     entry.date == before[i].date
-      and entry.notice_served
-        == if entry.date == review_date { served } else { before[i].notice_served }
+      and if entry.date == review_date {
+        entry.notice_served == notice?.served and entry.noticed_rent == notice?.rent
+      } else {
+        entry == before[i]
+      }
   }
 
   at = lease.terms.reviews.find_where(it => it.date == review_date) else return
-  lease.terms.reviews[at].notice_served = served
+  lease.terms.reviews[at].notice_served = notice?.served
+  lease.terms.reviews[at].noticed_rent = notice?.rent
 }
 
 fn set_paid(edit lease: Lease, amounts: [(YearMonth, Payment)]) {

@@ -50,6 +50,7 @@ fn random_start(edit dice: random.Rng, today: Day) -> Day {
 
 fn random_terms(edit dice: random.Rng, today: Day) -> Terms {
   start = random_start(edit dice, today)
+  rent = dice.between(30_000, 300_000)
   var reviews = List<ReviewDate>(), date = start
   for _ in 0..dice.between(3, 8) {
     date = after(date, dice.between(1, 400))
@@ -58,13 +59,20 @@ fn random_terms(edit dice: random.Rng, today: Day) -> Terms {
 
     // Only a restored backup can have a notice that's dated after today.
     is_served = if served <= today { dice.below(4) > 0 } else { dice.below(4) == 0 }
-    reviews.push(ReviewDate { date, notice_served: if is_served { served } else { none } })
+
+    // A notice may name more than the lease allows, or less, or even less than the old rent.
+    named = Pounds.units(rent * dice.between(980, 1150) / 1000)
+    reviews.push(ReviewDate {
+      date,
+      notice_served: if is_served { served } else { none },
+      noticed_rent: if is_served and dice.below(2) > 0 { named } else { none },
+    })
   }
 
   Terms {
     start,
     last_day: if dice.below(4) > 0 { none } else { after(date, dice.below(200)) },
-    rent: Pounds.units(dice.between(30_000, 300_000)),
+    rent: Pounds.units(rent),
     clause: random_clause(edit dice),
     lag: if dice.below(4) > 0 { dice.below(4) } else { dice.below(25) },
     notice: random_notice(edit dice),

@@ -6,8 +6,9 @@ import ./units { Rent }
 
 pub type Lag = Int where 0 <= it <= 24, "Enter a whole number from 0 to 24."
 
-// A review date, and the day on which the tenant was given notice of its new rent.
-pub data ReviewDate { date: Day, notice_served: Day? = none }
+// A review date, the day on which the tenant was given notice of its new rent, and the rent that
+// the notice named, if that was entered.
+pub data ReviewDate { date: Day, notice_served: Day? = none, noticed_rent: Rent? = none }
 
 pub data Terms {
   start: Day,

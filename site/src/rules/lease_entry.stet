@@ -6,7 +6,12 @@ import ./lease { Lag, ReviewDate, Terms, are_in_order }
 import ./portfolio { Lease, Name }
 import ./units { Rent }
 
-pub data ReviewRow { key id: Int, date: Day, notice_served: Day? = none }
+pub data ReviewRow {
+  key id: Int,
+  date: Day,
+  notice_served: Day? = none,
+  noticed_rent: Rent? = none,
+}
 
 pub data LeaseEntry {
   name: Name,
@@ -31,6 +36,7 @@ pub table Problem | message: Str {
   review_too_late | "Remove the reviews that come after the tenancy ends."
   review_repeated | "Two reviews have the same date."
   notice_misdated | "A notice has to be dated between the start of the tenancy and today."
+  notice_undated  | "A notice’s rent needs the date on which it was served."
 }
 
 pub fn LeaseEntry.of(saved: Lease, index_name: Str) -> LeaseEntry {
@@ -39,6 +45,7 @@ pub fn LeaseEntry.of(saved: Lease, index_name: Str) -> LeaseEntry {
     id: it.date.day_number(),
     date: it.date,
     notice_served: it.notice_served,
+    noticed_rent: it.noticed_rent,
   })
 
   LeaseEntry {
@@ -64,11 +71,17 @@ pub fn LeaseEntry.checked(self, today: Day) -> CheckedLease {
       and is_permutation(terms.reviews, @reviews.map(row => ReviewDate {
         date: row.date,
         notice_served: row.notice_served,
+        noticed_rent: row.noticed_rent,
       }))
   }
 
   if @problem(today) is some(problem) { fail problem }
-  var reviews = @reviews.map(row => ReviewDate { date: row.date, notice_served: row.notice_served })
+  var reviews = @reviews.map(row => ReviewDate {
+    date: row.date,
+    notice_served: row.notice_served,
+    noticed_rent: row.noticed_rent,
+  })
+
   reviews.sort_by(it => it.date)
   if not are_in_order(@start, reviews) { fail Problem.review_repeated }
   CheckedLease {
@@ -100,6 +113,8 @@ fn LeaseEntry.problem(self, today: Day) -> Problem? {
     if row.notice_served is some(served) and not (@start <= served <= today) {
       return :notice_misdated
     }
+
+    if row.notice_served is none and row.noticed_rent is not none { return :notice_undated }
   }
 
   none

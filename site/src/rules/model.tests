@@ -3,7 +3,7 @@
 import time { Date, YearMonth }
 import ./calendar { NoticePeriod }
 import ./drawn { Case, after }
-import ./lease { Terms }
+import ./lease { ReviewDate, Terms }
 import ./ledger { Ledger }
 import ./review { Figures }
 
@@ -20,6 +20,7 @@ pub data Proposal {
   rate: Int,
   carried: Int,
   old_rent: Int,
+  full_rent: Int,
   new_rent: Int,
 }
 
@@ -38,9 +39,9 @@ pub fn index_month(terms: Terms, date: Date) -> YearMonth {
   in_month.year_month()
 }
 
-fn propose(terms: Terms, figures: Figures, now: Position, date: Date, served: Date?) -> Proposal? {
+fn propose(terms: Terms, figures: Figures, now: Position, entry: ReviewDate) -> Proposal? {
   base = try figures.get(index_month(terms, now.reviewed))?.units
-  latest = try figures.get(index_month(terms, date))?.units
+  latest = try figures.get(index_month(terms, entry.date))?.units
   parts = match terms.clause.precision {
     :one_place => 1000
     :two_places => 10_000
@@ -52,15 +53,23 @@ fn propose(terms: Terms, figures: Figures, now: Position, date: Date, served: Da
   rate = (change + now.carried).clamp((terms.clause.floor?.units else -10_000) * 10_000, cap)
   var rise = rounded(now.rent * rate, hundred_percent)
   if rise * hundred_percent > now.rent * cap { rise -= 1 }
+  full_rent = now.rent + rise
+
+  // Whatever part of a rise the tenant wasn't told of comes off it.
+  if rise > 0 and entry.noticed_rent is some(told) {
+    rise -= (full_rent - told.units).clamp(0, rise)
+  }
+
   Proposal {
-    review: date,
-    served,
+    review: entry.date,
+    served: entry.notice_served,
     base,
     latest,
     change,
     rate,
     carried: if terms.clause.carries_excess { max(0, change + now.carried - cap) } else { 0 },
     old_rent: now.rent,
+    full_rent,
     new_rent: now.rent + rise,
   }
 }
@@ -91,7 +100,7 @@ pub fn walk(case: Case) -> Walk {
     if payments.regular.get(date.year_month()) is some(amount) { regular = amount.units }
     for entry in terms.reviews {
       if entry.date == date and walked.stopped_at is none {
-        proposed = propose(terms, case.index.figures, now, date, entry.notice_served)
+        proposed = propose(terms, case.index.figures, now, entry)
         if proposed is none { walked.stopped_at = date }
       }
     }
@@ -222,4 +231,6 @@ test "the drawn leases reach each kind of outcome" {
   expect proposals.count(it => it.carried > 0) >= 30
   expect proposals.count(it => it.rate > it.change) >= 30
   expect proposals.count(it => it.new_rent < it.old_rent) >= 10
+  expect proposals.count(it => it.old_rent < it.new_rent < it.full_rent) >= 10
+  expect proposals.count(it => it.old_rent == it.new_rent < it.full_rent) >= 10
 }

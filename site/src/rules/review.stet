@@ -26,6 +26,7 @@ pub type Outcome =
 pub data Review {
   key date: Day,
   notice_served: Day?,
+  noticed_rent: Rent?,
   base_month: YearMonth,
   index_month: YearMonth,
   // The first rent day that's too late for this review's rent to start.

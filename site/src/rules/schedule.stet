@@ -19,7 +19,11 @@ pub type Schedule {
   claim @steps == @reviews.filter_map(step_of)
 
 spec fn entry_of(shown: Review) -> ReviewDate {
-  ReviewDate { date: shown.date, notice_served: shown.notice_served }
+  ReviewDate {
+    date: shown.date,
+    notice_served: shown.notice_served,
+    noticed_rent: shown.noticed_rent,
+  }
 }
 
 spec fn step_of(shown: Review) -> Step? {
@@ -101,12 +105,11 @@ spec fn are_lawful(terms: Terms, steps: [Step]) -> Bool {
 // to the cap and the notice period, whether or not its rent has started.
 spec fn is_sound(terms: Terms, shown: Review, figures: Figures) -> Bool {
   :worked(sum, start) = shown.outcome else return true
-  entry = ReviewDate { date: shown.date, notice_served: shown.notice_served }
   figures.get(terms.index_month(shown.date)) == sum.latest
     and figures.get(shown.base_month) == sum.base
     and is_within_cap(sum.old_rent, sum.new_rent, terms.clause.cap)
     and if start is :payable(first) and sum.is_rise() {
-      has_had_notice(terms, entry, first)
+      has_had_notice(terms, entry_of(shown), first)
     } else {
       true
     }
@@ -167,6 +170,7 @@ pub fn Schedule.new(terms: Terms, figures: Figures) -> Schedule {
     reviews.push(Review {
       date: entry.date,
       notice_served: entry.notice_served,
+      noticed_rent: entry.noticed_rent,
       base_month: footing.index_month,
       index_month,
       cutoff,
@@ -213,6 +217,7 @@ pub proof fn no_month_overcharges(schedule: Schedule, number: Int) {
   claim if this_month > last_month {
     any entry in terms.reviews {
       entry.notice_served is some(served)
+        and this_month <= (entry.noticed_rent else this_month)
         and terms.rent_day(number - 1) < max(entry.date, terms.notice.end(served))
         and terms.rent_day(number) >= max(entry.date, terms.notice.end(served))
     }

@@ -118,13 +118,17 @@ view ReviewFields(edit draft: Draft<LeaseEntry?>) {
 
   <h3>"Reviews"</h3>
   <p class="muted">
-    "A rise only counts once its notice has run out, so date each notice that you’ve served."
+    "A rise only counts once its notice has run out, so date each notice that you’ve served. "
+    "If you give the rent that a notice named, no more than that is charged."
   </p>
   for i, _row in @draft.reviews {
     <div class="review-row">
       <Field label="Review {i + 1}"><input type="date" value={edit @draft.reviews[i].date}/></Field>
       <Field label="Notice {i + 1} served">
         <input type="date" value={edit @draft.reviews[i].notice_served}/>
+      </Field>
+      <Field label="Rent in notice {i + 1} (£)" class="noticed">
+        <input inputmode="decimal" value={edit @draft.reviews[i].noticed_rent}/>
       </Field>
       <button
         type="button"

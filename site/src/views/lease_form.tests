@@ -49,6 +49,7 @@ test "terms that contradict each other are explained, and nothing is saved" {
       "2027-03-02",
       "A notice has to be dated between the start of the tenancy and today.",
     ),
+    ("Rent in notice 1 (£)", "1040", "A notice’s rent needs the date on which it was served."),
     ("Price index", " ", "Name the index that the rent follows."),
   )
   tab = begin_lease()

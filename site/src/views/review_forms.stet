@@ -1,7 +1,7 @@
 // What can be entered on a review's card to move it along.
 import time { YearMonth }
 import ../rules/account { Account }
-import ../rules/calendar { Day }
+import ../rules/changes { Notice }
 import ../rules/portfolio { PriceIndex }
 import ../rules/review { Review }
 import ../rules/units { Figure }
@@ -9,11 +9,16 @@ import ../state
 import ../words/show
 
 pub view NoticeForm(account: Account, review: Review) {
-  fn record(served: Day?) {
-    state.make(:set_notice(account.lease.id, review.date, served))
+  // The page only knows what a notice says if it's offering to write that notice.
+  live offered = if account.standing(review).needs_notice() { review.sum()?.new_rent } else { none }
+
+  fn record(notice: Notice) {
+    state.make(:set_notice(account.lease.id, review.date, notice))
   }
 
-  <form class="inline" key={review.notice_served} on.submit={record(form)}>
+  fn remove() { state.make(:set_notice(account.lease.id, review.date, none)) }
+
+  <form class="inline" key={(review.notice_served, review.noticed_rent)} on.submit={record(form)}>
     <label>
       "Notice served on"
       <input
@@ -25,11 +30,20 @@ pub view NoticeForm(account: Account, review: Review) {
         value={review.notice_served else account.today}
       />
     </label>
+    <label>
+      "Rent in the notice (£)"
+      <input
+        name="rent"
+        inputmode="decimal"
+        autocomplete="off"
+        value={review.noticed_rent else @offered}
+      />
+    </label>
     if review.notice_served is none {
       <button class="primary">"Record notice"</button>
     } else {
-      <button>"Change date"</button>
-      <button type="button" class="ghost" on.click={record(none)}>"Remove notice"</button>
+      <button>"Change notice"</button>
+      <button type="button" class="ghost" on.click={remove()}>"Remove notice"</button>
     }
   </form>
 }
