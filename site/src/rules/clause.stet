@@ -28,12 +28,17 @@ pub data Sum {
   brought_forward: Percent,
   rate: Percent,
   carried_forward: Percent,
+  // This is what the lease allows. The new rent is the same, unless its notice named less.
+  full_rent: Rent,
+  noticed_rent: Rent?,
   new_rent: Rent,
 }
 
 pub fn Sum.wanted(self) -> Percent { @change + @brought_forward }
 
 pub fn Sum.is_rise(self) -> Bool { @new_rent > @old_rent }
+
+pub fn Sum.is_held(self) -> Bool { @new_rent < @full_rent }
 
 // The cap as a tenant would check it: in whole pence, with nothing rounded.
 pub spec fn is_within_cap(before: Pounds, after: Pounds, cap: Limit?) -> Bool {
@@ -70,9 +75,9 @@ spec fn has_limited_rate(clause: Clause, sum: Sum) -> Bool {
 
 // The rise is to the nearest penny, or a penny less where that would break the cap.
 spec fn has_rounded_rise(clause: Clause, sum: Sum) -> Bool {
-  rise = sum.new_rent.units - sum.old_rent.units
+  rise = sum.full_rent.units - sum.old_rent.units
   exact = sum.old_rent.units * sum.rate.units
-  is_within_cap(sum.old_rent, sum.new_rent, clause.cap)
+  is_within_cap(sum.old_rent, sum.full_rent, clause.cap)
     and (is_nearest(rise, exact, whole)
       or (is_nearest(rise + 1, exact, whole)
         and clause.cap is some(cap)
@@ -85,12 +90,23 @@ spec fn has_excess(clause: Clause, sum: Sum) -> Bool {
   sum.carried_forward.units == if clause.carries_excess { held_back } else { 0 }
 }
 
-// Given the old rent, the two figures and what was brought forward, only one sum follows a clause.
+// A rise stops at the rent that its notice named. A notice never makes the rent fall.
+spec fn keeps_to_notice(sum: Sum) -> Bool {
+  if sum.noticed_rent is some(noticed) and sum.full_rent > max(noticed, sum.old_rent) {
+    sum.new_rent == max(noticed, sum.old_rent)
+  } else {
+    sum.new_rent == sum.full_rent
+  }
+}
+
+// Given the old rent, the two figures, what was brought forward and the notice's rent, only one sum
+// follows a clause.
 pub spec fn follows(clause: Clause, sum: Sum) -> Bool {
   has_index_change(clause, sum)
     and has_limited_rate(clause, sum)
     and has_rounded_rise(clause, sum)
     and has_excess(clause, sum)
+    and keeps_to_notice(sum)
 }
 
 // Returns none if the new rent would be more or less than a Rent can be.
@@ -100,18 +116,19 @@ pub fn Clause.work_out(
   base: Figure,
   latest: Figure,
   brought_forward: Percent,
+  noticed_rent: Rent? = none,
 ) -> Sum? {
   claim if result is some(sum) { follows(self, sum) }
   claim if result is some(sum) {
-    (sum.old_rent, sum.base, sum.latest, sum.brought_forward)
-      == (old_rent, base, latest, brought_forward)
+    (sum.old_rent, sum.base, sum.latest, sum.brought_forward, sum.noticed_rent)
+      == (old_rent, base, latest, brought_forward, noticed_rent)
   }
 
   // Nothing is refused that has an answer.
   claim every sum: Sum {
     if follows(self, sum)
-        and (sum.old_rent, sum.base, sum.latest, sum.brought_forward)
-          == (old_rent, base, latest, brought_forward) {
+        and (sum.old_rent, sum.base, sum.latest, sum.brought_forward, sum.noticed_rent)
+          == (old_rent, base, latest, brought_forward, noticed_rent) {
       result == sum
     }
   }
@@ -122,19 +139,33 @@ pub fn Clause.work_out(
     latest > base or brought_forward > 0 or (@floor else 0) > 0
   }
 
-  // The landlord is never a whole penny short of the minimum, unless the cap is lower still.
+  // The landlord is never a whole penny short of the minimum, unless the cap is lower still, or she
+  // gave notice of less.
   claim if result is some(sum) and @floor is some(floor) {
     least = min(floor, @cap else floor)
     sum.new_rent >= old_rent
-      and (sum.new_rent.units - old_rent.units + 1) * 10_000 > old_rent.units * least.units
+      and ((sum.new_rent.units - old_rent.units + 1) * 10_000 > old_rent.units * least.units
+        or (noticed_rent is some(noticed) and sum.new_rent >= noticed))
   }
 
   change = index_change(base, latest, @precision)
   wanted = change + brought_forward
   rate = @limit(wanted)
   carried_forward: Percent = if @carries_excess and wanted > rate { wanted - rate } else { 0 }
-  new_rent = try Rent.of(old_rent + @rise_in_pounds(old_rent, rate))
-  Sum { old_rent, base, latest, change, brought_forward, rate, carried_forward, new_rent }
+  full_rent = try Rent.of(old_rent + @rise_in_pounds(old_rent, rate))
+  new_rent = min(full_rent, max(old_rent, noticed_rent else full_rent))
+  Sum {
+    old_rent,
+    base,
+    latest,
+    change,
+    brought_forward,
+    rate,
+    carried_forward,
+    full_rent,
+    noticed_rent,
+    new_rent,
+  }
 }
 
 fn index_change(base: Figure, latest: Figure, precision: Precision) -> Percent {

@@ -40,7 +40,7 @@ pub fn Review.sum(self) -> Sum? {
   if @outcome is :worked(sum, _) { sum } else { none }
 }
 
-pub fn Review.takes_notice(self) -> Bool { @sum() is some(sum) and sum.is_rise() }
+pub fn Review.takes_notice(self) -> Bool { @sum() is some(sum) and sum.full_rent > sum.old_rent }
 
 // Whether this is the first rent day by which the review date has come and its notice has run out.
 pub spec fn has_had_notice(terms: Terms, entry: ReviewDate, rent_day: Int) -> Bool {
@@ -78,7 +78,7 @@ pub spec fn is_right_start(
 // Whether this is the clause's sum for this footing, from the figures entered for its two months.
 pub spec fn is_right_sum(
   terms: Terms,
-  date: Day,
+  entry: ReviewDate,
   footing: Footing,
   figures: Figures,
   sum: Sum,
@@ -87,7 +87,8 @@ pub spec fn is_right_sum(
     and sum.old_rent == footing.rent
     and sum.brought_forward == footing.carried
     and figures.get(footing.index_month) == sum.base
-    and figures.get(terms.index_month(date)) == sum.latest
+    and sum.noticed_rent == entry.noticed_rent
+    and figures.get(terms.index_month(entry.date)) == sum.latest
 }
 
 pub fn work_out(
@@ -112,12 +113,12 @@ pub fn work_out(
 
   claim result is not :waiting
   claim if result is :worked(sum, begins) {
-    is_right_sum(terms, entry.date, footing, figures, sum)
+    is_right_sum(terms, entry, footing, figures, sum)
       and is_right_start(terms, entry, cutoff, sum, begins)
   }
 
   claim if result is :out_of_range {
-    every sum: Sum { not is_right_sum(terms, entry.date, footing, figures, sum) }
+    every sum: Sum { not is_right_sum(terms, entry, footing, figures, sum) }
   }
 
   // The landlord is asked for just the figures that are missing.
@@ -132,7 +133,13 @@ pub fn work_out(
   index_month = terms.index_month(entry.date)
   (some(base), some(latest)) = (figures.get(footing.index_month), figures.get(index_month))
     else return :missing(missing_months(footing.index_month, index_month, figures))
-  sum = terms.clause.work_out(footing.rent, base, latest, footing.carried) else return :out_of_range
+  sum = terms.clause.work_out(
+    footing.rent,
+    base,
+    latest,
+    footing.carried,
+    noticed_rent: entry.noticed_rent,
+  ) else return :out_of_range
   :worked(sum, start(terms, entry, cutoff, sum.is_rise()))
 }
 

@@ -63,6 +63,7 @@ spec fn comes_next(terms: Terms, earlier: [Review], shown: Review) -> Bool {
       follows(terms.clause, sum)
         and sum.old_rent == footing.rent
         and sum.brought_forward == footing.carried
+        and sum.noticed_rent == shown.noticed_rent
         and is_right_start(terms, entry_of(shown), shown.cutoff, sum, start)
     } else {
       true
@@ -84,12 +85,15 @@ spec fn has_reason_to_stop(
     :missing(_) => not figures.has(shown.base_month) or not figures.has(shown.index_month)
     :out_of_range => figures.has(shown.base_month)
       and figures.has(shown.index_month)
-      and every sum: Sum { not is_right_sum(terms, shown.date, footing, figures, sum) }
+      and every sum: Sum {
+        not is_right_sum(terms, entry_of(shown), footing, figures, sum)
+      }
     :worked(_, _) | :waiting => true
   }
 }
 
-// Each step comes after the one before and keeps to the cap, and a rise has had its notice.
+// Each step comes after the one before and keeps to the cap, and a rise has had its notice and is
+// no more than that named.
 spec fn are_lawful(terms: Terms, steps: [Step]) -> Bool {
   every i in 0..steps.size {
     before = if i == 0 { terms.rent } else { steps[i - 1].rent }
@@ -98,6 +102,7 @@ spec fn are_lawful(terms: Terms, steps: [Step]) -> Bool {
       and is_within_cap(before, steps[i].rent, terms.clause.cap)
       and terms.reviews.has(steps[i].cause)
       and (steps[i].rent <= before or has_had_notice(terms, steps[i].cause, steps[i].from))
+      and steps[i].rent <= max(before, steps[i].cause.noticed_rent else steps[i].rent)
   }
 }
 

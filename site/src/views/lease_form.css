@@ -17,5 +17,5 @@ footer p:empty { flex-basis: 0 }
   .fields > * { grid-column: span 3 }
   .fields > :is(.half, .roomy, .notice) { grid-column: span 6 }
   .review-row { grid-template-columns: 1fr 1fr auto }
-  .review-row .noticed { grid-area: 2 / 2 }
+  .review-row .noticed { grid-area: 2 / 2 / auto / -1 }
 }

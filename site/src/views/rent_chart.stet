@@ -109,7 +109,7 @@ view Marker(account: Account, chart: Plot, review: Review) {
     if count <= most_labels or stands.needs_attention() {
       <span class.wide-only={count > most_labels / 2 and not stands.needs_attention()}>
         if review.outcome is :worked(sum, :payable(_)) {
-          {show.rough_change(sum.rate)}
+          if sum.is_held() { "Held" } else { {show.rough_change(sum.rate)} }
         } else {
           {parts.badge_for(stands).0}
         }

@@ -67,6 +67,34 @@ test "serving a missed notice doesn't raise the rent in a later one that has gon
   expect tab.texts(css(".change")) == ["£1,040.00 → £1,050.00", "£1,000.00 → £1,040.00"]
 }
 
+test "a rise that's held to its notice says so, until the notice's rent is changed or cleared" {
+  tab = open_tab("/?lease=2")
+  expect tab.value("Rent in the notice (£)") == "1436.87"
+  tab.type("Rent in the notice (£)", "1,400")
+  tab.click("Record notice")
+  expect tab.is_visible("Held to its notice") and tab.texts(css(".marker"))[2] == "Held"
+  expect tab.texts(css(".advice")) == [
+    "First payable on 1 May 2027. The lease allows £1,436.87, but a rise stops at the rent in its "
+      + "notice. Check that rent below.",
+  ]
+  expect tab.texts(css(".answer"))[4..7] == ["£59.24", "£1,436.87", "£1,400.00"]
+
+  // A slip that leaves no rise at all can still be put right.
+  tab.type("Rent in the notice (£)", "140")
+  tab.click("Change notice")
+  expect tab.texts(css(".change"))[0] == "£1,377.63 → £1,377.63"
+  tab.type("Rent in the notice (£)", each("", "1500"))
+  tab.click("Change notice")
+  expect headlines(tab)[1] == "£1,436.87" and not tab.is_visible("Held to its notice")
+}
+
+test "the rent in a lapsed review's notice isn't filled in" {
+  tab = open_tab("/?lease=2")
+  tab.click(css(".date", text: "1 November 2024"))
+  tab.click(css(".review:last-child .ghost"))
+  expect tab.value(css(".review:last-child [name=rent]")) == ""
+}
+
 test "a notice date that's blank, in the future or before the lease is refused" {
   tab = open_tab("/?lease=2")
   tab.type("Notice served on", each("", "2027-03-02", "2023-10-31"))

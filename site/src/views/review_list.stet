@@ -43,6 +43,7 @@ view ReviewCard(account: Account, review: Review, starts_open: Bool) {
         <span class="date">{show.date(review.date)}</span>
         <StandingBadge stands={account.standing(review)}/>
         if review.sum() is some(sum) {
+          if sum.is_held() { <span class="badge warning">"Held to its notice"</span> }
           <span class="change" class.lapsed={account.standing(review) is :lapsed}>
             "{show.money(sum.old_rent)} → " <strong>{show.money(sum.new_rent)}</strong>
           </span>

@@ -51,7 +51,8 @@ fn expect_written_out(enclosure: Enclosure, case: Case, started: Started) {
   expect answers.get("Rate applied") == show.percent(Percent.units(sum.rate))
   expect (answers.get("Carried forward") else "0%") == show.percent(Percent.units(sum.carried))
   expect answers.get(if sum.new_rent < sum.old_rent { "Fall" } else { "Rise" })
-    == money((sum.new_rent - sum.old_rent).abs())
+    == money((sum.full_rent - sum.old_rent).abs())
+  expect (answers.get("The lease allows") else money(sum.new_rent)) == money(sum.full_rent)
   expect answers.get("New rent") == money(sum.new_rent)
   expect answers.get("First payable") == show.date(started.on)
   if sum.new_rent > sum.old_rent and sum.served is some(served) {

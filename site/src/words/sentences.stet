@@ -32,8 +32,8 @@ pub fn limits(clause: Clause) -> Text {
 // What has become of a review, and what the landlord should do about it.
 pub fn advice(account: Account, review: Review) -> Text {
   match account.standing(review) {
-    :in_force(since) => "Payable from {show.date(since)}."
-    :starting(on) => "First payable on {show.date(on)}."
+    :in_force(since) => "Payable from {show.date(since)}.{why_held(review)}"
+    :starting(on) => "First payable on {show.date(on)}.{why_held(review)}"
     :notice_due(serve_by, first) =>
       "Serve notice by {show.date(serve_by)} for the rise to start on time, on {show.date(first)}."
     :missed(serve_by, first) => "No notice is recorded, so the rise isn’t payable. Serve it by {show.date(serve_by)} and the rise starts on {show.date(first)}.{last_chance(account, review)}"
@@ -43,6 +43,12 @@ pub fn advice(account: Account, review: Review) -> Text {
     :upcoming =>
       "This will need the {account.index.name} figure for {show.month(review.index_month)}."
   }
+}
+
+fn why_held(review: Review) -> Text {
+  sum = review.sum() else return ""
+  if not sum.is_held() { return "" }
+  " The lease allows {show.money(sum.full_rent)}, but a rise stops at the rent in its notice. Check that rent below."
 }
 
 fn last_chance(account: Account, review: Review) -> Text {

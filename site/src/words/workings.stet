@@ -75,7 +75,7 @@ fn against_limits(clause: Clause, sum: Sum) -> Text {
 }
 
 fn rent_steps(sum: Sum) -> List<Working> {
-  change = sum.new_rent - sum.old_rent
+  change = sum.full_rent - sum.old_rent
   (old_rent, amount) = (show.money(sum.old_rent), show.money(change.abs()))
   (label, sign) = if change < 0 { ("Fall", "−") } else { ("Rise", "+") }
   rounding = if change < share_to_nearest_penny(sum.old_rent, sum.rate) {
@@ -84,10 +84,22 @@ fn rent_steps(sum: Sum) -> List<Working> {
     "to the nearest penny"
   }
 
-  [
-    step(label, "{old_rent} × {show.percent(sum.rate.abs())}, {rounding}", amount),
-    step("New rent", "{old_rent} {sign} {amount}", show.money(sum.new_rent), is_result: true),
-  ]
+  share = step(label, "{old_rent} × {show.percent(sum.rate.abs())}, {rounding}", amount)
+  (total, new_rent) = ("{old_rent} {sign} {amount}", show.money(sum.new_rent))
+  if sum.is_held() and sum.noticed_rent is some(noticed) {
+    return [
+      share,
+      step("The lease allows", total, show.money(sum.full_rent)),
+      step(
+        "New rent",
+        "Held back, as the notice was for {show.money(noticed)}",
+        new_rent,
+        is_result: true,
+      ),
+    ]
+  }
+
+  [share, step("New rent", total, new_rent, is_result: true)]
 }
 
 fn date_steps(account: Account, review: Review, sum: Sum) -> List<Working> {
