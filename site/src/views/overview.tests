@@ -35,3 +35,13 @@ test "a lease whose review dates have run out is listed" {
   tab.click("All leases")
   expect tab.texts(css(".list a"))[0] == "Garden Flat, Alma Road, next review"
 }
+
+test "a lease with years still to run is listed too, though it has a last day" {
+  tab = open_tab("/?lease=1")
+  tab.click("Edit lease")
+  tab.type("Last day (optional)", "2032-09-30")
+  tab.click("Remove review 5")
+  tab.click("Save lease")
+  tab.click("All leases")
+  expect tab.texts(css(".list a"))[0] == "Garden Flat, Alma Road, next review"
+}
