@@ -128,6 +128,23 @@ pub fn Account.needing_attention(self) -> List<Review> {
 
 // A review that was never entered can't be flagged as missed.
 pub fn Account.has_run_out_of_reviews(self) -> Bool {
+  spec terms = @lease.terms
+  spec is_one_to_come = terms.reviews.any(it => it.date > @today)
+  spec latest = terms.reviews.last()?.date else terms.start
+
+  // A tenancy never runs on for over a year with no review unless the landlord is told.
+  claim if terms.last_day is some(last) {
+    result or is_one_to_come or last < @today or time.days_between(latest, last) < 366
+  } else {
+    result or is_one_to_come
+  }
+
+  // She isn't asked for a date that she has given, or that the tenancy has no room for.
+  claim if result { not is_one_to_come }
+  claim if result and terms.last_day is some(last) {
+    last >= @today and time.days_between(latest, last) >= 365
+  }
+
   @lease.terms.last_day is none and @lease.terms.reviews.all(it => it.date <= @today)
 }
 
