@@ -132,9 +132,11 @@ pub fn Account.has_run_out_of_reviews(self) -> Bool {
   spec is_one_to_come = terms.reviews.any(it => it.date > @today)
   spec latest = terms.reviews.last()?.date else terms.start
 
-  // A tenancy never runs on for over a year with no review unless the landlord is told.
+  // A tenancy never runs on for a year with no review unless the landlord is told.
   claim if terms.last_day is some(last) {
-    result or is_one_to_come or last < @today or time.days_between(latest, last) < 366
+    is_within_a_year =
+      (last.year, last.month, last.day) < (latest.year + 1, latest.month, latest.day)
+    result or is_one_to_come or last < @today or is_within_a_year
   } else {
     result or is_one_to_come
   }
@@ -142,10 +144,13 @@ pub fn Account.has_run_out_of_reviews(self) -> Bool {
   // She isn't asked for a date that she has given, or that the tenancy has no room for.
   claim if result { not is_one_to_come }
   claim if result and terms.last_day is some(last) {
-    last >= @today and time.days_between(latest, last) >= 365
+    last >= @today and latest.year_month().months_until(last.year_month()) >= 12
   }
 
-  @lease.terms.last_day is none and @lease.terms.reviews.all(it => it.date <= @today)
+  if @lease.terms.reviews.any(it => it.date > @today) { return false }
+  last_day = @lease.terms.last_day else return true
+  anniversary = calendar.rent_day(@lease.terms.reviews.last()?.date else @lease.terms.start, 12)
+  last_day >= max(@today, anniversary)
 }
 
 // The review that the letter to the tenant gives notice of.

@@ -32,3 +32,14 @@ test "a lease runs out of reviews on the day of its last" {
   expect not account_of(terms, Map(), "2021-03-31").has_run_out_of_reviews()
   expect account_of(terms, Map(), "2021-04-01").has_run_out_of_reviews()
 }
+
+test "a lease with a last day only runs out if it has room for another yearly review" {
+  (last_day, today, has_run_out) = each(
+    ("2022-03-31", "2021-06-01", false),
+    ("2022-04-01", "2021-06-01", true),
+    ("2022-04-01", "2022-04-01", true),
+    ("2022-04-01", "2022-04-02", false),
+  )
+  terms = Terms { ..april_lease(Clause {}, [""]), last_day: day(last_day) }
+  expect account_of(terms, Map(), today).has_run_out_of_reviews() == has_run_out
+}
