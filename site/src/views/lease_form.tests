@@ -144,3 +144,11 @@ test "an error doesn't push the next field out of its place" {
   expect tab.is_visible("Enter a name.")
   expect tab.bounding_box("Property").y == tab.bounding_box("Tenant (optional)").y
 }
+
+test "one Escape too many at the list of indexes doesn't lose the lease" {
+  tab = begin_lease()
+  tab.type("Price index", "R")
+  tab.press("escape")
+  tab.press("escape")
+  expect tab.count(css(".review-row")) == 3
+}
