@@ -1,4 +1,4 @@
-import test_tabs { css, open_tab }
+import test_tabs { BrowserTab, css, open_tab }
 
 with test_tabs
 
@@ -30,6 +30,41 @@ test "two tabs keep each other's changes, and one can't undo the other's" {
   first.click("All leases")
   expect first.texts(css(".list a")) == ["The Attic, Kiln Lane, review of 1 January 2027"]
   expect first.texts(css(".list .badge")) == ["Missed"]
+}
+
+// Each dialog that takes typing: the link to its screen, its button, and one of its fields.
+const entry_dialogs: List<(Text, Text, Text)> = [
+  ("All leases", "Add lease", "Property"),
+  ("2B Wharf House", "Edit lease", "Price index"),
+  ("Example RPI", "Import figures", "A month and its figure on each line"),
+]
+
+fn open_dialog(link: Str, button: Str) -> BrowserTab {
+  tab = open_tab("/?lease=1")
+  tab.click(css("nav a", text: link))
+  tab.click(button)
+  tab
+}
+
+type Slip = escape | click_outside | back
+
+test "no slip loses what has been typed in a dialog" {
+  set_time_limit(120s)
+  (link, button, field) = entry_dialogs[each(0..entry_dialogs.size)]
+  tab = open_dialog(link, button)
+  tab.type(field, "Typed")
+  match Slip.all[each(0..Slip.all.size)] {
+    :escape => for _ in 0..each(1..=4) { tab.press("escape") }
+    :click_outside => {
+      tab.point_at(css("dialog"), -20.0, 20.0)
+      tab.pointer_down()
+      tab.pointer_up()
+    }
+    :back => tab.back()
+  }
+
+  if tab.is_visible("Keep editing") { tab.click("Keep editing") }
+  expect tab.value(field) == "Typed"
 }
 
 test "every screen fits a phone" {
