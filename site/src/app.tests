@@ -67,6 +67,22 @@ test "no slip loses what has been typed in a dialog" {
   expect tab.value(field) == "Typed"
 }
 
+test "Escape closes a dialog that's untouched, or whose entry is then discarded" {
+  set_time_limit(120s)
+  (link, button, field) = entry_dialogs[each(0..entry_dialogs.size)]
+  tab = open_dialog(link, button)
+  tab.press("escape")
+  expect tab.count(css("dialog")) == 0
+  tab.click(button)
+  tab.type(field, "Typed")
+  tab.focus("Cancel")  // In the index's field, Escape would only close its list.
+  tab.press("escape")
+  tab.click("Discard")
+  expect tab.count(css("dialog")) == 0 and tab.is_disabled("Undo")
+  tab.back()
+  expect tab.address() == "/?lease=1"
+}
+
 test "every screen fits a phone" {
   tab = open_tab(each("/", "/?lease=2", "/?index=1"))
   tab.resize(360, 740)

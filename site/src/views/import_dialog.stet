@@ -1,9 +1,9 @@
 import uploads
-import widgets/dialog
 import widgets/toasts
 import ../rules/figure_import { Reading }
 import ../rules/portfolio { PriceIndex }
 import ../state
+import ./entry_dialog { EntryDialog }
 
 pub view ImportDialog(index: PriceIndex, on.close) {
   var text = ""
@@ -23,7 +23,7 @@ pub view ImportDialog(index: PriceIndex, on.close) {
     on.close()
   }
 
-  <dialog.Dialog aria-label="Import figures" on.close={on.close()}>
+  <EntryDialog aria-label="Import figures" has_entry={not @text.is_blank()} on.close={on.close()}>
     <form on.submit={save()}>
       <h2>"Import figures for {index.name}"</h2>
       <uploads.DropZone class="stack" on.files={for file in value { open_file(file) }}>
@@ -51,7 +51,7 @@ pub view ImportDialog(index: PriceIndex, on.close) {
         <button class="primary" disabled={@reading.figures.is_empty()}>"Import"</button>
       </footer>
     </form>
-  </dialog.Dialog>
+  </EntryDialog>
 }
 
 fn summary(reading: Reading, index: PriceIndex) -> Text {

@@ -4,15 +4,14 @@ import editing { Draft }
 import form_state
 import icons { Icon }
 import widgets/combobox
-import widgets/dialog
 import ../rules/calendar { Unit }
 import ../rules/clause { Precision }
 import ../rules/lease_entry { CheckedLease, LeaseEntry, ReviewRow }
 import ../state
+import ./entry_dialog { EntryDialog }
 
 const usual_indexes: List<Text> = ["CPI", "CPIH", "RPI"]
 
-// A click outside does nothing, since there's a lot here to type again.
 pub view LeaseForm(saved: LeaseEntry?, on.save: CheckedLease, on.close) {
   var draft = Draft.of(saved)
   var problem = ""
@@ -31,8 +30,14 @@ pub view LeaseForm(saved: LeaseEntry?, on.save: CheckedLease, on.close) {
     on.close()
   }
 
-  <dialog.AlertDialog class="wide-dialog" aria-label={@title} on.close={on.close()}>
+  <EntryDialog
+    class="wide-dialog"
+    aria-label={@title}
+    has_entry={form_state.is_dirty("lease-form")}
+    on.close={on.close()}
+  >
     <form
+      id="lease-form"
       edits={edit @draft}
       key="lease"
       on.submit={if saved is none { save(form) } else { save_edit(form) }}
@@ -48,7 +53,7 @@ pub view LeaseForm(saved: LeaseEntry?, on.save: CheckedLease, on.close) {
         <button class="primary">"Save lease"</button>
       </footer>
     </form>
-  </dialog.AlertDialog>
+  </EntryDialog>
 }
 
 view TenancyFields(edit draft: Draft<LeaseEntry?>) {
