@@ -32,3 +32,7 @@ test "a month with two different figures gets neither" {
 }
 
 test "any text can be read" (text: Text) { expect parse(text).figures.size <= text.lines().size }
+
+test "a month whose level is blank doesn't get the rate from the next column" {
+  expect parse("Month,Index,Annual rate\n2026 OCT,135.2,3.1\n2026 NOV,,3.2").figures.is_empty()
+}
