@@ -36,3 +36,13 @@ test "any text can be read" (text: Text) { expect parse(text).figures.size <= te
 test "a month whose level is blank doesn't get the rate from the next column" {
   expect parse("Month,Index,Annual rate\n2026 OCT,135.2,3.1\n2026 NOV,,3.2").figures.is_empty()
 }
+
+test "a figure only comes from the cell that follows its month" {
+  (separator, quote) = (each(",", ";", "\t"), each("", "\""))
+  written = each("2024-09", "2024 SEP", "Sep{quote}{separator}{quote}2024")
+  levels: List<Text> = [each("", " ", "131"), each("", "132"), each("", "133")]
+  cells: List<Text> = [written, levels[0], levels[1], levels[2]]
+  found = parse(cells.map(it => "{quote}{it}{quote}").join(separator)).figures.get(month("2024-09"))
+  is_alone = levels[1].is_empty() and levels[2].is_empty()
+  expect found == if is_alone { Points.read(levels[0]) } else { none }
+}
