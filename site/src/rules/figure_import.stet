@@ -29,7 +29,10 @@ pub fn Reading.replaces(self, existing: Figures) -> Int {
 }
 
 fn parse_line(line: Str) -> (YearMonth, Figure)? {
-  spaced = line.replace("\"", " ").replace(",", " ").replace(";", " ")
+  row = line.replace("\"", " ").replace(";", ",").replace("\t", ",")
+  cells = row.split(',').list()
+  if has_gap(cells) { return none }
+  spaced = cells.join(" ")
   (month, level) = match spaced.words().list() {
     [numbered, level] => (YearMonth.parse(numbered), level)
     [first, second, level] => (named_month(first, second) else named_month(second, first), level)
@@ -38,6 +41,14 @@ fn parse_line(line: Str) -> (YearMonth, Figure)? {
 
   day = try Day.of((try month).first_day())
   (day.year_month(), try Figure.of(try Points.read(level)))
+}
+
+// A blank cell between two others may be a missing figure, which the next column can't stand in
+// for.
+fn has_gap(cells: [Str]) -> Bool {
+  first = cells.find_where(it => not it.is_blank()) else return false
+  last = cells.find_last_where(it => not it.is_blank()) else return false
+  cells[first..last].any(it => it.is_blank())
 }
 
 fn named_month(year: Str, name: Str) -> YearMonth? {

@@ -1,7 +1,13 @@
 import ../helpers { month }
 
 test "a month can be written in the usual ways" {
-  line = each("2024-09 134.2", "Sep 2024\t134.2", "September 2024, 134.2", `"2024 SEP","134.2"`)
+  line = each(
+    "2024-09 134.2",
+    "Sep 2024\t134.2",
+    "September 2024, 134.2",
+    `"2024 SEP","134.2"`,
+    ",2024-09,134.2,",
+  )
   expect parse(line).figures.get(month("2024-09")) == 134.2
 }
 
