@@ -2,7 +2,7 @@
 import ./chart/plot { Plot }
 import ./helpers { account_of, april_lease, day, februaries }
 import ./rules/account { Account }
-import ./rules/calendar { NoticePeriod }
+import ./rules/calendar { Day, NoticePeriod }
 import ./rules/clause { Clause }
 import ./rules/lease { ReviewDate, Terms }
 import ./rules/review { Figures }
@@ -34,6 +34,20 @@ test "any rent, clause, notice period and figures" (
 ) {
   terms = Terms { ..april_lease(wording, ["2020-04-01", "", "2023-06-30"]), rent, notice }
   expect_presentable(account_of(terms, februaries(levels.map(it => some(it))), "2023-06-30"))
+}
+
+// A backup isn't held to the form's rules, so its dates may be in any order that the types allow.
+test "any terms that a backup can hold, on any day" (
+  terms: Terms,
+  today: Day,
+  levels: [Figure; 3],
+) {
+  var figures = Figures()
+  for at, date in [terms.start] + terms.reviews.map(it => it.date) {
+    figures[terms.index_month(date)] = levels[at % levels.size]
+  }
+
+  expect_presentable(account_of(terms, figures, "{today}"))
 }
 
 test "the longest lease that the dates allow" {

@@ -101,6 +101,16 @@ pub fn Account.is_provisional(self, date: Date) -> Bool {
     result or date < entry.date or @index.figures.has(@lease.terms.index_month(entry.date))
   }
 
+  // Nor if it follows any review at all, while the lease's first figure is missing.
+  claim every entry in @lease.terms.reviews {
+    result or date < entry.date or @index.figures.has(@lease.terms.index_month(@lease.terms.start))
+  }
+
+  // A month is only left in doubt by a review that has come by then, and has no answer.
+  claim if result {
+    @schedule.reviews.any(it => it.date <= date and it.outcome is not :worked(_, _))
+  }
+
   prove every at, entry in @lease.terms.reviews {
     shown = @schedule.reviews[at]
     shown.date == entry.date
@@ -123,6 +133,12 @@ pub fn Account.is_balance_provisional(self) -> Bool {
 }
 
 pub fn Account.needing_attention(self) -> List<Review> {
+  // The landlord is told of each rise that a notice could still start, and each review that's
+  // stuck.
+  claim every review in @schedule.reviews {
+    result.has(review) == (@standing(review) is :notice_due(_, _) | :missed(_, _) | :stopped)
+  }
+
   @schedule.reviews.filter(it => @standing(it).needs_attention())
 }
 
