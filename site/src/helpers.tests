@@ -4,7 +4,7 @@ import ./rules/calendar { Day }
 import ./rules/clause { Clause }
 import ./rules/lease { ReviewDate, Terms }
 import ./rules/payments { Payments }
-import ./rules/portfolio { Lease, PriceIndex }
+import ./rules/portfolio { Lease, Portfolio, PriceIndex }
 import ./rules/review { Figures }
 import ./rules/units { Figure }
 
@@ -42,4 +42,28 @@ pub fn account_of(
 ) -> Account {
   lease = Lease { id: 1, name: "Flat 1", tenant: "Ann Lee", index: 1, terms, payments }
   Account(lease, PriceIndex { id: 1, name: "CPI", figures }, day(today))
+}
+
+// Flat 1 is £1,000 from October 2023, and rises to £1,040, £1,081.60 and £1,125. Each notice was on
+// time and has no rent recorded, and each rise has been paid.
+pub fn flat_one() -> Portfolio {
+  terms = Terms {
+    start: day("2023-10-01"),
+    rent: 1000,
+    clause: Clause { floor: 1, cap: 5 },
+    reviews: [2024, 2025, 2026].map(
+      year => ReviewDate { date: day("{year}-10-01"), notice_served: day("{year}-09-01") }
+    ),
+  }
+
+  var payments = Payments {}, figures = Figures()
+  payments.regular[month("2024-10")] = 1040
+  payments.regular[month("2025-10")] = 1081.60
+  payments.regular[month("2026-10")] = 1125
+  levels: List<Figure> = [100, 104, 108.16, 112.5]
+  for year, level in levels { figures[month("{2023 + year}-08")] = level }
+  Portfolio {
+    leases: [Lease { id: 1, name: "Flat 1", index: 1, terms, payments }],
+    indexes: [PriceIndex { id: 1, name: "CPI", figures }],
+  }
 }

@@ -1,4 +1,25 @@
-import test_tabs { BrowserTab, css }
+import json
+import test_tabs { BrowserTab, css, open_tab }
+import ../rules/portfolio { Portfolio }
+
+// Opens the first lease's screen, in a browser that has this saved.
+pub fn open_saved(saved: Portfolio) -> BrowserTab {
+  tab = open_tab("/?lease=1")
+  tab.store(:local, "portfolio", json.encode(saved))
+  tab.reload()
+  tab
+}
+
+pub fn saved_in(tab: BrowserTab) -> Portfolio {
+  json.try_decode<Portfolio>(tab.stored(:local, "portfolio") else "") else panic("nothing is saved")
+}
 
 // The large figures at the top of a screen.
 pub fn headlines(tab: BrowserTab) -> List<Text> { tab.texts(css(".stats dt + dd")) }
+
+// Opens a review's card, counting from 1 at the top, and returns a selector for it.
+pub fn open_card(tab: BrowserTab, number: Int) -> Text {
+  card = ".review:nth-child({number})"
+  if tab.count(css("{card} .body")) == 0 { tab.click(css("{card} h3 button")) }
+  card
+}

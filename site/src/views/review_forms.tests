@@ -1,10 +1,9 @@
-import json
 import test_tabs { css, open_tab }
-import ../helpers { day, februaries }
+import ../helpers { day, februaries, flat_one }
 import ../rules/clause { Clause }
 import ../rules/lease { ReviewDate, Terms }
 import ../rules/portfolio { Lease, Portfolio, PriceIndex }
-import ./reading { headlines }
+import ./reading { headlines, open_card, open_saved, saved_in }
 
 with test_tabs
 
@@ -54,13 +53,11 @@ test "serving a missed notice doesn't raise the rent in a later one that has gon
   }
 
   figures = februaries([none, none, none, none, none, 100, 104, 108])
-  tab = open_tab("/?lease=1")
-  tab.store(:local, "portfolio", json.encode(Portfolio {
+  tab = open_saved(Portfolio {
     leases: [Lease { id: 1, name: "Flat 1", index: 1, terms }],
     indexes: [PriceIndex { id: 1, name: "CPI", figures }],
-  }))
+  })
 
-  tab.reload()
   tab.click(css(".review:first-child .primary"))
   expect tab.texts(css(".change")) == ["£1,000.00 → £1,050.00", "£1,000.00 → £1,040.00"]
   tab.click("Record notice")
@@ -93,6 +90,35 @@ test "the rent in a lapsed review's notice isn't filled in" {
   tab.click(css(".date", text: "1 November 2024"))
   tab.click(css(".review:last-child .ghost"))
   expect tab.value(css(".review:last-child [name=rent]")) == ""
+}
+
+test "old notices that are recorded by their dates alone have no rent, in either order" {
+  var saved = flat_one()
+  for edit entry in saved.leases[0].terms.reviews { entry.notice_served = none }
+  tab = open_saved(saved)
+  for number in each([1, 2, 3], [3, 2, 1]) {
+    card = open_card(tab, number)
+    tab.type(css("{card} [name=served]"), "{2027 - number}-09-01")
+    tab.click(css("{card} .primary"))
+  }
+
+  expect tab.texts(css(".change strong")) == ["£1,125.00", "£1,081.60", "£1,040.00"]
+  expect headlines(tab) == ["£1,125.00", "None", "Nothing owed"]
+  expect not tab.is_visible("Held to its notice") and saved_in(tab) == flat_one()
+}
+
+test "a notice that's served today is saved with the rent that was filled in" {
+  tab = open_tab("/?lease=2")
+  tab.click("Record notice")
+  expect saved_in(tab).leases[1].terms.reviews[2].noticed_rent == 1436.87
+}
+
+test "a rent that was typed stays when an earlier date is chosen" {
+  tab = open_tab("/?lease=2")
+  tab.type("Rent in the notice (£)", "1400")
+  tab.type("Notice served on", "2026-10-15")
+  tab.click("Record notice")
+  expect headlines(tab) == ["£1,400.00", "1 Nov 2027", "£382.89 overpaid"]
 }
 
 test "a notice date that's blank, in the future or before the lease is refused" {
