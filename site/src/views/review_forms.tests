@@ -3,6 +3,7 @@ import ../helpers { day, februaries, flat_one }
 import ../rules/clause { Clause }
 import ../rules/lease { ReviewDate, Terms }
 import ../rules/portfolio { Lease, Portfolio, PriceIndex }
+import ../rules/units { Pounds }
 import ./reading { headlines, open_card, open_saved, saved_in }
 
 with test_tabs
@@ -119,6 +120,68 @@ test "a rent that was typed stays when an earlier date is chosen" {
   tab.type("Notice served on", "2026-10-15")
   tab.click("Record notice")
   expect headlines(tab) == ["£1,400.00", "1 Nov 2027", "£382.89 overpaid"]
+}
+
+type CardStep =
+  | choose_today
+  | choose_yesterday
+  | choose_october
+  | type_lower_rent
+  | type_offered_rent
+  | clear_rent
+  | save
+  | remove
+
+test "a notice only ever has a rent that was typed, or that's offered for today" (
+  steps: [CardStep; 8],
+) {
+  set_time_limit(120s)
+  today = "2027-03-01"
+  var portfolio = flat_one()
+  portfolio.leases[0].terms.reviews[2].notice_served = none
+  tab = open_saved(portfolio)
+
+  // `own` is the rent that was typed or saved, and is none until there has been either.
+  var date = today, own: Text? = none, saved: (Text, Text)? = none
+  for step in steps {
+    match step {
+      :choose_today | :choose_yesterday | :choose_october => {
+        date = match step {
+          :choose_today => today
+          :choose_yesterday => "2027-02-28"
+          else => "2026-10-15"
+        }
+
+        tab.type("Notice served on", date)
+      }
+      :type_lower_rent | :type_offered_rent | :clear_rent => {
+        rent = match step {
+          :type_lower_rent => "1100.00"
+          :type_offered_rent => "1125.00"
+          else => ""
+        }
+
+        tab.type("Rent in the notice (£)", rent)
+        own = rent
+      }
+      :save => {
+        tab.click(if saved is none { "Record notice" } else { "Change notice" })
+        rent = own else if date == today { "1125.00" } else { "" }
+        (own, saved) = (rent, (date, rent))
+      }
+      :remove => if saved is not none {
+        tab.click("Remove notice")
+        (date, own, saved) = (today, none, none)
+      }
+    }
+
+    expect tab.value("Notice served on") == date
+    expect tab.value("Rent in the notice (£)")
+      == (own else if date == today { "1125.00" } else { "" })
+    entry = saved_in(tab).leases[0].terms.reviews[2]
+    expect entry.notice_served == saved.map(it => day(it.0))
+    expect entry.noticed_rent == Pounds.read(saved?.1 else "")
+  }
 }
 
 test "a notice date that's blank, in the future or before the lease is refused" {
