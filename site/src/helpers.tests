@@ -51,9 +51,10 @@ pub fn flat_one() -> Portfolio {
     start: day("2023-10-01"),
     rent: 1000,
     clause: Clause { floor: 1, cap: 5 },
-    reviews: [2024, 2025, 2026].map(
-      year => ReviewDate { date: day("{year}-10-01"), notice_served: day("{year}-09-01") }
-    ),
+    reviews: [2024, 2025, 2026].map(year => ReviewDate {
+      date: day("{year}-10-01"),
+      notice_served: day("{year}-09-01"),
+    }),
   }
 
   var payments = Payments {}, figures = Figures()

@@ -1,12 +1,12 @@
 import json
-import test_tabs { BrowserTab, css, open_tab }
+import test_tabs { BrowserTab, css, open_blank_tab }
 import ../rules/portfolio { Portfolio }
 
 // Opens the first lease's screen, in a browser that has this saved.
 pub fn open_saved(saved: Portfolio) -> BrowserTab {
-  tab = open_tab("/?lease=1")
+  tab = open_blank_tab()
   tab.store(:local, "portfolio", json.encode(saved))
-  tab.reload()
+  tab.visit("/?lease=1")
   tab
 }
 

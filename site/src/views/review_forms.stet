@@ -1,5 +1,5 @@
 // What can be entered on a review's card to move it along.
-import time { YearMonth }
+import time { Date, YearMonth }
 import ../rules/account { Account }
 import ../rules/changes { Notice }
 import ../rules/portfolio { PriceIndex }
@@ -9,8 +9,16 @@ import ../state
 import ../words/show
 
 pub view NoticeForm(account: Account, review: Review) {
-  // The page only knows what a notice says if it's offering to write that notice.
-  live offered = if account.standing(review).needs_notice() { review.sum()?.new_rent } else { none }
+  var chosen: Date? = none
+  live served = @chosen else review.notice_served else account.today
+
+  // The page only knows what a notice says if it's the one that it offers to write today. The field
+  // follows this until something is typed in it.
+  live offered = if account.standing(review).needs_notice() and @served == account.today {
+    review.sum()?.new_rent
+  } else {
+    none
+  }
 
   fn record(notice: Notice) {
     state.make(:set_notice(account.lease.id, review.date, notice))
@@ -18,7 +26,7 @@ pub view NoticeForm(account: Account, review: Review) {
 
   fn remove() { state.make(:set_notice(account.lease.id, review.date, none)) }
 
-  <form class="inline" key={(review.notice_served, review.noticed_rent)} on.submit={record(form)}>
+  <form class="inline" on.submit={record(form)}>
     <label>
       "Notice served on"
       <input
@@ -27,7 +35,8 @@ pub view NoticeForm(account: Account, review: Review) {
         required
         min={account.lease.terms.start}
         max={account.today}
-        value={review.notice_served else account.today}
+        value={@served}
+        on.input={@chosen = value}
       />
     </label>
     <label>

@@ -8,6 +8,8 @@ import ./reading { headlines, open_card, open_saved, saved_in }
 
 with test_tabs
 
+const no_rent = "This notice has no rent recorded, so its rise will follow any later correction."
+
 test "serving notice today schedules the missed rise, and nothing is owed for the delay" {
   tab = open_tab("/?lease=2")
   tab.double_click("Record notice")
@@ -35,6 +37,7 @@ test "correcting a figure can lower a rent that has had its notice, but can't ra
   )
   tab = open_tab("/?lease=2")
   tab.type("Notice served on", "2026-10-15")
+  tab.type("Rent in the notice (£)", "1436.87")
   tab.click("Record notice")
   tab.click("Example RPI")
   tab.double_click(css("td .used", text: "393.6"))
@@ -106,12 +109,14 @@ test "old notices that are recorded by their dates alone have no rent, in either
   expect tab.texts(css(".change strong")) == ["£1,125.00", "£1,081.60", "£1,040.00"]
   expect headlines(tab) == ["£1,125.00", "None", "Nothing owed"]
   expect not tab.is_visible("Held to its notice") and saved_in(tab) == flat_one()
+  expect tab.texts(css(".no-rent")) == [no_rent, no_rent, no_rent]
 }
 
 test "a notice that's served today is saved with the rent that was filled in" {
   tab = open_tab("/?lease=2")
   tab.click("Record notice")
   expect saved_in(tab).leases[1].terms.reviews[2].noticed_rent == 1436.87
+  expect not tab.is_visible(no_rent)
 }
 
 test "a rent that was typed stays when an earlier date is chosen" {
@@ -120,6 +125,20 @@ test "a rent that was typed stays when an earlier date is chosen" {
   tab.type("Notice served on", "2026-10-15")
   tab.click("Record notice")
   expect headlines(tab) == ["£1,400.00", "1 Nov 2027", "£382.89 overpaid"]
+}
+
+test "a date can be typed a key at a time, and that clears the filled-in rent too" {
+  tab = open_tab("/?lease=2")
+  tab.focus("Notice served on")
+  for digit in "10102026".chars { tab.press("{digit}") }
+  expect tab.value("Notice served on") == "2026-10-10" and tab.value("Rent in the notice (£)") == ""
+}
+
+test "a card that's left open overnight offers the new day's notice" {
+  tab = open_tab("/?lease=2")
+  test_tabs.wait(24h)
+  expect tab.value("Notice served on") == "2027-03-02"
+  expect tab.value("Rent in the notice (£)") == "1436.87"
 }
 
 type CardStep =
@@ -161,8 +180,9 @@ test "a notice only ever has a rent that was typed, or that's offered for today"
           else => ""
         }
 
+        // Clearing a field that's already blank enters nothing.
+        if rent != "" or tab.value("Rent in the notice (£)") != "" { own = rent }
         tab.type("Rent in the notice (£)", rent)
-        own = rent
       }
       :save => {
         tab.click(if saved is none { "Record notice" } else { "Change notice" })

@@ -15,7 +15,7 @@ h3 button {
 .change { margin-inline-start: auto; color: var(--muted-foreground); font-variant-numeric: tabular-nums }
 .change strong { color: var(--foreground) }
 .change.lapsed { text-decoration: line-through }
-.advice { max-width: none }
+.advice, .no-rent { max-width: none }
 .body { padding: 0.25rem 1.25rem 1.1rem }
 
 .workings { margin: 0; display: block; font-variant-numeric: tabular-nums }

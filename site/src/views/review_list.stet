@@ -56,7 +56,18 @@ view ReviewCard(account: Account, review: Review, starts_open: Bool) {
         if review.outcome is :missing(months) and account.standing(review) is :stopped {
           for month in months key "{month}" { <FigureForm index={account.index} month={month}/> }
         }
-        if review.takes_notice() { <NoticeForm account={account} review={review}/> }
+        if review.takes_notice() {
+          <NoticeForm
+            key={(review.notice_served, review.noticed_rent)}
+            account={account}
+            review={review}
+          />
+        }
+        if review.notice_served is not none and review.noticed_rent is none {
+          <p class="no-rent muted">
+            "This notice has no rent recorded, so its rise will follow any later correction."
+          </p>
+        }
         if review.sum() is not none { <Workings steps={workings.for_landlord(account, review)}/> }
       </div>
     }
