@@ -1,5 +1,6 @@
 import test_tabs { BrowserTab, css, open_tab, role }
-import ./reading { headlines }
+import ../helpers { flat_one }
+import ./reading { headlines, open_saved, saved_in }
 
 with test_tabs
 
@@ -80,6 +81,29 @@ test "editing the clause reworks every review, and keeps the payments" {
 
   // The first rise was right after all, and 17 months have been £1,416.25 − £1,377.63 short.
   expect headlines(tab) == ["£1,416.25", "£1,477.15", "1 May 2027", "£656.54 underpaid"]
+}
+
+test "a renamed example loses its made-up payments, until that's undone" {
+  tab = open_tab("/?lease=2")
+  tab.click("Edit lease")
+  tab.type("Property", "Mill Cottage")
+  tab.type("Starting rent (£ a month)", "800")
+  tab.type("Price index", "CPI")
+  tab.click("Save lease")
+  expect headlines(tab) == ["£800.00", "Not known", "Nothing owed"]
+  tab.click("Payments")
+  expect tab.texts(css(".payments li")) == ["At first £800.00"]
+  tab.click("Undo")
+  expect tab.texts(css("h1")) == ["2B Wharf House"] and headlines(tab)[3] == "£450.00 overpaid"
+}
+
+test "renaming a lease of one's own keeps its payments" {
+  tab = open_saved(flat_one())
+  tab.click("Edit lease")
+  tab.type("Property", "Mill Cottage")
+  tab.click("Save lease")
+  expect tab.texts(css("h1")) == ["Mill Cottage"]
+  expect saved_in(tab).leases[0].payments == flat_one().leases[0].payments
 }
 
 test "an edit that's cancelled leaves no trace" {
