@@ -34,6 +34,16 @@ pub table describe(change: Change) -> Str {
 }
 
 pub fn apply(edit saved: Portfolio, change: Change) {
+  spec before = old saved.leases
+
+  // No made-up payment reaches a real tenant, since a lease has none when it becomes one's own.
+  claim every lease in saved.leases {
+    lease.is_example
+      or change is :restore(_)
+      or before.any(it => it.id == lease.id and not it.is_example)
+      or (lease.payments.regular.is_empty() and lease.payments.one_off.is_empty())
+  }
+
   var leases = copy saved.leases, indexes = copy saved.indexes
   match change {
     :save_lease(id, checked, spare) =>
@@ -83,6 +93,12 @@ fn index_named(edit indexes: List<PriceIndex>, name: Str, spare: IndexId) -> Ind
 
 // An example that has been renamed has become the landlord's own.
 fn save_lease(edit leases: List<Lease>, id: LeaseId, checked: CheckedLease, index: IndexId) {
+  // Nothing but renaming an example touches any payments.
+  claim every at, before in old leases {
+    identical(leases[at].payments, before.payments)
+      or (before.id == id and before.is_example and before.name != checked.name)
+  }
+
   lease = Lease { id, name: checked.name, tenant: checked.tenant, index, terms: checked.terms }
   at = leases.find_where(it => it.id == id) else return leases.push(lease)
   is_example = leases[at].is_example and leases[at].name == lease.name
