@@ -11,6 +11,7 @@ input, select, label { min-width: 0 }
 .review-row button { margin-top: 1.6rem }
 
 footer p { flex: 1 1 14rem; margin: 0; max-width: none; font-weight: 600 }
+footer .alert { flex-basis: 100%; font-weight: normal }
 footer p:empty { flex-basis: 0 }
 
 @media (width < 40rem) {

@@ -3,6 +3,7 @@ import calls
 import editing { Draft }
 import form_state
 import icons { Icon }
+import unicode
 import widgets/combobox
 import ../rules/calendar { Unit }
 import ../rules/clause { Precision }
@@ -12,10 +13,11 @@ import ./entry_dialog { EntryDialog }
 
 const usual_indexes: List<Text> = ["CPI", "CPIH", "RPI"]
 
-pub view LeaseForm(saved: LeaseEntry?, on.save: CheckedLease, on.close) {
+pub view LeaseForm(saved: LeaseEntry?, is_example: Bool = false, on.save: CheckedLease, on.close) {
   var draft = Draft.of(saved)
   var problem = ""
   live title = if saved is none { "Add a lease" } else { "Edit the lease" }
+  live is_renamed = saved?.name != unicode.trim(@draft.name.text())
 
   // Taking an Edit makes the form ask before it overwrites another tab's change.
   fn save_edit(change: calls.Edit<LeaseEntry>) { save(form_state.typed(change)) }
@@ -48,6 +50,11 @@ pub view LeaseForm(saved: LeaseEntry?, on.save: CheckedLease, on.close) {
       <ClauseFields draft={edit @draft}/>
       <ReviewFields draft={edit @draft}/>
       <footer>
+        if is_example and @is_renamed {
+          <p class="alert warning" role="status">
+            "Renaming this example makes it your own, and all of its payments will go when you save."
+          </p>
+        }
         <p class="danger" role="alert">{@problem}</p>
         <button type="button" on.click={on.close()}>"Cancel"</button>
         <button class="primary">"Save lease"</button>

@@ -7,6 +7,9 @@ with test_tabs
 const minimum = "Minimum rise (%) Leave blank if the rent can fall."
 const maximum = "Maximum rise (%) Leave blank if there’s no cap."
 
+const payments_will_go =
+  "Renaming this example makes it your own, and all of its payments will go when you save."
+
 fn begin_lease() -> BrowserTab {
   tab = open_tab("/")
   tab.click("Add lease")
@@ -89,6 +92,7 @@ test "a renamed example loses its made-up payments, until that's undone" {
   tab.type("Property", "Mill Cottage")
   tab.type("Starting rent (£ a month)", "800")
   tab.type("Price index", "CPI")
+  expect tab.is_visible(payments_will_go)
   tab.click("Save lease")
   expect headlines(tab) == ["£800.00", "Not known", "Nothing owed"]
   tab.click("Payments")
@@ -97,10 +101,25 @@ test "a renamed example loses its made-up payments, until that's undone" {
   expect tab.texts(css("h1")) == ["2B Wharf House"] and headlines(tab)[3] == "£450.00 overpaid"
 }
 
+test "the form warns of just the names that will drop an example's payments" {
+  (name, is_renamed) =
+    each(("2B Wharf House", false), (" 2B Wharf House ", false), ("2b Wharf House", true))
+  tab = open_tab("/?lease=2")
+  tab.click("Edit lease")
+  tab.type("Tenant (optional)", "Tom and Ada")
+  tab.type("Property", "Mill Cottage")
+  tab.type("Property", name)
+  expect tab.is_visible(payments_will_go) == is_renamed
+  tab.click("Save lease")
+  lease = saved_in(tab).leases[1]
+  expect lease.payments.regular.is_empty() == is_renamed and lease.is_example != is_renamed
+}
+
 test "renaming a lease of one's own keeps its payments" {
   tab = open_saved(flat_one())
   tab.click("Edit lease")
   tab.type("Property", "Mill Cottage")
+  expect not tab.is_visible(payments_will_go)
   tab.click("Save lease")
   expect tab.texts(css("h1")) == ["Mill Cottage"]
   expect saved_in(tab).leases[0].payments == flat_one().leases[0].payments
