@@ -1,6 +1,8 @@
 import csv
 import test_tabs { BrowserTab, css, open_tab }
-import ./reading { headlines }
+import ../helpers { flat_one }
+import ../rules/portfolio { Portfolio }
+import ./reading { headlines, open_saved, saved_in }
 
 with test_tabs
 
@@ -11,6 +13,24 @@ fn open_payments(lease: Int) -> BrowserTab {
 }
 
 fn paid_on(date: Str) -> Text { test_tabs.in_row(date, css("td.editable")) }
+
+fn open_saved_payments(saved: Portfolio) -> BrowserTab {
+  tab = open_saved(saved)
+  tab.click("Payments")
+  tab
+}
+
+fn type_paid(tab: BrowserTab, date: Str, text: Str) {
+  tab.double_click(paid_on(date))
+  tab.type(css("td input"), text)
+  tab.press("enter")
+}
+
+// The months run back in time from `date`.
+fn paste_paid(tab: BrowserTab, date: Str, texts: [Str]) {
+  tab.click(paid_on(date))
+  tab.paste(css("[role=grid]"), texts.join("\n"))
+}
 
 test "each month has its difference, and they add up to the balance" {
   tab = open_payments(1)
@@ -42,6 +62,35 @@ test "a pasted column is one change" {
   expect headlines(tab)[3] == "Nothing owed"
   tab.click("Undo")
   expect headlines(tab)[3] == "£450.00 overpaid"
+}
+
+test "the grid takes a pound sign and commas between thousands, and no other comma" {
+  tab = open_saved_payments(flat_one())
+  paste_paid(tab, "1 Mar 2027", ["£1,100.00", "1,100"])
+  expect headlines(tab)[2] == "£50.00 underpaid"
+  before = saved_in(tab)
+  for text in ["11,25", "1.125,00"] {
+    type_paid(tab, "1 Jan 2027", text)
+    expect tab.attribute(css("td input"), "aria-invalid") == "true"
+    tab.press("escape")
+    paste_paid(tab, "1 Feb 2027", ["900", text])
+    expect tab.screen().contains("Nothing was changed.")
+    expect headlines(tab)[2] == "£50.00 underpaid" and saved_in(tab) == before
+  }
+
+  type_paid(tab, "1 Jan 2027", "£1,175")
+  expect headlines(tab)[2] == "Nothing owed"
+}
+
+test "what was paid sorts by its amount, and is copied as a plain number" {
+  tab = open_saved_payments(flat_one())
+  type_paid(tab, "1 Feb 2027", "997.5")
+  tab.click(paid_on("1 Mar 2027"))
+  tab.press("shift+down")
+  tab.press("ctrl+c")
+  expect (tab.copied() else "").lines() == ["1125.00", "997.50"]
+  tab.click(css("th button", text: "Paid"))
+  expect tab.texts(css("td.editable"))[..2] == ["one-off £997.50", "£1,000.00"]
 }
 
 test "a regular payment counts from its month on, until it's removed" {
