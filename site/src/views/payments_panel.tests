@@ -1,7 +1,11 @@
 import csv
+import random
 import test_tabs { BrowserTab, css, open_tab }
-import ../helpers { flat_one }
+import ../helpers { day, flat_one }
+import ../rules/account
 import ../rules/portfolio { Portfolio }
+import ../rules/units { Pounds }
+import ../words/show
 import ./reading { headlines, open_saved, saved_in }
 
 with test_tabs
@@ -27,7 +31,7 @@ fn type_paid(tab: BrowserTab, date: Str, text: Str) {
 }
 
 // The months run back in time from `date`.
-fn paste_paid(tab: BrowserTab, date: Str, texts: [Str]) {
+fn paste_paid(tab: BrowserTab, date: Str, texts: [Text]) {
   tab.click(paid_on(date))
   tab.paste(css("[role=grid]"), texts.join("\n"))
 }
@@ -80,6 +84,21 @@ test "the grid takes a pound sign and commas between thousands, and no other com
 
   type_paid(tab, "1 Jan 2027", "£1,175")
   expect headlines(tab)[2] == "Nothing owed"
+}
+
+test "an amount of any size is taken as the page shows it, with or without its sign and pence" {
+  var dice = random.new(1), amounts: List<Pounds> = [0, 100_000_000]
+  for digits in 1..=10 {
+    for _ in 0..3 { amounts.push(Pounds.units(dice.below(10.pow(digits)))) }
+    amounts.push(Pounds.units(dice.below(10.pow(digits)) / 100 * 100))
+  }
+
+  (sign, pence) = (each("£", ""), each(".00", ""))
+  tab = open_saved_payments(flat_one())
+  texts = amounts.map(it => show.money(it).replace("£", sign).replace(".00", pence))
+  paste_paid(tab, "1 Mar 2027", texts)
+  shown = account.all_in(saved_in(tab), day("2027-03-01"))[0]
+  expect shown.ledger.lines.reversed().map(it => it.paid.units) == amounts.map(it => it.units)
 }
 
 test "what was paid sorts by its amount, and is copied as a plain number" {
