@@ -1,5 +1,4 @@
 // Month by month: the rent that was due, against what was paid.
-import fields
 import time { Date }
 import ./calendar { Day }
 import ./lease { Terms }
@@ -9,7 +8,6 @@ import ./units { Payment, Pounds, Rent }
 
 // A difference or a balance is positive when the tenant has underpaid.
 pub data Line { date: Date, due: Rent, paid: Payment, difference: Pounds, balance: Pounds }
-pub Line is fields.Fields
 
 pub type Ledger { pub readonly lines: List<Line>, pub readonly balance: Pounds }
   claim @balance.units == @lines.sum(line => line.difference.units)

@@ -5,11 +5,11 @@ import time { YearMonth }
 import extra/data_table
 import extra/data_table/grid
 import ../rules/account { Account }
-import ../rules/ledger { Line }
 import ../rules/units { Payment, Pounds }
 import ../state
 import ../words/show
 import ../words/spreadsheet
+import ./month_rows { MonthRow }
 import ./parts { Balance }
 import ./steady { SteadyGrid }
 
@@ -28,12 +28,12 @@ view MonthByMonth(account: Account) {
   live columns = [
     data_table.column("date", "Rent day", width: 116),
     data_table.column("due", "Due", width: 100),
-    data_table.column("paid", "Paid", width: 104, cell_class: "editable"),
+    data_table.column("paid", "Paid", width: 104, numeric: true, cell_class: "editable"),
     data_table.column("difference", "Difference"),
     data_table.column("balance", "Balance"),
   ]
   live table = data_table.table(
-    account.ledger.lines,
+    account.ledger.lines.map(MonthRow.of),
     line => "{line.date}",
     @columns,
     default_sort: "-date",
@@ -41,9 +41,12 @@ view MonthByMonth(account: Account) {
   )
   live cursor = grid.cursor(@table, can_edit: (_, field) => field == "paid", on.edit: record(value))
 
-  fn record(edits: [grid.Edit<Line>]) {
+  fn record(edits: [grid.Edit<MonthRow>]) {
     state.make(
-      :set_paid(account.lease.id, edits.map(it => (it.after.date.year_month(), it.after.paid)))
+      :set_paid(
+        account.lease.id,
+        edits.map(it => (it.after.date.year_month(), it.after.paid.amount)),
+      )
     )
   }
 
@@ -79,7 +82,7 @@ view MonthByMonth(account: Account) {
               if account.lease.payments.one_off.has(line.date.year_month()) {
                 <span class="badge">"one-off"</span> " "
               }
-              "{show.money(line.paid)}"
+              "{show.money(line.paid.amount)}"
             }
             "difference" => <Signed amount={line.difference}/>
             else => <Signed amount={line.balance}/>
