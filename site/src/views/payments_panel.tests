@@ -1,7 +1,7 @@
 import csv
 import random
 import test_tabs { BrowserTab, css, open_tab }
-import ../helpers { day, flat_one }
+import ../helpers { day, flat_one, month }
 import ../rules/account
 import ../rules/portfolio { Portfolio }
 import ../rules/units { Pounds }
@@ -66,6 +66,26 @@ test "a pasted column is one change" {
   expect headlines(tab)[3] == "Nothing owed"
   tab.click("Undo")
   expect headlines(tab)[3] == "£450.00 overpaid"
+}
+
+test "a month that was pasted at the regular amount keeps it, until it's cleared" {
+  var saved = flat_one()
+  saved.leases[0].payments.set_regular(month("2026-10"), none)
+  tab = open_saved_payments(saved)
+  paste_paid(tab, "1 Mar 2027", ["1125", "1125", "1081.60", "1125", "1125", "1125"])
+  expect headlines(tab)[2] == "£43.40 underpaid"
+  tab.type("Payment changed in", "October 2026 (£1,125.00 due)")
+  tab.type("New amount (£)", "1125")
+  tab.click("Add regular payment")
+  tab.reload()
+  tab.click("Payments")
+  expect headlines(tab)[2] == "£43.40 underpaid"
+  expect tab.texts(paid_on("1 Jan 2027")) == ["one-off £1,081.60"]
+  tab.click(paid_on("1 Jan 2027"))
+  tab.press("delete")
+  expect tab.texts(paid_on("1 Jan 2027")) == ["£1,125.00"] and headlines(tab)[2] == "Nothing owed"
+  type_paid(tab, "1 Jan 2027", "0")
+  expect headlines(tab)[2] == "£1,125.00 underpaid"
 }
 
 test "the grid takes a pound sign and commas between thousands, and no other comma" {
