@@ -33,6 +33,16 @@ pub table describe(change: Change) -> Str {
   :restore(_)           => "restoring the backup"
 }
 
+spec fn drops_payments(change: Change, lease: Lease) -> Bool {
+  match change {
+    :save_lease(id, checked, _) => id == lease.id and lease.is_example and checked.name != lease.name
+    :delete_lease(id) => id == lease.id
+    :clear_examples => lease.is_example
+    :restore(_) => true
+    else => false
+  }
+}
+
 pub fn apply(edit saved: Portfolio, change: Change) {
   spec before = old saved.leases
 
@@ -42,6 +52,15 @@ pub fn apply(edit saved: Portfolio, change: Change) {
       or change is :restore(_)
       or before.any(it => it.id == lease.id and not it.is_example)
       or (lease.payments.regular.is_empty() and lease.payments.one_off.is_empty())
+  }
+
+  // The months that were entered are only touched by entering more, or by a change that drops them.
+  claim every lease in before {
+    drops_payments(change, lease)
+      or (change is :set_paid(id, _) and id == lease.id)
+      or saved.leases.any(
+        it => it.id == lease.id and identical(it.payments.one_off, lease.payments.one_off)
+      )
   }
 
   var leases = copy saved.leases, indexes = copy saved.indexes

@@ -42,7 +42,11 @@ pub fn Payments.set_regular(edit self, from: YearMonth, amount: Payment?) {
 
 // Records one month's payment. The regular amount isn't an exception, so it isn't kept as one.
 pub fn Payments.record(edit self, month: YearMonth, paid: Payment, starting_rent: Rent) {
-  claim @paid_in(month, starting_rent) == paid
+  // No later change to the regular payments or the starting rent can rewrite it.
+  claim every later: Payments {
+    every rent: Rent { later.one_off != @one_off or later.paid_in(month, rent) == paid }
+  }
+
   claim every other: YearMonth {
     other == month or @paid_in(other, starting_rent) == (old self).paid_in(other, starting_rent)
   }

@@ -3,6 +3,7 @@ import random
 import test_tabs { BrowserTab, css, open_tab }
 import ../helpers { day, flat_one, month }
 import ../rules/account
+import ../rules/calendar
 import ../rules/portfolio { Portfolio }
 import ../rules/units { Pounds }
 import ../words/show
@@ -86,6 +87,56 @@ test "a month that was pasted at the regular amount keeps it, until it's cleared
   expect tab.texts(paid_on("1 Jan 2027")) == ["£1,125.00"] and headlines(tab)[2] == "Nothing owed"
   type_paid(tab, "1 Jan 2027", "0")
   expect headlines(tab)[2] == "£1,125.00 underpaid"
+}
+
+type Way = typed | typed_over | pasted | pasted_in_editor | filled
+
+// "1125.00" is the grid's own text for the cell, which it would take for no change.
+test "the regular amount is kept, however it's spelled and however it's entered" {
+  set_time_limit(120s)
+  var expected = flat_one()
+  tab = open_saved_payments(expected)
+  way = Way.all[each(0..Way.all.size)]
+  for at, text in ["1125.00", " 1125.00 ", "1125", "£1,125.00"] {
+    date = calendar.rent_day(day("2027-03-01"), -at)
+    cell = paid_on(show.short_date(date))
+    tab.click(cell)
+    match way {
+      :typed => for key in text.trim().chars { tab.press("{key}") }
+      :typed_over => {
+        tab.press("f2")
+        tab.type(css("td input"), text)
+      }
+      :pasted => tab.paste(css("[role=grid]"), text)
+      :pasted_in_editor => {
+        tab.press("f2")
+        tab.press("ctrl+a")
+        tab.paste(css("td input"), text)
+      }
+      :filled => {
+        tab.press("shift+down")
+        tab.paste(css("[role=grid]"), "{text}\r\n")
+        expected.leases[0].payments.one_off[calendar.months_before(date, 1)] = 1125
+      }
+    }
+
+    if way is not :pasted | :filled { tab.press("enter") }
+    expected.leases[0].payments.one_off[date.year_month()] = 1125
+    expect saved_in(tab) == expected
+  }
+}
+
+test "a month that's opened and left, with nothing typed, isn't entered" {
+  tab = open_saved_payments(flat_one())
+  for key in ["enter", "tab", "escape"] {
+    tab.double_click(paid_on("1 Feb 2027"))
+    expect tab.value(css("td input")) == "1125.00"
+    tab.press(key)
+  }
+
+  tab.double_click(paid_on("1 Feb 2027"))
+  tab.click(css("h1"))
+  expect saved_in(tab) == flat_one() and tab.is_disabled("Undo")
 }
 
 test "the grid takes a pound sign and commas between thousands, and no other comma" {
