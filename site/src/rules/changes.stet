@@ -15,7 +15,7 @@ pub type Change =
   | delete_lease(LeaseId)
   | set_notice(LeaseId, review_date: Day, notice: Notice?)
   | set_regular(LeaseId, from: YearMonth, amount: Payment?)
-  | set_paid(LeaseId, List<(YearMonth, Payment)>)
+  | set_paid(LeaseId, List<(YearMonth, Payment?)>)
   | set_figures(IndexId, List<(YearMonth, Figure?)>)
   | delete_index(IndexId)
   | clear_examples
@@ -35,7 +35,8 @@ pub table describe(change: Change) -> Str {
 
 spec fn drops_payments(change: Change, lease: Lease) -> Bool {
   match change {
-    :save_lease(id, checked, _) => id == lease.id and lease.is_example and checked.name != lease.name
+    :save_lease(id, checked, _) =>
+      id == lease.id and lease.is_example and checked.name != lease.name
     :delete_lease(id) => id == lease.id
     :clear_examples => lease.is_example
     :restore(_) => true
@@ -145,15 +146,19 @@ fn set_notice(edit lease: Lease, review_date: Day, notice: Notice?) {
   lease.terms.reviews[at].noticed_rent = notice?.rent
 }
 
-fn set_paid(edit lease: Lease, amounts: [(YearMonth, Payment)]) {
-  for (month, paid) in amounts { lease.payments.record(month, paid, lease.terms.rent) }
+fn set_paid(edit lease: Lease, amounts: [(YearMonth, Payment?)]) {
+  // A month has the last thing that was entered for it, and no other month is filled in.
+  claim every month: YearMonth {
+    lease.payments.one_off.get(month)
+      == after_entries((old lease.payments.one_off).get(month), month, amounts)
+  }
+
+  claim identical(lease.payments.regular, old lease.payments.regular)
+
+  for (month, paid) in amounts { lease.payments.record(month, paid) }
 }
 
-spec fn after_entries(
-  before: Figure?,
-  month: YearMonth,
-  entries: [(YearMonth, Figure?)],
-) -> Figure? {
+spec fn after_entries<T>(before: T?, month: YearMonth, entries: [(YearMonth, T?)]) -> T? {
   (last_month, entered) = entries.last() else return before
   if last_month == month {
     entered

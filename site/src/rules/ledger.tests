@@ -16,7 +16,7 @@ test "regular payments apply in date order, and a one-off replaces one month's" 
   var payments = Payments {}
   payments.regular[month("2021-06")] = 1100
   payments.regular[month("2021-04")] = 1040
-  payments.record(month("2021-05"), 1000, 1000)
+  payments.record(month("2021-05"), 1000)
   ledger = Ledger(reviewed(), payments, day("2021-07-01"))
   expect ledger.lines[11..].map(line => "{line.difference}")
     == ["0.00", "-6.67", "33.33", "-66.67", "-66.67"]

@@ -2,11 +2,11 @@
 import time { YearMonth }
 import ./units { Payment, Rent }
 
-// Most tenants pay by standing order, so only the changes and the exceptions are recorded.
+// Most tenants pay by standing order, so only its changes have to be recorded.
 pub data Payments {
   // Each amount was paid every month, from that one until the next change.
   regular: Map<YearMonth, Payment> = Map(),
-  // Each amount was paid in that month alone, in place of the regular one.
+  // Each amount was entered for that month alone, and counts in place of the regular one.
   one_off: Map<YearMonth, Payment> = Map(),
 }
 
@@ -40,20 +40,19 @@ pub fn Payments.set_regular(edit self, from: YearMonth, amount: Payment?) {
   if amount is some(paid) { @regular[from] = paid } else { _ = @regular.swap_remove(from) }
 }
 
-// Records one month's payment. The regular amount isn't an exception, so it isn't kept as one.
-pub fn Payments.record(edit self, month: YearMonth, paid: Payment, starting_rent: Rent) {
+// Records one month's payment, even if it's the regular amount. None hands the month back to that.
+pub fn Payments.record(edit self, month: YearMonth, paid: Payment?) {
+  claim @one_off.get(month) == paid and identical(@regular, old @regular)
+  claim every other: YearMonth {
+    other == month or @one_off.get(other) == (old @one_off).get(other)
+  }
+
   // No later change to the regular payments or the starting rent can rewrite it.
   claim every later: Payments {
-    every rent: Rent { later.one_off != @one_off or later.paid_in(month, rent) == paid }
+    every rent: Rent {
+      paid is none or later.one_off != @one_off or later.paid_in(month, rent) == paid
+    }
   }
 
-  claim every other: YearMonth {
-    other == month or @paid_in(other, starting_rent) == (old self).paid_in(other, starting_rent)
-  }
-
-  if paid == @regular_in(month, starting_rent) {
-    _ = @one_off.swap_remove(month)
-  } else {
-    @one_off[month] = paid
-  }
+  if paid is some(amount) { @one_off[month] = amount } else { _ = @one_off.swap_remove(month) }
 }

@@ -11,18 +11,37 @@ pub MonthRow is fields.Fields
 
 pub fn MonthRow.of(line: Line) -> MonthRow {
   Line { date, due, paid, difference, balance } = line
-  MonthRow { date, due, paid: PaidCell { amount: paid }, difference, balance }
+  MonthRow { date, due, paid: :shown(paid), difference, balance }
 }
 
-pub data PaidCell { amount: Payment }
+// The grid leaves out an edit whose cell is written as it was before, but a month that's entered at
+// its regular amount still counts. So what's entered is never written as what's shown.
+pub type PaidCell = shown(Payment) | entered(Payment) | cleared
+
+pub fn PaidCell.amount(self) -> Payment? {
+  if self is :shown(paid) | :entered(paid) { paid } else { none }
+}
 
 const misfit = "Enter from £0 to £100,000,000, written like £1,125.00."
 
-// It's written as a number, for the grid to sort and copy, and read as a person would type it.
+// It's shown as a number, for the grid to sort and copy, and read as a person would type it.
 pub PaidCell is fields.Fields {
-  fn put_to(self, edit out: fields.Out, _depth: Levels) { out.put_units(@amount.units, 2) }
+  fn put_to(self, edit out: fields.Out, _depth: Levels) {
+    match self {
+      :shown(paid) => out.put_units(paid.units, 2)
+      :entered(paid) => out.put_text("£{paid}")
+      :cleared => out.put_text("")
+    }
+  }
 
   fn get_from<I: Reader of fields.In>(edit input: I, _depth: Levels) -> PaidCell? {
-    PaidCell { amount: try input.read_or_unfit(amounts.read(try input.text()), misfit) }
+    typed = try input.text()
+    if typed.is_blank() { return :cleared }
+    :entered(try input.read_or_unfit(amounts.read(typed), misfit))
   }
+}
+
+// Nor does the grid read an entry that's the same text as its cell, so a bare amount gets its sign.
+pub fn with_pound_sign(typed: Str) -> Text {
+  if Pounds.read(typed.trim()) is none { typed } else { "£{typed.trim()}" }
 }

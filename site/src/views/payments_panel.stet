@@ -3,13 +3,14 @@ import browser
 import icons { Icon }
 import time { YearMonth }
 import extra/data_table
+import extra/data_table/clipboard_text
 import extra/data_table/grid
 import ../rules/account { Account }
 import ../rules/units { Payment, Pounds }
 import ../state
 import ../words/show
 import ../words/spreadsheet
-import ./month_rows { MonthRow }
+import ./month_rows { MonthRow, with_pound_sign }
 import ./parts { Balance }
 import ./steady { SteadyGrid }
 
@@ -45,9 +46,27 @@ view MonthByMonth(account: Account) {
     state.make(
       :set_paid(
         account.lease.id,
-        edits.map(it => (it.after.date.year_month(), it.after.paid.amount)),
+        edits.map(it => (it.after.date.year_month(), it.after.paid.amount())),
       )
     )
+  }
+
+  // An editor that's opened and left hears no input, so its month isn't entered.
+  fn mark_typing() {
+    editing = @cursor.editing else return
+    if editing.record.paid is :shown(paid) and editing.text.trim() == "{paid}" {
+      @cursor.set_text(with_pound_sign(editing.text))
+    }
+  }
+
+  // This takes a paste before the grid can hear it, and hands it on.
+  fn mark_paste(event: ClipboardEvent) {
+    text = event.clipboard_data?.get_data("text/plain") else ""
+    if text.is_empty() or @cursor.editing is not none { return }
+    event.stop_propagation()
+    event.prevent_default()
+    rows = clipboard_text.read(text).map(row => row.map(it => with_pound_sign(it)))
+    @cursor.paste(TextEvent { text: clipboard_text.write(rows) })
   }
 
   <div class="card stack">
@@ -61,7 +80,8 @@ view MonthByMonth(account: Account) {
       </button>
     </div>
     <p class="muted">
-      "To correct a month, double-click what was paid. You can paste a column too."
+      "To correct a month, double-click what was paid. You can paste a column too. "
+      "A month keeps what you enter, as a one-off, until you clear it."
     </p>
     <SteadyGrid>
       <grid.Grid
@@ -70,6 +90,8 @@ view MonthByMonth(account: Account) {
         label="Month by month"
         class="pin-first"
         style.max-height="30rem"
+        on.input={mark_typing()}
+        on.mount={element.on_paste(it => mark_paste(it), capture: true)}
       >
         view cell(line, field) {
           match field {
@@ -82,7 +104,7 @@ view MonthByMonth(account: Account) {
               if account.lease.payments.one_off.has(line.date.year_month()) {
                 <span class="badge">"one-off"</span> " "
               }
-              "{show.money(line.paid.amount)}"
+              if line.paid is :shown(paid) { "{show.money(paid)}" }
             }
             "difference" => <Signed amount={line.difference}/>
             else => <Signed amount={line.balance}/>

@@ -139,6 +139,31 @@ test "a month that's opened and left, with nothing typed, isn't entered" {
   expect saved_in(tab) == flat_one() and tab.is_disabled("Undo")
 }
 
+test "a blank entry clears a month, but a paste with no text in it doesn't" {
+  tab = open_saved_payments(flat_one())
+  paste_paid(tab, "1 Mar 2027", ["900", "900", "900"])
+  paste_paid(tab, "1 Mar 2027", [])
+  expect headlines(tab)[2] == "£675.00 underpaid"
+  paste_paid(tab, "1 Mar 2027", ["900", "", "900"])
+  expect headlines(tab)[2] == "£450.00 underpaid"
+  type_paid(tab, "1 Mar 2027", "")
+  expect saved_in(tab).leases[0].payments.one_off.keys() == [month("2027-01")]
+}
+
+test "a month that's copied and pasted back with the keys outlasts a new starting rent" {
+  var saved = flat_one()
+  saved.leases[0].payments.regular = Map()
+  tab = open_saved_payments(saved)
+
+  // In a test tab, only a field's copy reaches the clipboard that the keys paste from.
+  tab.double_click(paid_on("1 Mar 2027"))
+  for key in ["ctrl+a", "ctrl+c", "escape", "ctrl+v"] { tab.press(key) }
+  tab.click("Edit lease")
+  tab.type("Starting rent (£ a month)", "950")
+  tab.click("Save lease")
+  expect tab.texts(css("td.editable"))[..2] == ["one-off £1,000.00", "£950.00"]
+}
+
 test "the grid takes a pound sign and commas between thousands, and no other comma" {
   tab = open_saved_payments(flat_one())
   paste_paid(tab, "1 Mar 2027", ["£1,100.00", "1,100"])
