@@ -1,0 +1,42 @@
+import test_tabs { BrowserTab, css }
+import ../helpers { flat_one, month }
+import ./reading { headlines, open_saved }
+
+with test_tabs
+
+fn rate_warning(month_name: Str, figure: Str) -> Text {
+  "The CPI figure for {month_name} is {figure}, which looks like a rate of inflation. "
+    + "The index’s level is wanted, such as 131.5."
+}
+
+fn warnings(tab: BrowserTab) -> List<Text> { tab.texts(css(".like-a-rate")) }
+
+test "a figure under 20 is used, but its card and the overview say that it looks like a rate" {
+  (figure, rent, is_doubted) = each(
+    ("4.0", "£1,092.42", true),
+    ("19.9", "£1,092.42", true),
+    ("20", "£1,092.42", false),
+    ("112.5", "£1,125.00", false),
+  )
+  var saved = flat_one()
+  _ = saved.indexes[0].figures.swap_remove(month("2026-08"))
+  tab = open_saved(saved)
+  tab.type("CPI for August 2026", figure)
+  tab.click("Save figure")
+  expected: List<Text> = if is_doubted { [rate_warning("August 2026", figure)] } else { [] }
+  expect headlines(tab)[0] == rent and warnings(tab) == expected
+  tab.click("All leases")
+  expect warnings(tab) == expected
+}
+
+test "both reviews that use such a figure warn about its month" {
+  var saved = flat_one()
+  saved.indexes[0].figures[month("2025-08")] = 4
+  tab = open_saved(saved)
+  expected = [rate_warning("August 2025", "4.0"), rate_warning("August 2025", "4.0")]
+  expect warnings(tab) == expected
+  tab.click("All leases")
+  expect warnings(tab) == expected
+  expect tab.texts(css(".list a"))[..2]
+    == ["Flat 1, review of 1 October 2025", "Flat 1, review of 1 October 2026"]
+}
