@@ -133,10 +133,12 @@ pub fn Account.is_balance_provisional(self) -> Bool {
 }
 
 pub fn Account.needing_attention(self) -> List<Review> {
-  // The landlord is told of each rise that a notice could still start, and each review that's
-  // stuck.
+  // The landlord is told of each rise that a notice could still start, each review that's stuck,
+  // and each that's worked out from a figure so low that it may be a rate of inflation.
   claim every review in @schedule.reviews {
-    result.has(review) == (@standing(review) is :notice_due(_, _) | :missed(_, _) | :stopped)
+    result.has(review)
+      == (@standing(review) is :notice_due(_, _) | :missed(_, _) | :stopped
+        or (review.sum() is some(sum) and min(sum.base, sum.latest) < 20))
   }
 
   @schedule.reviews.filter(it => @standing(it).needs_attention())
