@@ -141,7 +141,11 @@ pub fn Account.needing_attention(self) -> List<Review> {
         or (review.sum() is some(sum) and min(sum.base, sum.latest) < 20))
   }
 
-  @schedule.reviews.filter(it => @standing(it).needs_attention())
+  @schedule.reviews.filter(it => @needs_attention(it))
+}
+
+pub fn Account.needs_attention(self, review: Review) -> Bool {
+  @standing(review).needs_attention() or not review.rate_like_figures().is_empty()
 }
 
 // A review that was never entered can't be flagged as missed.

@@ -42,6 +42,24 @@ pub fn Review.sum(self) -> Sum? {
 
 pub fn Review.takes_notice(self) -> Bool { @sum() is some(sum) and sum.full_rent > sum.old_rent }
 
+// An index's level is seldom under this, and a rate of inflation is seldom as high.
+const lowest_likely_level = 20
+
+// The figures that this review was worked out from, but that may be rates entered by mistake.
+pub fn Review.rate_like_figures(self) -> Figures {
+  claim every month: YearMonth {
+    result.has(month)
+      == (@sum() is some(sum)
+        and ((month == @base_month and sum.base < 20) or (month == @index_month and sum.latest < 20)))
+  }
+
+  var found = Figures()
+  sum = @sum() else return found
+  if sum.base < lowest_likely_level { found[@base_month] = sum.base }
+  if sum.latest < lowest_likely_level { found[@index_month] = sum.latest }
+  found
+}
+
 // Whether this is the first rent day by which the review date has come and its notice has run out.
 pub spec fn has_had_notice(terms: Terms, entry: ReviewDate, rent_day: Int) -> Bool {
   served = entry.notice_served else return false

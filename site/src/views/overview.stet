@@ -9,7 +9,7 @@ import ../state
 import ../words/sentences
 import ../words/show
 import ./lease_form { LeaseForm }
-import ./parts { Balance, StandingBadge, Stat }
+import ./parts { Balance, RateWarnings, StandingBadge, Stat }
 import ./rent_chart { Drawing }
 
 pub view Overview(accounts: List<Account>) {
@@ -103,6 +103,7 @@ view ToDo(accounts: List<Account>) {
                 "{account.lease.name}, review of {show.date(review.date)}"
               </a>
               <small>{sentences.advice(account, review)}</small>
+              <RateWarnings account={account} review={review}/>
             </div>
             <StandingBadge stands={account.standing(review)}/>
           </li>

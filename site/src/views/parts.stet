@@ -1,6 +1,9 @@
 // Small pieces that several screens share.
+import ../rules/account { Account }
+import ../rules/review { Review }
 import ../rules/standing { Standing }
 import ../rules/units { Pounds }
+import ../words/sentences
 import ../words/show
 
 pub table badge_for(stands: Standing) -> (Str, Literal) {
@@ -18,6 +21,15 @@ pub view StandingBadge(stands: Standing) {
   (label, tone) = badge_for(stands)
 
   <span class="badge {tone}">{label}</span>
+}
+
+pub view RateWarnings(account: Account, review: Review) {
+  for warning in sentences.rate_warnings(account, review) {
+    <p class="alert warning">
+      <span class="like-a-rate">{warning}</span> " "
+      <a href="/?index={Int(account.index.id)}">"Check the figure"</a>
+    </p>
+  }
 }
 
 pub view Balance(amount: Pounds) {

@@ -5,7 +5,7 @@ import ../rules/review { Review }
 import ../words/sentences
 import ../words/show
 import ../words/workings { Working }
-import ./parts { StandingBadge }
+import ./parts { RateWarnings, StandingBadge }
 import ./review_forms { FigureForm, NoticeForm }
 
 pub view ReviewList(account: Account) {
@@ -20,7 +20,7 @@ pub view ReviewList(account: Account) {
       <ReviewCard
         account={account}
         review={review}
-        starts_open={review.date == latest_worked or account.standing(review).needs_attention()}
+        starts_open={review.date == latest_worked or account.needs_attention(review)}
       />
     }
   </div>
@@ -31,7 +31,7 @@ view ReviewCard(account: Account, review: Review, starts_open: Bool) {
 
   // Settling one review can bring the next into play.
   task open_for_attention {
-    run while account.standing(review).needs_attention()
+    run while account.needs_attention(review)
 
     @is_open = true
   }
@@ -52,6 +52,7 @@ view ReviewCard(account: Account, review: Review, starts_open: Bool) {
     </h3>
     if @is_open {
       <div class="body stack">
+        <RateWarnings account={account} review={review}/>
         <p class="advice">{sentences.advice(account, review)}</p>
         if review.outcome is :missing(months) and account.standing(review) is :stopped {
           for month in months key "{month}" { <FigureForm index={account.index} month={month}/> }

@@ -37,6 +37,16 @@ test "both reviews that use such a figure warn about its month" {
   expect warnings(tab) == expected
   tab.click("All leases")
   expect warnings(tab) == expected
-  expect tab.texts(css(".list a"))[..2]
-    == ["Flat 1, review of 1 October 2025", "Flat 1, review of 1 October 2026"]
+  for year in [2025, 2026] { expect tab.is_visible("Flat 1, review of 1 October {year}") }
+}
+
+test "each low figure of a review is named, and the warning leads to where it's corrected" {
+  var saved = flat_one()
+  saved.indexes[0].figures[month("2023-08")] = 6.7
+  saved.indexes[0].figures[month("2024-08")] = 2.2
+  tab = open_saved(saved)
+  (first, second) = (rate_warning("August 2023", "6.7"), rate_warning("August 2024", "2.2"))
+  expect warnings(tab) == [second, first, second]
+  tab.click(css(".review:nth-child(2) .alert a"))
+  expect tab.texts(css("h1")) == ["CPI"]
 }

@@ -45,6 +45,13 @@ pub fn advice(account: Account, review: Review) -> Text {
   }
 }
 
+pub fn rate_warnings(account: Account, review: Review) -> List<Text> {
+  review.rate_like_figures().map((month, figure) => {
+    "The {account.index.name} figure for {show.month(month)} is {show.figure(figure)}, which looks "
+      + "like a rate of inflation. The index’s level is wanted, such as 131.5."
+  })
+}
+
 fn why_held(review: Review) -> Text {
   sum = review.sum() else return ""
   if not sum.is_held() { return "" }
