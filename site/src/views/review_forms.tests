@@ -1,4 +1,4 @@
-import test_tabs { css, open_tab }
+import test_tabs { BrowserTab, css, open_tab }
 import ../helpers { day, februaries, flat_one }
 import ../rules/clause { Clause }
 import ../rules/lease { ReviewDate, Terms }
@@ -139,6 +139,61 @@ test "a card that's left open overnight offers the new day's notice" {
   test_tabs.wait(24h)
   expect tab.value("Notice served on") == "2027-03-02"
   expect tab.value("Rent in the notice (£)") == "1436.87"
+}
+
+// The second review's notice is for £1,070, where the lease allows £1,081.60.
+fn open_held_notice() -> BrowserTab {
+  tab = open_saved(flat_one())
+  tab.click("Edit lease")
+  tab.type("Rent in notice 2 (£)", "1070")
+  tab.click("Save lease")
+  tab.reload()
+  tab
+}
+
+test "a notice's rent in the lease form belongs to its own review" {
+  tab = open_held_notice()
+  expect tab.texts(css(".change strong")) == ["£1,112.93", "£1,070.00", "£1,040.00"]
+  expect headlines(tab)[2] == "£211.62 overpaid"
+  tab.click("Edit lease")
+  expect [1, 2, 3].map(number => tab.value("Rent in notice {number} (£)")) == ["", "1070.00", ""]
+}
+
+test "a held rise's calculation says what the notice named, on its card and in the statement" {
+  tab = open_held_notice()
+  expected: List<Text> = [
+    "The lease allows",
+    "£1,040.00 + £41.60",
+    "£1,081.60",
+    "New rent",
+    "Held back, as the notice was for £1,070.00",
+    "£1,070.00",
+  ]
+  expect tab.texts(css("{open_card(tab, 2)} .workings > div > *"))[15..21] == expected
+  tab.click("Write a statement")
+  expect tab.texts(css(":nth-child(2 of .enclosure) .workings > div > *"))[15..21] == expected
+}
+
+test "a recorded notice's card shows what's saved, so changing one part leaves the other alone" {
+  tab = open_held_notice()
+  card = open_card(tab, 2)
+  (date, rent) = (css("{card} [name=served]"), css("{card} [name=rent]"))
+  expect tab.value(date) == "2025-09-01" and tab.value(rent) == "1070.00"
+  var expected = saved_in(tab)
+  match each(0..3) {
+    0 => {}
+    1 => {
+      tab.type(date, "2025-08-20")
+      expected.leases[0].terms.reviews[1].notice_served = day("2025-08-20")
+    }
+    else => {
+      tab.type(rent, "1075")
+      expected.leases[0].terms.reviews[1].noticed_rent = 1075
+    }
+  }
+
+  tab.click(css("{card} button", text: "Change notice"))
+  expect saved_in(tab) == expected
 }
 
 type CardStep =
