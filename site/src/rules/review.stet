@@ -50,7 +50,8 @@ pub fn Review.rate_like_figures(self) -> Figures {
   claim every month: YearMonth {
     result.has(month)
       == (@sum() is some(sum)
-        and ((month == @base_month and sum.base < 20) or (month == @index_month and sum.latest < 20)))
+        and ((month == @base_month and sum.base < 20)
+          or (month == @index_month and sum.latest < 20)))
   }
 
   var found = Figures()

@@ -41,7 +41,7 @@ pub PaidCell is fields.Fields {
   }
 }
 
-// Nor does the grid read an entry that's the same text as its cell, so a bare amount gets its sign.
+// The grid also skips an entry that's the same text as its cell, which never has a pound sign.
 pub fn with_pound_sign(typed: Str) -> Text {
   if Pounds.read(typed.trim()) is none { typed } else { "£{typed.trim()}" }
 }

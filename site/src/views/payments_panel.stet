@@ -51,7 +51,7 @@ view MonthByMonth(account: Account) {
     )
   }
 
-  // An editor that's opened and left hears no input, so its month isn't entered.
+  // Opening a cell and leaving it enters nothing, but typing the amount that it already has does.
   fn mark_typing() {
     editing = @cursor.editing else return
     if editing.record.paid is :shown(paid) and editing.text.trim() == "{paid}" {
@@ -59,7 +59,7 @@ view MonthByMonth(account: Account) {
     }
   }
 
-  // This takes a paste before the grid can hear it, and hands it on.
+  // So does pasting it. This takes a paste before the grid can hear it, and hands it on.
   fn mark_paste(event: ClipboardEvent) {
     text = event.clipboard_data?.get_data("text/plain") else ""
     if text.is_empty() or @cursor.editing is not none { return }
