@@ -66,7 +66,7 @@ pub data NewRent { rent: Rent, first_payable: Date, standing: Standing }
 
 spec fn Account.is_still_to_start(self, review: Review) -> Bool {
   review.sum() is some(sum)
-    and sum.new_rent != sum.old_rent
+    and sum.new_rent != sum.rent_due
     and @standing(review) is :starting(_) | :notice_due(_, _) | :missed(_, _)
 }
 
@@ -86,7 +86,7 @@ pub fn Account.new_rent(self) -> NewRent? {
     first_payable = stands.first_payable() else continue
 
     // With no notice period, a rise that hasn't started may be first payable today.
-    if stands is not :in_force(_) and sum.new_rent != sum.old_rent {
+    if stands is not :in_force(_) and sum.new_rent != sum.rent_due {
       return NewRent { rent: sum.new_rent, first_payable, standing: stands }
     }
   }
@@ -185,7 +185,8 @@ pub fn Account.awaiting_notice(self) -> Review? {
     @schedule.reviews.has(review)
       and review.notice_served is none
       and review.sum() is some(sum)
-      and sum.new_rent > sum.old_rent
+      and sum.new_rent > sum.rent_due
+      and (terms.missed_reviews is :count or sum.old_rent == sum.rent_due)
       and is_within_cap(sum.old_rent, sum.new_rent, terms.clause.cap)
       and @standing(review).first_payable() is some(date)
       and date >= review.date

@@ -22,6 +22,8 @@ pub data Clause {
 // Every number in a review's arithmetic, in the order that they're worked out.
 pub data Sum {
   old_rent: Rent,
+  // The last rent to have taken effect. It's the old rent, unless that was never charged.
+  rent_due: Rent,
   base: Figure,
   latest: Figure,
   change: Percent,
@@ -36,7 +38,7 @@ pub data Sum {
 
 pub fn Sum.wanted(self) -> Percent { @change + @brought_forward }
 
-pub fn Sum.is_rise(self) -> Bool { @new_rent > @old_rent }
+pub fn Sum.is_rise(self) -> Bool { @new_rent > @rent_due }
 
 pub fn Sum.is_held(self) -> Bool { @new_rent < @full_rent }
 
@@ -90,17 +92,17 @@ spec fn has_excess(clause: Clause, sum: Sum) -> Bool {
   sum.carried_forward.units == if clause.carries_excess { held_back } else { 0 }
 }
 
-// A rise stops at the rent that its notice named. A notice never makes the rent fall.
+// A rise stops at the rent that its notice named. A notice never makes the rent due fall.
 spec fn keeps_to_notice(sum: Sum) -> Bool {
-  if sum.noticed_rent is some(noticed) and sum.full_rent > max(noticed, sum.old_rent) {
-    sum.new_rent == max(noticed, sum.old_rent)
+  if sum.noticed_rent is some(noticed) and sum.full_rent > max(noticed, sum.rent_due) {
+    sum.new_rent == max(noticed, sum.rent_due)
   } else {
     sum.new_rent == sum.full_rent
   }
 }
 
-// Given the old rent, the two figures, what was brought forward and the notice's rent, only one sum
-// follows a clause.
+// Given the old rent, the rent due, the two figures, what was brought forward and the notice's
+// rent, only one sum follows a clause.
 pub spec fn follows(clause: Clause, sum: Sum) -> Bool {
   has_index_change(clause, sum)
     and has_limited_rate(clause, sum)
@@ -109,7 +111,8 @@ pub spec fn follows(clause: Clause, sum: Sum) -> Bool {
     and keeps_to_notice(sum)
 }
 
-// Returns none if the new rent would be more or less than a Rent can be.
+// Returns none if the new rent would be more or less than a Rent can be. The rent due is the old
+// rent, unless another is given.
 pub fn Clause.work_out(
   self,
   old_rent: Rent,
@@ -117,18 +120,27 @@ pub fn Clause.work_out(
   latest: Figure,
   brought_forward: Percent,
   noticed_rent: Rent? = none,
+  rent_due: Rent? = none,
 ) -> Sum? {
+  spec given = (old_rent, rent_due else old_rent, base, latest, brought_forward, noticed_rent)
+
   claim if result is some(sum) { follows(self, sum) }
   claim if result is some(sum) {
-    (sum.old_rent, sum.base, sum.latest, sum.brought_forward, sum.noticed_rent)
-      == (old_rent, base, latest, brought_forward, noticed_rent)
+    (sum.old_rent, sum.rent_due, sum.base, sum.latest, sum.brought_forward, sum.noticed_rent)
+      == given
   }
 
   // Nothing is refused that has an answer.
   claim every sum: Sum {
     if follows(self, sum)
-        and (sum.old_rent, sum.base, sum.latest, sum.brought_forward, sum.noticed_rent)
-          == (old_rent, base, latest, brought_forward, noticed_rent) {
+        and (
+          sum.old_rent,
+          sum.rent_due,
+          sum.base,
+          sum.latest,
+          sum.brought_forward,
+          sum.noticed_rent,
+        ) == given {
       result == sum
     }
   }
@@ -143,7 +155,7 @@ pub fn Clause.work_out(
   // gave notice of less.
   claim if result is some(sum) and @floor is some(floor) {
     least = min(floor, @cap else floor)
-    sum.new_rent >= old_rent
+    sum.new_rent >= min(old_rent, sum.rent_due)
       and ((sum.new_rent.units - old_rent.units + 1) * 10_000 > old_rent.units * least.units
         or (noticed_rent is some(noticed) and sum.new_rent >= noticed))
   }
@@ -153,9 +165,11 @@ pub fn Clause.work_out(
   rate = @limit(wanted)
   carried_forward: Percent = if @carries_excess and wanted > rate { wanted - rate } else { 0 }
   full_rent = try Rent.of(old_rent + @rise_in_pounds(old_rent, rate))
-  new_rent = min(full_rent, max(old_rent, noticed_rent else full_rent))
+  due = rent_due else old_rent
+  new_rent = min(full_rent, max(due, noticed_rent else full_rent))
   Sum {
     old_rent,
+    rent_due: due,
     base,
     latest,
     change,

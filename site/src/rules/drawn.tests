@@ -5,7 +5,7 @@ import ../helpers { day }
 import ./account { Account }
 import ./calendar { Day, NoticePeriod }
 import ./clause { Clause, Precision }
-import ./lease { ReviewDate, Terms }
+import ./lease { MissedReviews, ReviewDate, Terms }
 import ./payments { Payments }
 import ./portfolio { Lease, PriceIndex }
 import ./review { Figures }
@@ -14,6 +14,13 @@ import ./units { Hundredths, Points, Pounds }
 pub data Case { lease: Lease, index: PriceIndex, today: Day }
 
 pub fn Case.account(self) -> Account { Account(@lease, @index, @today) }
+
+// A drawn lease's missed reviews lapse, until this says otherwise.
+pub fn Case.where_missed(self, choice: MissedReviews) -> Case {
+  var changed = copy self
+  changed.lease.terms.missed_reviews = choice
+  changed
+}
 
 pub fn after(date: Date, days: Int) -> Date { date.plus_days(days) else panic("it's in range") }
 

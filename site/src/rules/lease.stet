@@ -10,6 +10,12 @@ pub type Lag = Int where 0 <= it <= 24, "Enter a whole number from 0 to 24."
 // the notice named, if that was entered.
 pub data ReviewDate { date: Day, notice_served: Day? = none, noticed_rent: Rent? = none }
 
+// What happens to a review whose rent never starts. If it counts, the next review builds on it.
+pub table MissedReviews | label: Str {
+  lapse                 | "It lapses"
+  count                 | "It still counts"
+}
+
 pub data Terms {
   start: Day,
   last_day: Day? = none,
@@ -18,6 +24,7 @@ pub data Terms {
   // A review uses the index figure from this many months before it.
   lag: Lag = 2,
   notice: NoticePeriod = NoticePeriod {},
+  missed_reviews: MissedReviews = :lapse,
   reviews: List<ReviewDate> = [],
 } where are_in_order(start, reviews)
 

@@ -2,7 +2,7 @@
 import unicode
 import ./calendar { Day, NoticePeriod }
 import ./clause { Clause }
-import ./lease { Lag, ReviewDate, Terms, are_in_order }
+import ./lease { Lag, MissedReviews, ReviewDate, Terms, are_in_order }
 import ./portfolio { Lease, Name }
 import ./units { Rent }
 
@@ -23,6 +23,7 @@ pub data LeaseEntry {
   lag: Lag = 2,
   clause: Clause = Clause { floor: 0 },
   notice: NoticePeriod = NoticePeriod {},
+  missed_reviews: MissedReviews = :lapse,
   reviews: List<ReviewRow> = [],
 }
 
@@ -40,7 +41,7 @@ pub table Problem | message: Str {
 }
 
 pub fn LeaseEntry.of(saved: Lease, index_name: Str) -> LeaseEntry {
-  Terms { start, last_day, rent, clause, lag, notice, reviews } = saved.terms
+  Terms { start, last_day, rent, clause, lag, notice, missed_reviews, reviews } = saved.terms
   rows = reviews.map(it => ReviewRow {
     id: it.date.day_number(),
     date: it.date,
@@ -58,6 +59,7 @@ pub fn LeaseEntry.of(saved: Lease, index_name: Str) -> LeaseEntry {
     lag,
     clause,
     notice,
+    missed_reviews,
     reviews: rows,
   }
 }
@@ -68,6 +70,7 @@ pub fn LeaseEntry.checked(self, today: Day) -> CheckedLease {
     terms = result.terms
     (terms.start, terms.last_day, terms.rent) == (@start, @last_day, @rent)
       and (terms.clause, terms.lag, terms.notice) == (@clause, @lag, @notice)
+      and terms.missed_reviews == @missed_reviews
       and is_permutation(terms.reviews, @reviews.map(row => ReviewDate {
         date: row.date,
         notice_served: row.notice_served,
@@ -95,6 +98,7 @@ pub fn LeaseEntry.checked(self, today: Day) -> CheckedLease {
       clause: @clause,
       lag: @lag,
       notice: @notice,
+      missed_reviews: @missed_reviews,
       reviews,
     },
   }

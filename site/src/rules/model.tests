@@ -9,6 +9,7 @@ import ./review { Figures }
 
 const hundred_percent = 100_000_000
 
+// What the next review starts from.
 data Position { rent: Int, carried: Int, reviewed: Date }
 
 pub data Proposal {
@@ -20,11 +21,13 @@ pub data Proposal {
   rate: Int,
   carried: Int,
   old_rent: Int,
+  due: Int,
   full_rent: Int,
   new_rent: Int,
 }
 
-pub data Started { on: Date, proposal: Proposal }
+// The earlier reviews that were rolled into it are oldest first.
+pub data Started { on: Date, proposal: Proposal, rolled_in: List<Proposal> }
 pub data Month { date: Date, due: Int, paid: Int }
 pub data Walk { months: List<Month> = [], started: List<Started> = [], stopped_at: Date? = none }
 
@@ -39,7 +42,13 @@ pub fn index_month(terms: Terms, date: Date) -> YearMonth {
   in_month.year_month()
 }
 
-fn propose(terms: Terms, figures: Figures, now: Position, entry: ReviewDate) -> Proposal? {
+fn propose(
+  terms: Terms,
+  figures: Figures,
+  now: Position,
+  due: Int,
+  entry: ReviewDate,
+) -> Proposal? {
   base = try figures.get(index_month(terms, now.reviewed))?.units
   latest = try figures.get(index_month(terms, entry.date))?.units
   parts = match terms.clause.precision {
@@ -56,8 +65,10 @@ fn propose(terms: Terms, figures: Figures, now: Position, entry: ReviewDate) -> 
   full_rent = now.rent + rise
 
   // Whatever part of a rise the tenant wasn't told of comes off it.
-  if rise > 0 and entry.noticed_rent is some(told) {
-    rise -= (full_rent - told.units).clamp(0, rise)
+  if full_rent > due
+      and entry.noticed_rent is some(told)
+      and (terms.missed_reviews is :lapse or has_notice_in_time(terms, entry)) {
+    rise -= (full_rent - told.units).clamp(0, full_rent - due)
   }
 
   Proposal {
@@ -69,12 +80,29 @@ fn propose(terms: Terms, figures: Figures, now: Position, entry: ReviewDate) -> 
     rate,
     carried: if terms.clause.carries_excess { max(0, change + now.carried - cap) } else { 0 },
     old_rent: now.rent,
+    due,
     full_rent,
     new_rent: now.rent + rise,
   }
 }
 
 fn is_month_end(date: Date) -> Bool { after(date, 1).day == 1 }
+
+fn is_rent_day(terms: Terms, date: Date) -> Bool {
+  date.day == terms.start.day or (is_month_end(date) and date.day < terms.start.day)
+}
+
+// Looks ahead from a review, for a rent day on which its notice has run out.
+fn has_notice_in_time(terms: Terms, entry: ReviewDate) -> Bool {
+  served = entry.notice_served else return false
+  var date: Date = entry.date
+  loop {
+    if terms.last_day is some(last) and date > last { return false }
+    if date != entry.date and terms.reviews.any(it => it.date == date) { return false }
+    if is_rent_day(terms, date) and has_run_out(terms.notice, served, date) { return true }
+    date = after(date, 1)
+  }
+}
 
 pub fn has_run_out(notice: NoticePeriod, served: Date, date: Date) -> Bool {
   months = (date.year - served.year) * 12 + date.month - served.month
@@ -94,29 +122,40 @@ pub fn horizon(case: Case) -> Date {
 pub fn walk(case: Case) -> Walk {
   (terms, payments) = (case.lease.terms, case.lease.payments)
   var now = Position { rent: terms.rent.units, carried: 0, reviewed: terms.start }
+  var due = terms.rent.units, rolled_in = List<Proposal>()
   var proposed: Proposal? = none, regular = terms.rent.units, walked = Walk {}
   for date in after(terms.start, -100).through(horizon(case)) {
     if terms.last_day is some(last) and date > last { break }
     if payments.regular.get(date.year_month()) is some(amount) { regular = amount.units }
     for entry in terms.reviews {
       if entry.date == date and walked.stopped_at is none {
-        proposed = propose(terms, case.index.figures, now, entry)
+        if proposed is some(missed) and terms.missed_reviews is :count {
+          now = Position { rent: missed.new_rent, carried: missed.carried, reviewed: missed.review }
+          rolled_in.push(missed)
+        }
+
+        proposed = propose(terms, case.index.figures, now, due, entry)
         if proposed is none { walked.stopped_at = date }
       }
     }
 
-    is_rent_day = date.day == terms.start.day or (is_month_end(date) and date.day < terms.start.day)
-    if date < terms.start or not is_rent_day { continue }
+    if date < terms.start or not is_rent_day(terms, date) { continue }
     if proposed is some(next)
-        and (next.new_rent <= now.rent
+        and (next.new_rent <= due
           or (next.served is some(served) and has_run_out(terms.notice, served, date))) {
       now = Position { rent: next.new_rent, carried: next.carried, reviewed: next.review }
-      walked.started.push(Started { on: date, proposal: next })
+      due = next.new_rent
+      walked.started.push(Started {
+        on: date,
+        proposal: next,
+        rolled_in: replace(edit rolled_in, []),
+      })
+
       proposed = none
     }
 
     paid = payments.one_off.get(date.year_month())?.units else regular
-    walked.months.push(Month { date, due: now.rent, paid })
+    walked.months.push(Month { date, due, paid })
   }
 
   walked
@@ -147,7 +186,7 @@ pub fn outlook(case: Case) -> Outlook {
     stopped_at: walked.stopped_at,
     started: walked.started,
     scheduled: walked.started.first_where(
-      it => it.on > case.today and it.proposal.new_rent != it.proposal.old_rent
+      it => it.on > case.today and it.proposal.new_rent != it.proposal.due
     ),
     offer: first_offer(case),
   }
@@ -167,7 +206,7 @@ fn first_offer(case: Case) -> Offer? {
     supposed.lease.terms.reviews[at].notice_served = case.today
     started =
       walk(supposed).started.first_where(it => it.proposal.review == entry.date) else continue
-    if started.proposal.new_rent <= started.proposal.old_rent { continue }
+    if started.proposal.new_rent <= started.proposal.due { continue }
     return Offer { started, serve_by: last_day_to_serve(case, started.on) }
   }
 
@@ -185,7 +224,7 @@ pub fn Outlook.next_change(self) -> Started? {
 }
 
 test "the ledger agrees with a day-by-day model" (seed: u32) {
-  case = drawn.on_any_day(seed)
+  case = drawn.on_any_day(seed).where_missed(each(:lapse, :count))
   schedule = case.account().schedule
   walked = walk(case)
   for until in [case.today, horizon(case)] {
@@ -198,7 +237,7 @@ test "the ledger agrees with a day-by-day model" (seed: u32) {
 }
 
 test "the rent now, the new rent and its dates agree with the model" (seed: u32) {
-  case = drawn.on_any_day(seed)
+  case = drawn.on_any_day(seed).where_missed(each(:lapse, :count))
   (shown, expected) = (case.account(), outlook(case))
   expect shown.rent_now().units == expected.rent
   expect shown.is_balance_provisional() == expected.is_provisional
@@ -233,4 +272,20 @@ test "the drawn leases reach each kind of outcome" {
   expect proposals.count(it => it.new_rent < it.old_rent) >= 10
   expect proposals.count(it => it.old_rent < it.new_rent < it.full_rent) >= 10
   expect proposals.count(it => it.old_rent == it.new_rent < it.full_rent) >= 10
+}
+
+test "the drawn leases reach each way in which a missed review can count" {
+  cases = List.filled_by(300, seed => drawn.on_any_day(u32(seed)).where_missed(:count))
+  started = cases.flat_map(it => walk(it).started)
+  proposals = started.map(it => it.proposal)
+  expect started.count(it => it.rolled_in.size > 1) >= 30
+  expect proposals.count(it => it.due < it.new_rent <= it.full_rent < it.old_rent) >= 3
+  expect proposals.any(it => it.new_rent < it.due < it.old_rent)
+  expect proposals.count(it => it.new_rent < min(it.old_rent, it.full_rent)) >= 10
+  expect cases.count(case => walk(case).started.flat_map(it => it.rolled_in).any(rolled => {
+    case.lease.terms.reviews.any(
+      it => it.date == rolled.review
+        and (it.noticed_rent?.units else rolled.new_rent) < rolled.new_rent
+    )
+  })) >= 10
 }

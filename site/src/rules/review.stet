@@ -7,8 +7,9 @@ import ./units { Figure, Percent, Rent }
 
 pub type Figures = Map<YearMonth, Figure>
 
-// What a review builds on, which is what the last review to take effect left behind.
-pub data Footing { rent: Rent, index_month: YearMonth, carried: Percent = 0 }
+// What a review builds on. The rent due is from the last review to take effect. So is the rest,
+// unless missed reviews count, and then that's from the review before.
+pub data Footing { rent: Rent, rent_due: Rent, index_month: YearMonth, carried: Percent = 0 }
 
 pub type Start =
   | payable(rent_day: Int)
@@ -40,7 +41,7 @@ pub fn Review.sum(self) -> Sum? {
   if @outcome is :worked(sum, _) { sum } else { none }
 }
 
-pub fn Review.takes_notice(self) -> Bool { @sum() is some(sum) and sum.full_rent > sum.old_rent }
+pub fn Review.takes_notice(self) -> Bool { @sum() is some(sum) and sum.full_rent > sum.rent_due }
 
 // An index's level is seldom under this, and a rate of inflation is seldom as high.
 const lowest_likely_level = 20
@@ -78,7 +79,7 @@ pub spec fn is_right_start(
   sum: Sum,
   begins: Start,
 ) -> Bool {
-  is_rise = sum.new_rent > sum.old_rent
+  is_rise = sum.new_rent > sum.rent_due
   if is_rise and entry.notice_served is none { return begins is :needs_notice }
   at_review = terms.first_rent_day_from(entry.date)
   first = if is_rise and entry.notice_served is some(served) {
@@ -94,19 +95,30 @@ pub spec fn is_right_start(
   }
 }
 
+// Where missed reviews count, a notice only holds a rise if it's in time to take effect.
+pub spec fn rent_held_to(terms: Terms, entry: ReviewDate, cutoff: Int?) -> Rent? {
+  if terms.missed_reviews is :lapse { return entry.noticed_rent }
+  served = try entry.notice_served
+  first =
+    max(terms.first_rent_day_from(entry.date), terms.first_rent_day_from(terms.notice.end(served)))
+  if cutoff is some(too_late) and first >= too_late { none } else { entry.noticed_rent }
+}
+
 // Whether this is the clause's sum for this footing, from the figures entered for its two months.
 pub spec fn is_right_sum(
   terms: Terms,
   entry: ReviewDate,
+  cutoff: Int?,
   footing: Footing,
   figures: Figures,
   sum: Sum,
 ) -> Bool {
   follows(terms.clause, sum)
     and sum.old_rent == footing.rent
+    and sum.rent_due == footing.rent_due
     and sum.brought_forward == footing.carried
     and figures.get(footing.index_month) == sum.base
-    and sum.noticed_rent == entry.noticed_rent
+    and sum.noticed_rent == rent_held_to(terms, entry, cutoff)
     and figures.get(terms.index_month(entry.date)) == sum.latest
 }
 
@@ -132,12 +144,14 @@ pub fn work_out(
 
   claim result is not :waiting
   claim if result is :worked(sum, begins) {
-    is_right_sum(terms, entry, footing, figures, sum)
+    is_right_sum(terms, entry, cutoff, footing, figures, sum)
       and is_right_start(terms, entry, cutoff, sum, begins)
   }
 
   claim if result is :out_of_range {
-    every sum: Sum { not is_right_sum(terms, entry, footing, figures, sum) }
+    every sum: Sum {
+      not is_right_sum(terms, entry, cutoff, footing, figures, sum)
+    }
   }
 
   // The landlord is asked for just the figures that are missing.
@@ -157,9 +171,14 @@ pub fn work_out(
     base,
     latest,
     footing.carried,
-    noticed_rent: entry.noticed_rent,
+    noticed_rent: if can_hold(terms, entry, cutoff) { entry.noticed_rent } else { none },
+    rent_due: footing.rent_due,
   ) else return :out_of_range
   :worked(sum, start(terms, entry, cutoff, sum.is_rise()))
+}
+
+fn can_hold(terms: Terms, entry: ReviewDate, cutoff: Int?) -> Bool {
+  terms.missed_reviews is :lapse or start(terms, entry, cutoff, true) is :payable(_)
 }
 
 fn missing_months(base: YearMonth, latest: YearMonth, figures: Figures) -> List<YearMonth> {

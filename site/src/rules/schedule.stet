@@ -1,7 +1,9 @@
 // A lease's reviews in turn, and the steps that they make in its rent.
 import ./clause { Sum, follows, is_within_cap }
 import ./lease { ReviewDate, Terms }
-import ./review { Figures, Footing, Outcome, Review, has_had_notice, is_right_start, is_right_sum }
+import ./review {
+  Figures, Footing, Outcome, Review, has_had_notice, is_right_start, is_right_sum, rent_held_to,
+}
 import ./units { Rent }
 
 // From the rent day numbered `from`, the rent is `rent`.
@@ -32,12 +34,23 @@ spec fn step_of(shown: Review) -> Step? {
 }
 
 // What the last of these reviews to take effect left behind, or else what the lease began with.
+// Where missed reviews count, one that doesn't take effect leaves everything but the rent due.
 spec fn footing_after(terms: Terms, reviews: [Review]) -> Footing {
-  last = reviews.last()
-    else return Footing { rent: terms.rent, index_month: terms.index_month(terms.start) }
-  :worked(sum, :payable(_)) =
-    last.outcome else return footing_after(terms, reviews[..reviews.size - 1])
-  Footing { rent: sum.new_rent, index_month: last.index_month, carried: sum.carried_forward }
+  last = reviews.last() else return Footing {
+    rent: terms.rent,
+    rent_due: terms.rent,
+    index_month: terms.index_month(terms.start),
+  }
+
+  before = footing_after(terms, reviews[..reviews.size - 1])
+  :worked(sum, start) = last.outcome else return before
+  if start is not :payable(_) and terms.missed_reviews is :lapse { return before }
+  Footing {
+    rent: sum.new_rent,
+    rent_due: if start is :payable(_) { sum.new_rent } else { before.rent_due },
+    index_month: last.index_month,
+    carried: sum.carried_forward,
+  }
 }
 
 // A rent can't start once the next review has come, or the tenancy has ended.
@@ -62,8 +75,9 @@ spec fn comes_next(terms: Terms, earlier: [Review], shown: Review) -> Bool {
     and if shown.outcome is :worked(sum, start) {
       follows(terms.clause, sum)
         and sum.old_rent == footing.rent
+        and sum.rent_due == footing.rent_due
         and sum.brought_forward == footing.carried
-        and sum.noticed_rent == shown.noticed_rent
+        and sum.noticed_rent == rent_held_to(terms, entry_of(shown), shown.cutoff)
         and is_right_start(terms, entry_of(shown), shown.cutoff, sum, start)
     } else {
       true
@@ -86,20 +100,20 @@ spec fn has_reason_to_stop(
     :out_of_range => figures.has(shown.base_month)
       and figures.has(shown.index_month)
       and every sum: Sum {
-        not is_right_sum(terms, entry_of(shown), footing, figures, sum)
+        not is_right_sum(terms, entry_of(shown), shown.cutoff, footing, figures, sum)
       }
     :worked(_, _) | :waiting => true
   }
 }
 
-// Each step comes after the one before and keeps to the cap, and a rise has had its notice and is
-// no more than that named.
+// Each step comes after the one before, and a rise has had its notice and is no more than that
+// named. Where missed reviews lapse, a step keeps to one cap.
 spec fn are_lawful(terms: Terms, steps: [Step]) -> Bool {
   every i in 0..steps.size {
     before = if i == 0 { terms.rent } else { steps[i - 1].rent }
     steps[i].from > 0
       and (every earlier in 0..i { steps[earlier].from < steps[i].from })
-      and is_within_cap(before, steps[i].rent, terms.clause.cap)
+      and (terms.missed_reviews is :count or is_within_cap(before, steps[i].rent, terms.clause.cap))
       and terms.reviews.has(steps[i].cause)
       and (steps[i].rent <= before or has_had_notice(terms, steps[i].cause, steps[i].from))
       and steps[i].rent <= max(before, steps[i].cause.noticed_rent else steps[i].rent)
@@ -135,7 +149,12 @@ pub fn Schedule.new(terms: Terms, figures: Figures) -> Schedule {
       or result.steps.all(step => step.cause.date < entry.date)
   }
 
-  var footing = Footing { rent: terms.rent, index_month: terms.index_month(terms.start) }
+  var footing = Footing {
+    rent: terms.rent,
+    rent_due: terms.rent,
+    index_month: terms.index_month(terms.start),
+  }
+
   var reviews = List<Review>(), steps = List<Step>(), has_stopped = false
   for at, entry in terms.reviews {
     invariant are_lawful(terms, steps)
@@ -147,7 +166,8 @@ pub fn Schedule.new(terms: Terms, figures: Figures) -> Schedule {
       has_reason_to_stop(terms, footing_after(terms, reviews[..done]), shown, figures)
     }
 
-    invariant footing.rent == (steps.last()?.rent else terms.rent)
+    invariant footing.rent_due == (steps.last()?.rent else terms.rent)
+    invariant terms.missed_reviews is :count or footing.rent == footing.rent_due
     invariant figures.has(terms.index_month(terms.start))
       or (steps.is_empty() and footing.index_month == terms.index_month(terms.start))
     invariant every shown in reviews { is_sound(terms, shown, figures) }
@@ -182,11 +202,15 @@ pub fn Schedule.new(terms: Terms, figures: Figures) -> Schedule {
       outcome,
     })
 
-    // A rise that never starts leaves the footing alone. If the next review built on it, the
-    // tenant would get two rises in one step, which could break the cap.
     if outcome is :worked(sum, :payable(from)) {
       steps.push(Step { from, rent: sum.new_rent, cause: entry })
-      footing = Footing { rent: sum.new_rent, index_month, carried: sum.carried_forward }
+      footing.rent_due = sum.new_rent
+    }
+
+    // If the next review builds on a rise that never starts, the tenant gets two rises in one step.
+    // That's only for a lease that says so.
+    if outcome is :worked(sum, start) and (start is :payable(_) or terms.missed_reviews is :count) {
+      footing = Footing { ..footing, rent: sum.new_rent, index_month, carried: sum.carried_forward }
     }
 
     has_stopped = outcome is not :worked(_, _)
@@ -218,7 +242,10 @@ pub proof fn no_month_overcharges(schedule: Schedule, number: Int) {
   spec this_month = schedule.rent_on(number)
 
   claim schedule.rent_on(0) == terms.rent
-  claim is_within_cap(last_month, this_month, terms.clause.cap)
+  claim if terms.missed_reviews is :lapse {
+    is_within_cap(last_month, this_month, terms.clause.cap)
+  }
+
   claim if this_month > last_month {
     any entry in terms.reviews {
       entry.notice_served is some(served)
@@ -245,8 +272,9 @@ pub proof fn no_month_overcharges(schedule: Schedule, number: Int) {
 }
 
 proof fn footing_is_last_step(terms: Terms, reviews: [Review]) {
-  claim footing_after(terms, reviews).rent
-    == (reviews.filter_map(step_of).last()?.rent else terms.rent)
+  spec footing = footing_after(terms, reviews)
+  claim footing.rent_due == (reviews.filter_map(step_of).last()?.rent else terms.rent)
+  claim if terms.missed_reviews is :lapse { footing.rent == footing.rent_due }
 
   if reviews.size > 0 { footing_is_last_step(terms, reviews[..reviews.size - 1]) }
 }
@@ -260,14 +288,14 @@ proof fn step_is_charged(schedule: Schedule, at: Int) {
     == if at == 0 { schedule.terms.rent } else { steps[at - 1].rent }
 }
 
-// A review that takes effect moves the rent, on that day, from its sum's old rent to its new one.
+// A review that takes effect moves the rent, on that day, from its sum's rent due to its new one.
 proof fn sum_is_charged(schedule: Schedule, at: Int) {
   require 0 <= at < schedule.reviews.size
 
   spec reviews = schedule.reviews
   claim if reviews[at].outcome is :worked(sum, :payable(first)) {
     first > 0
-      and schedule.rent_on(first - 1) == sum.old_rent
+      and schedule.rent_on(first - 1) == sum.rent_due
       and schedule.rent_on(first) == sum.new_rent
   }
 
@@ -276,7 +304,7 @@ proof fn sum_is_charged(schedule: Schedule, at: Int) {
     prove schedule.steps == earlier + [step] + reviews[at + 1..].filter_map(step_of)
     footing_is_last_step(schedule.terms, reviews[..at])
 
-    // The step before this review's holds its old rent, and its own holds the new one.
+    // The step before this review's holds its rent due, and its own holds the new one.
     step_is_charged(schedule, earlier.size)
   }
 }
@@ -290,9 +318,16 @@ pub proof fn review_is_the_leases(schedule: Schedule, at: Int) {
   claim shown.date == schedule.terms.reviews[at].date
   claim if shown.outcome is :worked(sum, :needs_notice) {
     shown.notice_served is none
-      and sum.new_rent > sum.old_rent
+      and sum.new_rent > sum.rent_due
       and is_within_cap(sum.old_rent, sum.new_rent, schedule.terms.clause.cap)
   }
+
+  // Where missed reviews lapse, no sum starts from a rent that wasn't charged.
+  claim if schedule.terms.missed_reviews is :lapse and shown.sum() is some(sum) {
+    sum.old_rent == sum.rent_due
+  }
+
+  footing_is_last_step(schedule.terms, schedule.reviews[..at])
 }
 
 spec fn starts_on(shown: Review, number: Int) -> Bool {
@@ -310,7 +345,7 @@ pub proof fn every_change_is_written_out(schedule: Schedule, number: Int) {
   claim this_month == last_month or schedule.reviews.any(it => starts_on(it, number))
   claim every at, shown in schedule.reviews {
     if starts_on(shown, number) and shown.sum() is some(sum) {
-      last_month == sum.old_rent and this_month == sum.new_rent
+      last_month == sum.rent_due and this_month == sum.new_rent
     }
   } by {
     sum_is_charged(schedule, at)
@@ -326,19 +361,19 @@ pub proof fn no_due_rise_is_lost(schedule: Schedule, at: Int, number: Int) {
   spec day = terms.rent_day(number)
 
   claim if schedule.reviews[at].sum() is some(sum)
-      and sum.new_rent > sum.old_rent
+      and sum.new_rent > sum.rent_due
       and entry.notice_served is some(served)
       and terms.is_first_on_or_after(max(entry.date, terms.notice.end(served)), number)
       and day <= (terms.last_day else day)
       and (at + 1 == terms.reviews.size or day < terms.reviews[at + 1].date) {
-    schedule.rent_on(number - 1) == sum.old_rent and schedule.rent_on(number) == sum.new_rent
+    schedule.rent_on(number - 1) == sum.rent_due and schedule.rent_on(number) == sum.new_rent
   }
 
   shown = schedule.reviews[at]
   prove comes_next(terms, schedule.reviews[..at], shown)
   sum_is_charged(schedule, at)
   if shown.outcome is :worked(sum, start)
-      and sum.new_rent > sum.old_rent
+      and sum.new_rent > sum.rent_due
       and entry.notice_served is some(served) {
     prove entry_of(shown) == entry
     prove is_right_start(terms, entry, shown.cutoff, sum, start)

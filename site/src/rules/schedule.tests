@@ -1,5 +1,6 @@
 import ../helpers { april_lease, day, februaries, month }
 import ./clause { Clause }
+import ./units { Figure }
 
 const capped = Clause { floor: 0, cap: 5, precision: :two_places }
 const carrying = Clause { ..capped, carries_excess: true }
@@ -70,4 +71,54 @@ test "a minimum rise isn't applied in place of a missing figure" {
 test "an absurd figure stops its review" {
   schedule = Schedule(april_lease(Clause {}, on_time), februaries([1, 100_000, 100_000]))
   expect schedule.reviews.map(it => it.outcome) == [:out_of_range, :waiting, :waiting]
+}
+
+fn counting(clause: Clause, notices: [Str]) -> Terms {
+  Terms { ..april_lease(clause, notices), missed_reviews: :count }
+}
+
+fn Schedule.new_rents(self) -> List<Text> { @reviews.filter_map(it => "{(try it.sum()).new_rent}") }
+
+test "where missed reviews count, one notice brings in a capped rise for each" {
+  schedule =
+    Schedule(counting(carrying, ["", "", "2023-03-01"]), februaries([100, 110, 114.4, 117.832]))
+  expect schedule.new_rents() == ["1050.00", "1102.50", "1157.62"]
+  expect schedule.reviews.map(it => it.base_month) == ["2020-02", "2021-02", "2022-02"].map(month)
+  expect schedule.reviews[2].sum()?.carried_forward == 2
+  expect schedule.summary() == ["2023-04-01 1157.62"]
+}
+
+test "a new rent needs notice if it's above the rent due, whichever way the index went" {
+  (level, expected) = each(
+    (Figure(107.8), "2022-08-01 1029.00"),
+    (Figure(104.77), "2022-08-01 1000.08"),
+    (Figure(104.762), "2022-04-01 1000.00"),
+    (Figure(102.41), "2022-04-01 977.55"),
+  )
+  terms = counting(Clause { cap: 5 }, ["", "2022-06-15"])
+  expect Schedule(terms, februaries([100, 110, level])).summary() == [expected]
+}
+
+test "a notice holds a rise as far down as the rent due, and the next review starts from there" {
+  (named, expected) = each(
+    (Rent(1030), "2022-08-01 1030.00, 2023-04-01 1060.90"),
+    (Rent(900), "2022-04-01 1000.00, 2023-04-01 1030.00"),
+  )
+  var terms = counting(capped, ["", "2022-06-15", "2023-03-01"])
+  terms.reviews[1].noticed_rent = named
+  expect Schedule(terms, februaries([100, 110, 114.4, 117.832])).summary().join(", ") == expected
+}
+
+test "where missed reviews count, a notice that came too late holds nothing" {
+  var terms = counting(capped, ["", "2023-02-02", "2023-03-01"])
+  terms.reviews[1].noticed_rent = each(Rent(1030), Rent(900))
+  schedule = Schedule(terms, februaries([100, 110, 114.4, 117.832]))
+  expect schedule.new_rents() == ["1050.00", "1092.00", "1124.76"]
+  expect schedule.summary() == ["2023-04-01 1124.76"]
+}
+
+test "a missed review's missing figure stops the later ones" {
+  schedule = Schedule(counting(capped, ["", "", "2023-03-01"]), februaries([100, 110, none, 117]))
+  expect schedule.reviews[1..].map(it => it.outcome) == [:missing([month("2022-02")]), :waiting]
+  expect schedule.steps.is_empty()
 }
