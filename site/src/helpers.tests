@@ -68,3 +68,33 @@ pub fn flat_one() -> Portfolio {
     indexes: [PriceIndex { id: 1, name: "CPI", figures }],
   }
 }
+
+// Flat 3 is £1,000 from October 2023, and its missed reviews count. The levels are for each August
+// from 2023, and each text is the day of that year's notice, or is empty if there wasn't one.
+pub fn flat_three(
+  notices: [Str] = ["", "", ""],
+  levels: [Figure?] = [100, 110, 114.4, 117.832],
+) -> Portfolio {
+  var reviews = List<ReviewDate>(), figures = Figures()
+  for year, notice in notices {
+    notice_served: Day? = if notice.is_empty() { none } else { day(notice) }
+    reviews.push(ReviewDate { date: day("{2024 + year}-10-01"), notice_served })
+  }
+
+  for year, level in levels {
+    if level is some(figure) { figures[month("{2023 + year}-08")] = figure }
+  }
+
+  terms = Terms {
+    start: day("2023-10-01"),
+    rent: 1000,
+    clause: Clause { floor: 1, cap: 5 },
+    missed_reviews: :count,
+    reviews,
+  }
+
+  Portfolio {
+    leases: [Lease { id: 1, name: "Flat 3", index: 1, terms }],
+    indexes: [PriceIndex { id: 1, name: "CPI", figures }],
+  }
+}

@@ -32,6 +32,8 @@ pub data Review {
   index_month: YearMonth,
   // The first rent day that's too late for this review's rent to start.
   cutoff: Int?,
+  // Whether a rent that hasn't started by then goes on to the next review, or else lapses.
+  can_roll_forward: Bool,
   outcome: Outcome,
 }
 

@@ -64,6 +64,13 @@ spec fn is_right_cutoff(terms: Terms, at: Int, cutoff: Int?) -> Bool {
   }
 }
 
+// A rent rolls forward if missed reviews count, and the next review comes before the tenancy ends.
+spec fn has_review_to_roll_into(terms: Terms, at: Int) -> Bool {
+  terms.missed_reviews is :count
+    and at + 1 < terms.reviews.size
+    and if terms.last_day is some(last) { terms.reviews[at + 1].date <= last }
+}
+
 // Whether `shown` is the lease's next review, and builds on the earlier ones.
 spec fn comes_next(terms: Terms, earlier: [Review], shown: Review) -> Bool {
   footing = footing_after(terms, earlier)
@@ -71,6 +78,7 @@ spec fn comes_next(terms: Terms, earlier: [Review], shown: Review) -> Bool {
     and shown.base_month == footing.index_month
     and shown.index_month == terms.index_month(shown.date)
     and is_right_cutoff(terms, earlier.size, shown.cutoff)
+    and shown.can_roll_forward == has_review_to_roll_into(terms, earlier.size)
     and (shown.outcome is :waiting) == earlier.any(it => it.outcome is not :worked(_, _))
     and if shown.outcome is :worked(sum, start) {
       follows(terms.clause, sum)
@@ -199,6 +207,7 @@ pub fn Schedule.new(terms: Terms, figures: Figures) -> Schedule {
       base_month: footing.index_month,
       index_month,
       cutoff,
+      can_roll_forward: can_roll_forward(terms, at),
       outcome,
     })
 
@@ -226,6 +235,13 @@ fn cutoff_for(terms: Terms, at: Size) -> Int? {
   next = terms.reviews.get(at + 1) else return after_tenancy
   next_review = terms.first_rent_day_from(next.date)
   min(next_review, after_tenancy else next_review)
+}
+
+fn can_roll_forward(terms: Terms, at: Size) -> Bool {
+  claim result == has_review_to_roll_into(terms, at)
+
+  next = terms.reviews.get(at + 1) else return false
+  terms.missed_reviews is :count and not terms.has_ended(next.date)
 }
 
 pub fn Schedule.rent_on(self, rent_day: Int) -> Rent {

@@ -13,18 +13,26 @@ pub type Standing =
   // It's too late for that, but a notice served today would still start the rise.
   | missed(serve_by: Date, first_payable: Date)
   | lapsed
+  // It's too late for this rent to start, but the next review starts from it.
+  | rolled_forward
   | stopped
   | waiting
   // The review is still to come, and its figure can't have been published yet.
   | upcoming
 
+spec fn is_right_if_too_late(review: Review, stands: Standing) -> Bool {
+  if review.can_roll_forward { stands is :rolled_forward } else { stands is :lapsed }
+}
+
 // The rise would start on the first rent day by which its review has come and a notice that's
-// served today has run out. It has lapsed if that's too late, and is missed if that isn't the
-// review's own.
+// served today has run out, unless that's too late. It's missed if that isn't the review's own.
 spec fn is_right_if_served(review: Review, terms: Terms, today: Day, stands: Standing) -> Bool {
   on_time = terms.first_rent_day_from(review.date)
   first = max(on_time, terms.first_rent_day_from(terms.notice.end(today)))
-  if review.cutoff is some(too_late) and first >= too_late { return stands is :lapsed }
+  if review.cutoff is some(too_late) and first >= too_late {
+    return is_right_if_too_late(review, stands)
+  }
+
   :notice_due(serve_by, date) | :missed(serve_by, date) = stands else return false
   date == terms.rent_day(first)
     and serve_by == terms.notice.deadline(date)
@@ -39,7 +47,7 @@ pub fn of(review: Review, terms: Terms, today: Day) -> Standing {
       else => false
     }
     :worked(_, :needs_notice) => is_right_if_served(review, terms, today, result)
-    :worked(_, :too_late) => result is :lapsed
+    :worked(_, :too_late) => is_right_if_too_late(review, result)
     // A review whose date has come is never passed off as still to come.
     :missing(_) | :out_of_range =>
       result is :stopped or (result is :upcoming and review.date > today)
@@ -57,7 +65,7 @@ pub fn of(review: Review, terms: Terms, today: Day) -> Standing {
       if date <= today { :in_force(date) } else { :starting(date) }
     }
     :worked(_, :needs_notice) => if_served_today(review, terms, today)
-    :worked(_, :too_late) => :lapsed
+    :worked(_, :too_late) => if_too_late(review)
     :missing(_) | :waiting if is_too_early(review, today) => :upcoming
     :missing(_) | :out_of_range => :stopped
     :waiting => :waiting
@@ -68,9 +76,13 @@ fn is_too_early(review: Review, today: Day) -> Bool {
   review.date > today and review.index_month >= today.year_month()
 }
 
+fn if_too_late(review: Review) -> Standing {
+  if review.can_roll_forward { :rolled_forward } else { :lapsed }
+}
+
 fn if_served_today(review: Review, terms: Terms, today: Day) -> Standing {
   first = terms.first_rent_day_after_notice(review.date, today)
-  if not is_in_time(first, review.cutoff) { return :lapsed }
+  if not is_in_time(first, review.cutoff) { return if_too_late(review) }
   date = terms.rent_day(first)
   serve_by = terms.notice.deadline(date)
   if first == terms.first_rent_day_from(review.date) {
@@ -84,7 +96,7 @@ fn if_served_today(review: Review, terms: Terms, today: Day) -> Standing {
 pub fn Standing.first_payable(self) -> Date? {
   match self {
     :in_force(date) | :starting(date) | :notice_due(_, date) | :missed(_, date) => date
-    :lapsed | :stopped | :waiting | :upcoming => none
+    :lapsed | :rolled_forward | :stopped | :waiting | :upcoming => none
   }
 }
 
@@ -105,5 +117,5 @@ pub fn delay(review: Review, terms: Terms, today: Day) -> Delay? {
 
   months = ends - terms.first_rent_day_from(review.date)
   if months <= 0 or not sum.is_rise() { return none }
-  Delay { months, rise: sum.new_rent - sum.old_rent }
+  Delay { months, rise: sum.new_rent - sum.rent_due }
 }

@@ -28,3 +28,12 @@ test "a figure isn't asked for until its month is over" {
   expect first_review("", "2021-02-28", figure: none) == (:upcoming, none)
   expect first_review("", "2021-03-01", figure: none) == (:stopped, none)
 }
+
+test "where missed reviews count, a rise that's too late rolls forward, unless the tenancy ends first" {
+  (last_day, expected) =
+    each(("2022-04-01", Standing.rolled_forward), ("2022-03-31", Standing.lapsed))
+  lapsing = april_lease(Clause {}, [each("", "2022-02-02"), ""])
+  terms = Terms { ..lapsing, missed_reviews: :count, last_day: day(last_day) }
+  first = Schedule(terms, februaries([100, 104])).reviews[0]
+  expect of(first, terms, day("2022-02-02")) == expected
+}

@@ -12,6 +12,7 @@ pub table badge_for(stands: Standing) -> (Str, Literal) {
   :notice_due(_, _) => ("Notice due", "warning")
   :missed(_, _)     => ("Missed", "danger")
   :lapsed           => ("Lapsed", "muted")
+  :rolled_forward   => ("Rolled forward", "muted")
   :stopped          => ("Stopped", "warning")
   :waiting          => ("Waiting", "muted")
   :upcoming         => ("Upcoming", "muted")

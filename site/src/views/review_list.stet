@@ -45,7 +45,7 @@ view ReviewCard(account: Account, review: Review, starts_open: Bool) {
         if review.sum() is some(sum) {
           if sum.is_held() { <span class="badge warning">"Held to its notice"</span> }
           <span class="change" class.lapsed={account.standing(review) is :lapsed}>
-            "{show.money(sum.old_rent)} → " <strong>{show.money(sum.new_rent)}</strong>
+            "{show.money(sum.rent_due)} → " <strong>{show.money(sum.new_rent)}</strong>
           </span>
         }
       </button>

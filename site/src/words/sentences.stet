@@ -38,6 +38,7 @@ pub fn advice(account: Account, review: Review) -> Text {
       "Serve notice by {show.date(serve_by)} for the rise to start on time, on {show.date(first)}."
     :missed(serve_by, first) => "No notice is recorded, so the rise isn’t payable. Serve it by {show.date(serve_by)} and the rise starts on {show.date(first)}.{last_chance(account, review)}"
     :lapsed => why_lapsed(review)
+    :rolled_forward => why_rolled_forward(review)
     :stopped => why_stopped(account, review)
     :waiting => "An earlier review has stopped, so there’s no rent to start from."
     :upcoming =>
@@ -61,7 +62,8 @@ fn why_held(review: Review) -> Text {
 fn last_chance(account: Account, review: Review) -> Text {
   cutoff = review.cutoff else return ""
   terms = account.lease.terms
-  " It lapses if there’s no notice by {show.date(terms.notice.deadline(terms.rent_day(cutoff - 1)))}."
+  fate = if review.can_roll_forward { "is rolled forward" } else { "lapses" }
+  " It {fate} if there’s no notice by {show.date(terms.notice.deadline(terms.rent_day(cutoff - 1)))}."
 }
 
 fn why_lapsed(review: Review) -> Text {
@@ -70,6 +72,24 @@ fn why_lapsed(review: Review) -> Text {
   } else {
     "This rent couldn’t start before the next review or the end of the tenancy."
   }
+}
+
+fn why_rolled_forward(review: Review) -> Text {
+  comes_in = "It comes in with the next review that takes effect, and isn’t backdated."
+  if review.outcome is :worked(_, :needs_notice) {
+    return "No notice is recorded, and it’s too late for this rent to start by itself. {comes_in} "
+      + "If you did serve one, record the date."
+  }
+
+  unheld = if review.noticed_rent is some(named)
+      and review.sum() is some(sum)
+      and named < sum.new_rent {
+    " Its notice named {show.money(named)}, but never took effect, so it holds nothing."
+  } else {
+    ""
+  }
+
+  "This rent couldn’t start before the next review. {comes_in}{unheld}"
 }
 
 fn why_stopped(account: Account, review: Review) -> Text {

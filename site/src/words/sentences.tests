@@ -4,7 +4,7 @@ import ../rules/units { Pounds }
 import ./workings
 
 test "the advice on a rise that needs notice has the model's deadlines and cost" (seed: u32) {
-  case = drawn.on_any_day(seed)
+  case = drawn.on_any_day(seed).where_missed(each(:lapse, :count))
   offer = model.outlook(case).offer else return
   (shown, terms, rise) = (case.account(), case.lease.terms, offer.started.proposal)
   review =
@@ -28,11 +28,17 @@ test "the advice on a rise that needs notice has the model's deadlines and cost"
   lapse = if next is none and terms.last_day is none {
     ""
   } else {
-    " It lapses if there’s no notice by {show.date(model.last_day_to_serve(case, open[open.size - 1]))}."
+    fate = if terms.missed_reviews is :count and next is not none {
+      "is rolled forward"
+    } else {
+      "lapses"
+    }
+
+    " It {fate} if there’s no notice by {show.date(model.last_day_to_serve(case, open[open.size - 1]))}."
   }
 
   expect advice(shown, review)
     == "No notice is recorded, so the rise isn’t payable. Serve it by {serve_by} and the rise "
       + "starts on {first}.{lapse}"
-  expect cost?.answer == show.money(Pounds.units(lost * (rise.new_rent - rise.old_rent)))
+  expect cost?.answer == show.money(Pounds.units(lost * (rise.new_rent - rise.due)))
 }

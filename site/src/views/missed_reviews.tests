@@ -1,0 +1,132 @@
+// Flat 3, whose missed reviews count, as the page shows it on 1 March 2027.
+import test_tabs { BrowserTab, css }
+import ../helpers { day, flat_three }
+import ../rules/portfolio { Portfolio }
+import ../rules/units { Figure }
+import ./reading { headlines, open_card, open_saved, saved_in }
+
+with test_tabs
+
+// Cards are listed latest first.
+fn badges(tab: BrowserTab) -> List<Text> { tab.texts(css(".review .badge")) }
+
+fn headings(tab: BrowserTab) -> List<Text> { tab.texts(css(".change")) }
+
+fn advice(tab: BrowserTab, number: Int) -> Text {
+  tab.texts(css("{open_card(tab, number)} .advice"))[0]
+}
+
+// How a card works out one line of its calculation, and the answer.
+fn working(tab: BrowserTab, number: Int, label: Str) -> Text? {
+  cells = tab.texts(css("{open_card(tab, number)} .workings > div > *"))
+  at = try cells.find_where(it => it == label)
+  "{cells[at + 1]} = {cells[at + 2]}"
+}
+
+// August 2025 is 107.8, and there's no minimum.
+fn with_falling_index(august_2026: Figure) -> Portfolio {
+  var saved = flat_three(levels: [100, 110, 107.8, august_2026])
+  saved.leases[0].terms.clause.floor = none
+  saved
+}
+
+// The notice for 2025 named £1,030, and that for 2026 was on time.
+fn with_low_notice(served: Str) -> Portfolio {
+  var saved = flat_three(["", served, "2026-09-01"])
+  saved.leases[0].terms.reviews[1].noticed_rent = 1030
+  saved
+}
+
+test "earlier reviews are rolled into the missed one, which alone is flagged" {
+  tab = open_saved(flat_three())
+  expect badges(tab) == ["Missed", "Rolled forward", "Rolled forward"]
+  expect headings(tab)
+    == ["£1,000.00 → £1,124.76", "£1,000.00 → £1,092.00", "£1,000.00 → £1,050.00"]
+  expect tab.count(css(".change.lapsed")) == 0
+  expect headlines(tab) == ["£1,000.00", "£1,124.76", "1 Apr 2027", "Nothing owed"]
+  expect tab.is_visible("+£124.76 a month")
+  expect advice(tab, 2)
+    == "No notice is recorded, and it’s too late for this rent to start by itself. It comes in with "
+      + "the next review that takes effect, and isn’t backdated. If you did serve one, record the date."
+  expect [3, 2, 1].filter_map(number => working(tab, number, "Cost of the delay")) == [
+    "12 months × £50.00, which the tenant doesn’t owe = £600.00",
+    "12 months × £92.00, which the tenant doesn’t owe = £1,104.00",
+    "6 months × £124.76, which the tenant doesn’t owe = £748.56",
+  ]
+  tab.click("All leases")
+  expect tab.texts(css(".list a")) == ["Flat 3, review of 1 October 2026", "Flat 3, next review"]
+}
+
+test "a notice that's recorded today is for all three rises, and nothing is backdated" {
+  tab = open_saved(flat_three())
+  tab.click("Record notice")
+  tab.reload()
+  expect saved_in(tab).leases[0].terms.reviews[2].noticed_rent == 1124.76
+  expect badges(tab) == ["Scheduled", "Rolled forward", "Rolled forward"]
+  expect headlines(tab) == ["£1,000.00", "£1,124.76", "1 Apr 2027", "Nothing owed"]
+}
+
+test "an excess is carried through reviews that were rolled forward" {
+  var saved = flat_three()
+  saved.leases[0].terms.clause.carries_excess = true
+  tab = open_saved(saved)
+  expect tab.texts(css(".change strong")) == ["£1,157.62", "£1,102.50", "£1,050.00"]
+  expect working(tab, 1, "Carried forward") == "7% − 5% = 2%"
+}
+
+test "a late notice brings in the review before it too" {
+  tab = open_saved(flat_three(["", "2025-12-15", "2026-09-01"]))
+  expect headings(tab)
+    == ["£1,092.00 → £1,124.76", "£1,000.00 → £1,092.00", "£1,000.00 → £1,050.00"]
+  expect [2, 1].map(number => advice(tab, number))
+    == ["Payable from 1 February 2026.", "Payable from 1 October 2026."]
+  expect headlines(tab) == ["£1,124.76", "None", "£1,484.56 underpaid"]
+}
+
+test "a notice that named less holds the rent below one that was rolled forward" {
+  tab = open_saved(with_low_notice("2025-12-15"))
+  expect badges(tab) == ["Applied", "Applied", "Held to its notice", "Rolled forward"]
+  expect headings(tab)[..2] == ["£1,030.00 → £1,060.90", "£1,000.00 → £1,030.00"]
+  expect advice(tab, 2).starts_with("Payable from 1 February 2026. The lease allows £1,092.00,")
+  expect headlines(tab) == ["£1,060.90", "None", "£605.40 underpaid"]
+}
+
+test "a notice that came too late holds nothing, and its card says so" {
+  tab = open_saved(with_low_notice("2026-09-15"))
+  expect badges(tab) == ["Applied", "Rolled forward", "Rolled forward"]
+  expect headings(tab)[..2] == ["£1,000.00 → £1,124.76", "£1,000.00 → £1,092.00"]
+  expect advice(tab, 2)
+    == "This rent couldn’t start before the next review. It comes in with the next review that takes "
+      + "effect, and isn’t backdated. Its notice named £1,030.00, but never took effect, so it holds nothing."
+  expect headlines(tab) == ["£1,124.76", "None", "£748.56 underpaid"]
+}
+
+test "a rent above the rent due needs notice, though the index stood still or fell" {
+  tab = open_saved(with_falling_index(107.8))
+  expect badges(tab) == ["Missed", "Rolled forward", "Rolled forward"]
+  expect headings(tab)[..2] == ["£1,000.00 → £1,029.00", "£1,000.00 → £1,029.00"]
+  expect headlines(tab) == ["£1,000.00", "£1,029.00", "1 Apr 2027", "Nothing owed"]
+  expect tab.value("Rent in the notice (£)") == "1029.00"
+}
+
+test "a rent below the rent due starts at its review, with no notice" {
+  tab = open_saved(with_falling_index(102.41))
+  expect headings(tab)[0] == "£1,000.00 → £977.55"
+  expect advice(tab, 1) == "Payable from 1 October 2026." and not tab.is_visible("Record notice")
+  expect headlines(tab) == ["£977.55", "None", "£134.70 overpaid"]
+}
+
+test "a missed review's missing figure stops it, and the next one waits" {
+  tab = open_saved(flat_three(levels: [100, 110, none, 117.832]))
+  expect badges(tab) == ["Waiting", "Stopped", "Rolled forward"]
+  expect headlines(tab) == ["£1,000.00", "Not known", "Nothing owed"]
+}
+
+test "the last review lapses if the tenancy ends first" {
+  var saved = flat_three()
+  saved.leases[0].terms.last_day = day("2027-03-20")
+  tab = open_saved(saved)
+  expect badges(tab) == ["Lapsed", "Rolled forward", "Rolled forward"]
+  expect headlines(tab) == ["£1,000.00", "None", "Nothing owed"]
+  expect tab.is_visible("Write a statement")
+}
