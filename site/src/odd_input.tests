@@ -4,7 +4,7 @@ import ./helpers { account_of, april_lease, day, februaries }
 import ./rules/account { Account }
 import ./rules/calendar { Day, NoticePeriod }
 import ./rules/clause { Clause }
-import ./rules/lease { ReviewDate, Terms }
+import ./rules/lease { MissedReviews, ReviewDate, Terms }
 import ./rules/review { Figures }
 import ./rules/units { Figure, Points, Rent }
 import ./words/letter { Letter }
@@ -30,9 +30,16 @@ test "any rent, clause, notice period and figures" (
   rent: Rent,
   wording: Clause,
   notice: NoticePeriod,
+  missed_reviews: MissedReviews,
   levels: [Figure; 4],
 ) {
-  terms = Terms { ..april_lease(wording, ["2020-04-01", "", "2023-06-30"]), rent, notice }
+  terms = Terms {
+    ..april_lease(wording, ["2020-04-01", "", "2023-06-30"]),
+    rent,
+    notice,
+    missed_reviews,
+  }
+
   expect_presentable(account_of(terms, februaries(levels.map(it => some(it))), "2023-06-30"))
 }
 
@@ -61,6 +68,6 @@ test "the longest lease that the dates allow" {
     }
   }
 
-  terms = Terms { start, rent: 1000, lag: 24, reviews }
+  terms = Terms { start, rent: 1000, lag: 24, missed_reviews: each(:lapse, :count), reviews }
   expect_presentable(account_of(terms, figures, each("1950-01-01", "2100-12-31")))
 }

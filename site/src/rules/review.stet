@@ -43,6 +43,8 @@ pub fn Review.sum(self) -> Sum? {
   if @outcome is :worked(sum, _) { sum } else { none }
 }
 
+pub fn Review.takes_effect(self) -> Bool { @outcome is :worked(_, :payable(_)) }
+
 pub fn Review.takes_notice(self) -> Bool { @sum() is some(sum) and sum.full_rent > sum.rent_due }
 
 // An index's level is seldom under this, and a rate of inflation is seldom as high.

@@ -248,6 +248,13 @@ pub fn Schedule.rent_on(self, rent_day: Int) -> Rent {
   @steps.last_where(step => step.from <= rent_day)?.rent else @terms.rent
 }
 
+// The reviews whose rents come in with this one's, oldest first.
+pub fn Schedule.rolled_into(self, later: Review) -> List<Review> {
+  earlier = @reviews.filter(it => it.date < later.date)
+  last_apart = earlier.find_last_where(it => it.takes_effect() or not it.can_roll_forward) else -1
+  earlier[last_apart + 1..]
+}
+
 // These are the harms as a tenant would see them, in two months' rent and the dates on a calendar.
 // No date that can be entered is 2,000 months into a lease.
 pub proof fn no_month_overcharges(schedule: Schedule, number: Int) {

@@ -23,6 +23,14 @@ fn working(tab: BrowserTab, number: Int, label: Str) -> Text? {
   "{cells[at + 1]} = {cells[at + 2]}"
 }
 
+const all_three: List<Text> = [
+  "The review of 1 October 2024",
+  "The review of 1 October 2025",
+  "The review of 1 October 2026",
+]
+
+fn enclosures(tab: BrowserTab) -> List<Text> { tab.texts(css(".enclosure h3")) }
+
 // August 2025 is 107.8, and there's no minimum.
 fn with_falling_index(august_2026: Figure) -> Portfolio {
   var saved = flat_three(levels: [100, 110, 107.8, august_2026])
@@ -57,6 +65,24 @@ test "earlier reviews are rolled into the missed one, which alone is flagged" {
   expect tab.texts(css(".list a")) == ["Flat 3, review of 1 October 2026", "Flat 3, next review"]
 }
 
+test "the notice goes from the rent due, and encloses the reviews that were rolled into it" {
+  tab = open_saved(flat_three())
+  tab.click("Write the notice")
+  expect tab.texts(css(".prose"))[2..4] == [
+    "Your lease sets the rent at £1,000.00 a month from 1 October 2023, following CPI as it stood 2 "
+      + "months before each review. The minimum rise is 1%, and the cap is 5%. Any excess is lost. A "
+      + "missed review still counts towards later rents, but no rise is backdated. The notice period "
+      + "is 1 month.",
+    "Following the review of 1 October 2026, I’m giving you notice that the rent will rise from "
+      + "£1,000.00 to £1,124.76 a month. The new rent is first payable on 1 April 2027.",
+  ]
+  expect enclosures(tab) == all_three
+  tab.click("Copy text")
+  expect (tab.copied() else "").contains(
+    "\nRolled forward: Not charged, but the next review starts from it = £1,050.00\n"
+  )
+}
+
 test "a notice that's recorded today is for all three rises, and nothing is backdated" {
   tab = open_saved(flat_three())
   tab.click("Record notice")
@@ -81,6 +107,8 @@ test "a late notice brings in the review before it too" {
   expect [2, 1].map(number => advice(tab, number))
     == ["Payable from 1 February 2026.", "Payable from 1 October 2026."]
   expect headlines(tab) == ["£1,124.76", "None", "£1,484.56 underpaid"]
+  tab.click("Write a statement")
+  expect enclosures(tab) == all_three + ["Payments that differed from the rent"]
 }
 
 test "a notice that named less holds the rent below one that was rolled forward" {
@@ -107,6 +135,8 @@ test "a rent above the rent due needs notice, though the index stood still or fe
   expect headings(tab)[..2] == ["£1,000.00 → £1,029.00", "£1,000.00 → £1,029.00"]
   expect headlines(tab) == ["£1,000.00", "£1,029.00", "1 Apr 2027", "Nothing owed"]
   expect tab.value("Rent in the notice (£)") == "1029.00"
+  tab.click("Write the notice")
+  expect tab.texts(css(".prose"))[3].contains("rise from £1,000.00 to £1,029.00 a month")
 }
 
 test "a rent below the rent due starts at its review, with no notice" {

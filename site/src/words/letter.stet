@@ -29,12 +29,12 @@ fn notice(account: Account) -> Letter? {
   first_payable = try account.standing(review).first_payable()
   news =
     "Following the review of {show.date(review.date)}, I’m giving you notice that the rent will "
-      + "rise from {show.money(sum.old_rent)} to {show.money(sum.new_rent)} a month. The new rent is "
+      + "rise from {show.money(sum.rent_due)} to {show.money(sum.new_rent)} a month. The new rent is "
       + "first payable on {show.date(first_payable)}."
   Letter {
     subject: "Notice of a new rent for {account.lease.name}",
     paragraphs: [news],
-    enclosures: [calculation(account, review)],
+    enclosures: calculations(account, review),
   }
 }
 
@@ -45,11 +45,11 @@ fn statement(account: Account) -> Letter {
     news += " From {show.date(next.first_payable)} it will be {show.money(next.rent)}."
   }
 
-  applied = account.schedule.reviews.filter(it => it.outcome is :worked(_, :payable(_)))
+  applied = account.schedule.reviews.filter(it => it.takes_effect())
   Letter {
     subject: "Rent statement for {account.lease.name}",
     paragraphs: [news],
-    enclosures: applied.map(it => calculation(account, it)),
+    enclosures: applied.flat_map(it => calculations(account, it)),
   }
 }
 
@@ -68,6 +68,10 @@ fn balance_paragraph(account: Account) -> Text {
   }
 
   "In all, you have paid {comparison} the rent due to date.{caveat}"
+}
+
+fn calculations(account: Account, review: Review) -> List<Enclosure> {
+  (account.schedule.rolled_into(review) + [review]).map(it => calculation(account, it))
 }
 
 fn calculation(account: Account, review: Review) -> Enclosure {

@@ -1,6 +1,7 @@
 // Each amount and date that a tenant is sent, against the day-by-day model.
+import time { Date }
 import ../rules/drawn { Case, after }
-import ../rules/model { Outlook, Started }
+import ../rules/model { Outlook, Proposal, Started }
 import ../rules/units { Percent, Points, Pounds }
 
 fn money(pence: Int) -> Text { show.money(Pounds.units(pence)) }
@@ -9,7 +10,7 @@ fn expected_news(case: Case, expected: Outlook) -> Text {
   if expected.offer is some(offer) {
     rise = offer.started.proposal
     return "Following the review of {show.date(rise.review)}, I’m giving you notice that the rent "
-      + "will rise from {money(rise.old_rent)} to {money(rise.new_rent)} a month. The new rent is "
+      + "will rise from {money(rise.due)} to {money(rise.new_rent)} a month. The new rent is "
       + "first payable on {show.date(offer.started.on)}."
   }
 
@@ -34,15 +35,15 @@ fn expected_balance(expected: Outlook) -> Text {
 }
 
 test "a letter's rents, dates and balance agree with the model" (seed: u32) {
-  case = drawn.on_any_day(seed)
+  case = drawn.on_any_day(seed).where_missed(each(:lapse, :count))
   (written, expected) = (Letter(case.account()), model.outlook(case))
   expect written.subject.starts_with("Notice") == (expected.offer is not none)
   expect written.paragraphs[0] == show.date(case.today)
   expect written.paragraphs[3..5] == [expected_news(case, expected), expected_balance(expected)]
 }
 
-fn expect_written_out(enclosure: Enclosure, case: Case, started: Started) {
-  sum = started.proposal
+// A review that was rolled forward has no date on which it starts.
+fn expect_written_out(enclosure: Enclosure, case: Case, sum: Proposal, starts: Date?) {
   answers = Map.of(enclosure.steps, it => (it.label, it.answer))
   expect enclosure.heading == "The review of {show.date(sum.review)}"
   expect answers.get("Base figure") == show.figure(Points.units(sum.base))
@@ -50,12 +51,15 @@ fn expect_written_out(enclosure: Enclosure, case: Case, started: Started) {
   expect answers.get("Index change") == show.percent(Percent.units(sum.change))
   expect answers.get("Rate applied") == show.percent(Percent.units(sum.rate))
   expect (answers.get("Carried forward") else "0%") == show.percent(Percent.units(sum.carried))
-  expect answers.get(if sum.new_rent < sum.old_rent { "Fall" } else { "Rise" })
+  expect answers.get(if sum.full_rent < sum.old_rent { "Fall" } else { "Rise" })
     == money((sum.full_rent - sum.old_rent).abs())
   expect (answers.get("The lease allows") else money(sum.new_rent)) == money(sum.full_rent)
   expect answers.get("New rent") == money(sum.new_rent)
-  expect answers.get("First payable") == show.date(started.on)
-  if sum.new_rent > sum.old_rent and sum.served is some(served) {
+  expect answers.get("Starts from")
+    == if sum.old_rent == sum.due { none } else { some(money(sum.old_rent)) }
+  expect answers.get("First payable") == starts.map(show.date)
+  expect answers.has("Rolled forward") == (starts is none)
+  if sum.new_rent > sum.due and sum.served is some(served) {
     var ends = served
     while not model.has_run_out(case.lease.terms.notice, served, ends) { ends = after(ends, 1) }
     expect answers.get("Notice ends") == show.date(ends)
@@ -64,8 +68,10 @@ fn expect_written_out(enclosure: Enclosure, case: Case, started: Started) {
   }
 }
 
-test "a notice writes out its own review, and a statement each one that takes effect" (seed: u32) {
-  case = drawn.on_any_day(seed)
+test "a notice writes out its own review, a statement each that takes effect, and both what rolled in" (
+  seed: u32,
+) {
+  case = drawn.on_any_day(seed).where_missed(each(:lapse, :count))
   expected = model.outlook(case)
   reviews: List<Started> = if expected.offer is some(offer) {
     [offer.started]
@@ -74,8 +80,14 @@ test "a notice writes out its own review, and a statement each one that takes ef
   }
 
   enclosures = Letter(case.account()).enclosures.filter(it => it.heading.starts_with("The review"))
-  expect enclosures.size == reviews.size
-  for at, started in reviews { expect_written_out(enclosures[at], case, started) }
+  var sums = List<(Proposal, Date?)>()
+  for started in reviews {
+    for rolled in started.rolled_in { sums.push((rolled, none)) }
+    sums.push((started.proposal, started.on))
+  }
+
+  expect enclosures.size == sums.size
+  for at, (sum, starts) in sums { expect_written_out(enclosures[at], case, sum, starts) }
 }
 
 // Reads an amount such as "−£1,234.50" as a tenant would.
@@ -85,7 +97,7 @@ fn pence_in(amount: Str) -> Int {
 }
 
 test "a letter lists each month that differed, and its lines add up to the balance" (seed: u32) {
-  case = drawn.on_any_day(seed)
+  case = drawn.on_any_day(seed).where_missed(each(:lapse, :count))
   expected = model.outlook(case)
   differing = expected.months.filter(it => it.due != it.paid)
   listed = Letter(case.account()).enclosures.first_where(it => it.heading.starts_with("Payments"))

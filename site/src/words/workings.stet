@@ -21,15 +21,20 @@ pub fn for_tenant(account: Account, review: Review) -> List<Working> {
   clause = account.lease.terms.clause
   index_steps(account, review, sum)
     + limit_steps(clause, sum)
+    + uncharged_steps(account, review, sum)
     + rent_steps(sum)
     + date_steps(account, review, sum)
+}
+
+fn review_before(account: Account, review: Review) -> Review? {
+  account.schedule.reviews.last_where(it => it.date < review.date)
 }
 
 fn index_steps(account: Account, review: Review, sum: Sum) -> List<Working> {
   (base, latest) = (show.figure(sum.base), show.figure(sum.latest))
   precision = account.lease.terms.clause.precision
-  previous: read Review? = account.schedule.reviews.last_where(it => it.date < review.date)
-  why = if previous?.outcome is some(:worked(_, :needs_notice | :too_late)) {
+  why = if account.lease.terms.missed_reviews is :lapse
+      and review_before(account, review)?.outcome is some(:worked(_, :needs_notice | :too_late)) {
     ", as the review before hasn’t taken effect"
   } else {
     ""
@@ -72,6 +77,15 @@ fn against_limits(clause: Clause, sum: Sum) -> Text {
   } else {
     "is within the limits"
   }
+}
+
+fn uncharged_steps(account: Account, review: Review, sum: Sum) -> List<Working> {
+  if sum.old_rent == sum.rent_due { return [] }
+  previous = review_before(account, review) else panic("the first review starts from the rent due")
+  fate = if account.standing(previous).needs_notice() { "hasn’t been" } else { "was never" }
+  how = "The new rent from {show.date(previous.date)}, which {fate} charged in place of "
+    + show.money(sum.rent_due)
+  [step("Starts from", how, show.money(sum.old_rent))]
 }
 
 fn rent_steps(sum: Sum) -> List<Working> {
@@ -118,6 +132,11 @@ fn date_steps(account: Account, review: Review, sum: Sum) -> List<Working> {
     steps.push(
       step("First payable", "First rent day on or after {after}", show.date(date), is_result: true)
     )
+  }
+
+  if stands is :rolled_forward {
+    how = "Not charged, but the next review starts from it"
+    steps.push(step("Rolled forward", how, show.money(sum.new_rent)))
   }
 
   steps

@@ -1,10 +1,18 @@
 import ../helpers { account_of, april_lease, februaries }
+import ../rules/lease { MissedReviews, Terms }
 import ../rules/units { Figure }
 
 const carrying = Clause { floor: 1, cap: 5, carries_excess: true, precision: :two_places }
 
-fn last_review(clause: Clause, notices: [Str], levels: [Figure?], today: Str) -> List<Text> {
-  account = account_of(april_lease(clause, notices), februaries(levels), today)
+fn last_review(
+  clause: Clause,
+  notices: [Str],
+  levels: [Figure?],
+  today: Str,
+  missed_reviews: MissedReviews = :lapse,
+) -> List<Text> {
+  terms = Terms { ..april_lease(clause, notices), missed_reviews }
+  account = account_of(terms, februaries(levels), today)
   for_landlord(account, account.schedule.reviews[notices.size - 1])
     .map(it => "{it.label}: {it.how} = {it.answer}")
 }
@@ -53,4 +61,15 @@ test "a stopped review has no workings" {
 test "the review after a missed one says why its base is older" {
   expect last_review(carrying, ["", ""], [100, 104, 108], "2022-03-01")[0]
     == "Base figure: CPI for February 2020, as the review before hasn’t taken effect = 100.0"
+}
+
+test "where a missed review counts, the next starts from its figure and its uncharged rent" {
+  (today, fate) = each(("2022-02-01", "hasn’t been"), ("2022-02-02", "was never"))
+  steps = last_review(carrying, ["", ""], [100, 104, 106.08], today, missed_reviews: :count)
+  expect steps[0] == "Base figure: CPI for February 2021 = 104.0"
+  expect steps[4..7] == [
+    "Starts from: The new rent from 1 April 2021, which {fate} charged in place of £1,000.00 = £1,040.00",
+    "Rise: £1,040.00 × 2%, to the nearest penny = £20.80",
+    "New rent: £1,040.00 + £20.80 = £1,060.80",
+  ]
 }
