@@ -1,5 +1,6 @@
 import test_tabs { BrowserTab, css, open_tab }
-import ./reading { headlines }
+import ../helpers { flat_three }
+import ./reading { headlines, open_saved }
 
 with test_tabs
 
@@ -23,6 +24,15 @@ test "a backup moves everything to another browser" {
   choose_backup(phone, backup_of(laptop))
   phone.click("Restore")
   expect headlines(phone) == ["£3,361.15", "£479.49", "£272.28"]
+}
+
+test "a backup remembers that missed reviews count" {
+  laptop = open_saved(flat_three())
+  laptop.click("Record notice")
+  phone = open_tab("/?lease=1", browser: "phone")
+  choose_backup(phone, backup_of(laptop))
+  phone.click("Restore")
+  expect headlines(phone) == ["£1,000.00", "£1,124.76", "1 Apr 2027", "Nothing owed"]
 }
 
 // An earlier version of the page wrote this, less the other leases and the unused figures. It's a
@@ -51,6 +61,31 @@ test "what an earlier version saved or backed up has the same rent and balance" 
   }
 
   expect headlines(tab) == ["£1,436.87", "1 Nov 2027", "£1,082.98 underpaid"]
+}
+
+// This is Flat 3 as it was saved before there was a choice, with a notice for its last review.
+const backup_with_missed_reviews: List<Text> = [
+  `{"leases":[{"id":1,"name":"Flat 3","tenant":"","index":1,"terms":{"start":"2023-10-01",`,
+  `"rent":1000.00,"clause":{"floor":1.00,"cap":5.00,"carries_excess":false,`,
+  `"precision":"six_places"},"lag":2,"notice":{"length":1,"unit":"months"},"reviews":[`,
+  `{"date":"2024-10-01"},{"date":"2025-10-01"},`,
+  `{"date":"2026-10-01","notice_served":"2026-09-01"}]},`,
+  `"payments":{"regular":{},"one_off":{}},"is_example":false}],`,
+  `"indexes":[{"id":1,"name":"CPI","figures":{"2023-08":100.000,"2024-08":110.000,`,
+  `"2025-08":114.400,"2026-08":117.832},"is_example":false}]}`,
+]
+
+test "the missed reviews in what an earlier version saved or backed up still lapse" {
+  tab = open_tab("/?lease=1")
+  if each(true, false) {
+    tab.store(:local, "portfolio", backup_with_missed_reviews.join(""))
+    tab.reload()
+  } else {
+    choose_backup(tab, backup_with_missed_reviews.join(""))
+    tab.click("Restore")
+  }
+
+  expect headlines(tab) == ["£1,050.00", "None", "£300.00 underpaid"]
 }
 
 test "a damaged backup changes nothing" {

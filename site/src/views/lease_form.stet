@@ -7,6 +7,7 @@ import unicode
 import widgets/combobox
 import ../rules/calendar { Unit }
 import ../rules/clause { Precision }
+import ../rules/lease { MissedReviews }
 import ../rules/lease_entry { CheckedLease, LeaseEntry, ReviewRow }
 import ../state
 import ./entry_dialog { EntryDialog }
@@ -112,6 +113,15 @@ view ClauseFields(edit draft: Draft<LeaseEntry?>) {
         </select>
       </Field>
     </div>
+    <Field
+      label="If a review is missed"
+      hint="If it counts, later rents are worked out as though it had taken place."
+      class="whole"
+    >
+      <select value={edit @draft.missed_reviews}>
+        for choice in MissedReviews.all { <option value={choice.name}>{choice.label}</option> }
+      </select>
+    </Field>
   </div>
   <label>
     <input type="checkbox" checked={edit @draft.clause.carries_excess}/>

@@ -1,11 +1,14 @@
 import test_tabs { BrowserTab, css, open_tab, role }
-import ../helpers { flat_one }
+import ../helpers { flat_one, flat_three }
 import ./reading { headlines, open_saved, saved_in }
 
 with test_tabs
 
 const minimum = "Minimum rise (%) Leave blank if the rent can fall."
 const maximum = "Maximum rise (%) Leave blank if there’s no cap."
+
+const missed =
+  "If a review is missed If it counts, later rents are worked out as though it had taken place."
 
 const payments_will_go =
   "Renaming this example makes it your own, and all of its payments will go when you save."
@@ -194,4 +197,27 @@ test "one Escape too many at the list of indexes doesn't lose the lease" {
   tab.press("escape")
   tab.press("escape")
   expect tab.count(css(".review-row")) == 3
+}
+
+test "a new lease's missed reviews lapse, unless it's said that they count" {
+  counts = each(false, true)
+  tab = begin_lease()
+  if counts { tab.type(missed, "It still counts") }
+  tab.click("Save lease")
+  tab.reload()
+  expect saved_in(tab).leases.map(it => it.terms.missed_reviews is :count)
+    == [false, false, false, counts]
+  expect tab.has_text(css(".clause"), "A missed review still counts") == counts
+}
+
+test "letting missed reviews lapse reworks them, until that's undone" {
+  tab = open_saved(flat_three())
+  tab.click("Edit lease")
+  expect tab.value(missed) == "count"
+  tab.type(missed, "It lapses")
+  tab.click("Save lease")
+  expect tab.texts(css(".review .badge")) == ["Missed", "Lapsed", "Lapsed"]
+  expect headlines(tab)[1] == "£1,050.00"
+  tab.click("Undo")
+  expect headlines(tab)[1] == "£1,124.76" and saved_in(tab) == flat_three()
 }

@@ -3,6 +3,7 @@ import json
 import test_tabs { css, open_tab, wait }
 import ../helpers { day }
 import ../rules/drawn { Case }
+import ../rules/lease { MissedReviews }
 import ../rules/model
 import ../rules/portfolio { Portfolio }
 import ../rules/units { Pounds }
@@ -121,8 +122,9 @@ test "the headlines and a notice's deadline agree with the model" {
   set_time_limit(120s)
   tab = open_tab("/?lease=1")
   var labels = Set<Text>()
+  missed_reviews = each(MissedReviews.lapse, MissedReviews.count)
   for seed in 0..60 {
-    case = drawn.on_day(u32(seed), day("2027-03-01"))
+    case = drawn.on_day(u32(seed), day("2027-03-01")).where_missed(missed_reviews)
     tab.store(:local, "portfolio", json.encode(Portfolio {
       leases: [case.lease],
       indexes: [case.index],
