@@ -223,6 +223,17 @@ pub fn Outlook.next_change(self) -> Started? {
   }
 }
 
+// The rent in each month to date, had every notice gone out a year early and named no rent.
+pub fn on_time_rents(case: Case) -> List<Int> {
+  var supposed = copy case
+  for at, entry in case.lease.terms.reviews {
+    supposed.lease.terms.reviews[at].notice_served = after(entry.date, -365)
+    supposed.lease.terms.reviews[at].noticed_rent = none
+  }
+
+  walk(supposed).months.filter(it => it.date <= case.today).map(it => it.due)
+}
+
 test "the ledger agrees with a day-by-day model" (seed: u32) {
   case = drawn.on_any_day(seed).where_missed(each(:lapse, :count))
   schedule = case.account().schedule
