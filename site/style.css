@@ -23,6 +23,11 @@ h3 { font-size: 1.15rem }
 .stats { margin-block: 1.5rem }
 .stats dt + dd { font-size: clamp(1.35rem, 1.9vw, 1.75rem) }
 
+/* These figures are smaller than the headlines, since nobody owes them. */
+.missed-cost dl { display: flex; flex-wrap: wrap; gap: 0.5rem 2.5rem; margin: 0 }
+.missed-cost dd { margin: 0 }
+.missed-cost dt + dd { font-size: 1.25rem; font-weight: 600; font-variant-numeric: tabular-nums }
+
 .underpaid { color: var(--underpaid) }
 .overpaid { color: var(--overpaid) }
 

@@ -5,6 +5,7 @@ import ./rules/account { Account }
 import ./rules/calendar { Day, NoticePeriod }
 import ./rules/clause { Clause }
 import ./rules/lease { MissedReviews, ReviewDate, Terms }
+import ./rules/on_time
 import ./rules/review { Figures }
 import ./rules/units { Figure, Points, Rent }
 import ./words/letter { Letter }
@@ -12,8 +13,8 @@ import ./words/sentences
 import ./words/workings
 
 fn expect_presentable(shown: Account) {
-  chart = Plot(shown)
-  drawn = chart.rent_path(0, chart.columns.size) + chart.index_path()
+  chart = Plot(shown, on_time: on_time.of(shown)?.rents else [])
+  drawn = chart.rent_path(0, chart.columns.size) + chart.on_time_path() + chart.index_path()
   expect not drawn.lower_ascii().contains("n")  // That would be a NaN or an infinity.
   for ticks in [chart.rent_ticks(), chart.index_ticks(), chart.year_ticks()] {
     expect Set.of(ticks.map(it => it.label)).size == ticks.size

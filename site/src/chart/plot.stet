@@ -11,6 +11,8 @@ pub data Column { date: Date, rent: Rent, line: Line?, index_month: YearMonth, f
 
 pub data Plot {
   columns: List<Column>,
+  // The on-time rent in each month to date. It's empty if there's no such line to draw.
+  on_time: List<Rent>,
   // The index is scaled to begin level with the rent, which can't be done without its first figure.
   pounds_per_point: F64?,
   scale: Scale,
@@ -23,10 +25,10 @@ pub data Gap { left: F64, top: F64, height: F64, is_underpaid: Bool }
 
 const months_ahead = 4
 
-pub fn Plot.new(account: Account) -> Plot {
+pub fn Plot.new(account: Account, on_time: List<Rent> = []) -> Plot {
   columns = List.filled_by(month_count(account), number => column(account, number))
   pounds_per_point = columns[0].figure.map(base => F64(account.lease.terms.rent) / F64(base))
-  var heights = columns.map(it => F64(it.rent))
+  var heights = columns.map(it => F64(it.rent)) + on_time.map(it => F64(it))
   if account.new_rent() is some(next) { heights.push(F64(next.rent)) }
   if pounds_per_point is some(factor) {
     heights += columns.filter_map(it => F64(try it.figure) * factor)
@@ -37,7 +39,7 @@ pub fn Plot.new(account: Account) -> Plot {
     if line.difference.abs() * 10 <= line.due { heights.push(F64(line.paid)) }
   }
 
-  Plot { columns, pounds_per_point, scale: Scale.around(heights) }
+  Plot { columns, on_time, pounds_per_point, scale: Scale.around(heights) }
 }
 
 fn month_count(account: Account) -> Int {
@@ -64,14 +66,20 @@ pub fn Plot.x(self, number: Int) -> F64 { F64(number) * 100.0 / F64(@columns.siz
 
 pub fn Plot.y(self, amount: Pounds) -> F64 { @scale.y(F64(amount)).clamp(0.0, 100.0) }
 
-// An SVG path that steps through the rent of the months in `from..to`.
 pub fn Plot.rent_path(self, from: Int, to: Int) -> Text {
+  @steps_path(from, to, number => @columns[number].rent)
+}
+
+pub fn Plot.on_time_path(self) -> Text { @steps_path(0, @on_time.size, number => @on_time[number]) }
+
+// An SVG path that steps through a rent for each of the months in `from..to`.
+fn Plot.steps_path(self, from: Int, to: Int, rent_in: fn(Int) -> Rent) -> Text {
   if from >= to { return "" }
-  var rent = @columns[max(0, from - 1)].rent
+  var rent = rent_in(max(0, from - 1))
   var path = "M{short(@x(from))} {short(@y(rent))}"
   for number in from..to {
-    if @columns[number].rent == rent { continue }
-    rent = @columns[number].rent
+    if rent_in(number) == rent { continue }
+    rent = rent_in(number)
     path += "H{short(@x(number))}V{short(@y(rent))}"
   }
 

@@ -14,6 +14,13 @@ test "the rent steps up when the rise is first payable, and not at the review" {
   expect sample().rent_path(16, 20) == "M80.00 50.00H100.00"
 }
 
+test "the on-time rent has steps of its own as far as today, and the scale makes room for them" {
+  shown = account_of(april_lease(Clause {}, []), februaries([]), "2020-07-20")
+  plot = Plot(shown, on_time: [1000, 1200, 1200, 1100])
+  expect plot.on_time_path() == "M0.00 91.67H8.33V8.33H25.00V50.00H33.33"
+  expect plot.rent_path(0, 4) == "M0.00 91.67H33.33"
+}
+
 test "the index starts level with the rent, and isn't joined across missing months" {
   expect sample().index_path() == "M0.00 91.67L5.00 75.00M60.00 8.33"
   expect sample().index_dots() == "M0.00 91.67h0M5.00 75.00h0M60.00 8.33h0"

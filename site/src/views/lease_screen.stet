@@ -4,12 +4,14 @@ import widgets/dialog
 import widgets/tabs
 import ../rules/account { Account }
 import ../rules/lease_entry { LeaseEntry }
+import ../rules/on_time
 import ../rules/portfolio { IndexId }
 import ../state
 import ../words/sentences
 import ../words/show
 import ./lease_form { LeaseForm }
 import ./letter_dialog { LetterDialog }
+import ./missed_cost { MissedCost }
 import ./parts { Balance, Stat }
 import ./payments_panel { PaymentsPanel }
 import ./rent_chart { RentChart }
@@ -22,6 +24,7 @@ table Part | label: Str {
 
 pub view LeaseScreen(account: Account) {
   var part = Part.reviews
+  live if_on_time = on_time.of(account)
 
   <title>"{account.lease.name} · Rent Reviews"</title>
   <header>
@@ -33,7 +36,8 @@ pub view LeaseScreen(account: Account) {
   </header>
   <p class="clause">{sentences.clause_summary(account)}</p>
   <Headlines account={account}/>
-  <RentChart account={account}/>
+  <RentChart account={account} on_time={@if_on_time?.rents else []}/>
+  if @if_on_time is some(found) { <MissedCost account={account} on_time={found}/> }
   <tabs.Tabs
     id="parts"
     aria-label="Parts of this lease"

@@ -31,6 +31,11 @@ const all_three: List<Text> = [
 
 fn enclosures(tab: BrowserTab) -> List<Text> { tab.texts(css(".enclosure h3")) }
 
+// The on-time rent, and how much more or less would have been due.
+fn cost(tab: BrowserTab) -> List<Text> { tab.texts(css(".missed-cost dt + dd")) }
+
+fn cost_notes(tab: BrowserTab) -> List<Text> { tab.texts(css(".missed-cost dd.muted")) }
+
 // August 2025 is 107.8, and there's no minimum.
 fn with_falling_index(august_2026: Figure) -> Portfolio {
   var saved = flat_three(levels: [100, 110, 107.8, august_2026])
@@ -159,4 +164,73 @@ test "the last review lapses if the tenancy ends first" {
   expect badges(tab) == ["Lapsed", "Rolled forward", "Rolled forward"]
   expect headlines(tab) == ["£1,000.00", "None", "Nothing owed"]
   expect tab.is_visible("Write a statement")
+}
+
+test "what missing has cost is the same for Flat 3, whether its reviews count or lapse" {
+  var saved = flat_three()
+  saved.leases[0].terms.missed_reviews = each(:count, :lapse)
+  tab = open_saved(saved)
+  expect tab.texts(css(".missed-cost dt")) == ["On-time rent now", "In all"]
+  expect cost(tab) == ["£1,124.76", "£2,452.56 more"]
+  expect cost_notes(tab) == ["a month", "would have been due"]
+  expect tab.has_text(css(".missed-cost"), "The tenant doesn’t owe this")
+  expect tab.texts(css("figcaption .on-time")) == ["On-time rent"]
+
+  // Of 46 months, the on-time rent steps after 12, 24 and 36, and today is in the 42nd.
+  across = (tab.attribute(css("path.on-time"), "d") else "").split('H')
+    .list()
+    .map(it => Text(it.cut('V').0))
+  expect across[1..] == ["26.09", "52.17", "78.26", "91.30"]
+
+  // The overview's sketch has no legend to name it in.
+  tab.click("All leases")
+  expect tab.count(css("path.rent")) == 1 and tab.count(css("path.on-time")) == 0
+}
+
+test "with every notice in time, either choice gives the same rent, and no cost is shown" {
+  var saved = flat_three(["2024-09-01", "2025-09-01", "2026-09-01"])
+  saved.leases[0].terms.missed_reviews = each(:count, :lapse)
+  tab = open_saved(saved)
+  expect headlines(tab) == ["£1,124.76", "None", "£2,452.56 underpaid"]
+  expect tab.count(css(".missed-cost, .on-time")) == 0
+}
+
+test "the cost of a late notice stays out of the statement and the CSV file" {
+  tab = open_saved(flat_three(["", "2025-12-15", "2026-09-01"]))
+  expect cost(tab) == ["£1,124.76", "£968.00 more"]
+  tab.click("Write a statement")
+  tab.click("Copy text")
+  statement = tab.copied() else ""
+  expect statement.contains("£1,484.56") and not statement.contains("968")
+  tab.click("Close")
+  tab.click("Payments")
+  tab.click("Download CSV")
+  sheet = tab.downloads()[0].text()
+  expect sheet.contains("1484.56") and not sheet.contains("968") and not sheet.contains("1050")
+}
+
+test "a fall that has started doesn't undo the cost of the years before it" {
+  expect cost(open_saved(with_falling_index(102.41))) == ["£977.55", "£948.00 more"]
+}
+
+test "both amounts are provisional while a review is stopped" {
+  tab = open_saved(flat_three(levels: [100, 110, none, 117.832]))
+  expect cost(tab) == ["£1,050.00", "£1,500.00 more"]
+  expect cost_notes(tab) == ["a month (provisional)", "would have been due (provisional)"]
+}
+
+test "the cost stops growing when the tenancy ends" {
+  var saved = flat_three()
+  saved.leases[0].terms.last_day = day("2026-11-30")
+  tab = open_saved(saved)
+  expect tab.is_visible("Final on-time rent") and cost(tab) == ["£1,124.76", "£1,953.52 more"]
+}
+
+test "where reviews lapse, being on time can mean that less would have been due" {
+  var saved = flat_three(["", "2025-09-01", ""], levels: [100, 120, 105, 105])
+  saved.leases[0].terms.missed_reviews = :lapse
+  saved.leases[0].terms.clause.floor = none
+  tab = open_saved(saved)
+  expect headlines(tab) == ["£1,050.00", "None", "£900.00 underpaid"]
+  expect cost(tab) == ["£918.75", "£1,762.50 less"]
 }

@@ -16,6 +16,7 @@ svg { display: block; width: 100%; height: 100%; overflow: visible }
 path { fill: none; stroke-linecap: round; stroke-linejoin: round; vector-effect: non-scaling-stroke }
 path.ground { fill: var(--rent); opacity: 0.07 }
 path.rent { stroke: var(--rent); stroke-width: 3 }
+path.on-time { stroke: var(--rent); stroke-width: 2; opacity: 0.45 }
 path.unsettled { stroke: var(--rent); stroke-width: 2; stroke-dasharray: 3 5 }
 path.index { stroke: var(--index); stroke-width: 1.75 }
 path.index-dots { stroke: var(--index); stroke-width: 6 }
@@ -41,6 +42,7 @@ figcaption { font-size: 0.8rem }
 
 .key::before { content: ""; display: inline-block; width: 1rem; margin-inline-end: 0.4rem; vertical-align: middle }
 .key.rent::before { border-top: 3px solid var(--rent) }
+.key.on-time::before { border-top: 2px solid var(--rent); opacity: 0.45 }
 .key.index::before { border-top: 2px solid var(--index) }
 .key.unsettled::before { border-top: 2px dashed var(--rent) }
 .key.under::before { border-top: 0.6rem solid var(--underpaid); opacity: 0.55 }

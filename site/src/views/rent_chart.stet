@@ -2,12 +2,13 @@
 import ../chart/plot { Column, Plot }
 import ../rules/account { Account }
 import ../rules/review { Review }
+import ../rules/units { Rent }
 import ../words/show
 import ./parts
 
-pub view RentChart(account: Account) {
+pub view RentChart(account: Account, on_time: List<Rent>) {
   var pointed: Int? = none
-  live chart = Plot(account)
+  live chart = Plot(account, on_time: on_time)
   live last = @chart.columns.size - 1
   live chosen = (@pointed else (account.ledger.lines.size - 1)).clamp(0, @last)
 
@@ -43,6 +44,7 @@ pub view RentChart(account: Account) {
       <span class="key under">"Underpaid"</span>
       <span class="key over">"Overpaid"</span>
       <span class="key unsettled">"To come, or not yet settled"</span>
+      if not on_time.is_empty() { <span class="key on-time">"On-time rent"</span> }
       if @chart.pounds_per_point is none {
         <span>
           "The index is drawn once it has a figure for {show.month(@chart.columns[0].index_month)}."
@@ -68,6 +70,7 @@ pub view Drawing(account: Account, chart: Plot) {
         height={gap.height}
       />
     }
+    if not chart.on_time.is_empty() { <path class="on-time" d={chart.on_time_path()}/> }
     <path class="index" d={chart.index_path()}/>
     <path class="index-dots" d={chart.index_dots()}/>
     <path class="rent" d={chart.rent_path(0, settled)}/>

@@ -17,6 +17,11 @@ pub fn balance(amount: Pounds) -> Text {
   "{money(amount.abs())} {if amount > 0 { "underpaid" } else { "overpaid" }}"
 }
 
+pub fn more_or_less(amount: Pounds) -> Text {
+  if amount == 0 { return "The same" }
+  "{money(amount.abs())} {if amount > 0 { "more" } else { "less" }}"
+}
+
 pub fn percent(rate: Percent) -> Text {
   "{minus_if(rate < 0)}{without_spare_zeros("{rate.abs()}")}%"
 }
@@ -63,6 +68,9 @@ expect money(1234.5) == "£1,234.50" and money(-0.05) == "−£0.05"
 
 expect [balance(1), balance(-1), balance(0)]
   == ["£1.00 underpaid", "£1.00 overpaid", "Nothing owed"]
+
+expect [more_or_less(1), more_or_less(-1), more_or_less(0)]
+  == ["£1.00 more", "£1.00 less", "The same"]
 
 expect [percent(10), percent(0), percent(-0.25)] == ["10%", "0%", "−0.25%"]
 expect figure(100) == "100.0" and figure(307.051) == "307.051"
