@@ -83,8 +83,8 @@ fn uncharged_steps(account: Account, review: Review, sum: Sum) -> List<Working> 
   if sum.old_rent == sum.rent_due { return [] }
   previous = review_before(account, review) else panic("the first review starts from the rent due")
   fate = if account.standing(previous).needs_notice() { "hasn’t been" } else { "was never" }
-  how = "The new rent from {show.date(previous.date)}, which {fate} charged in place of "
-    + show.money(sum.rent_due)
+  how = "The new rent from {show.date(previous.date)}, which {fate} charged, leaving "
+    + "the rent due at {show.money(sum.rent_due)}"
   [step("Starts from", how, show.money(sum.old_rent))]
 }
 

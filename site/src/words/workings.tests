@@ -68,7 +68,7 @@ test "where a missed review counts, the next starts from its figure and its unch
   steps = last_review(carrying, ["", ""], [100, 104, 106.08], today, missed_reviews: :count)
   expect steps[0] == "Base figure: CPI for February 2021 = 104.0"
   expect steps[4..7] == [
-    "Starts from: The new rent from 1 April 2021, which {fate} charged in place of £1,000.00 = £1,040.00",
+    "Starts from: The new rent from 1 April 2021, which {fate} charged, leaving the rent due at £1,000.00 = £1,040.00",
     "Rise: £1,040.00 × 2%, to the nearest penny = £20.80",
     "New rent: £1,040.00 + £20.80 = £1,060.80",
   ]
