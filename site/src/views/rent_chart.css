@@ -32,6 +32,7 @@ rect.over { fill: var(--overpaid) }
 
 .marker { inset-block: 0; border-left: 1px dotted }
 .marker span { bottom: 100%; translate: -50% -0.2rem; font-weight: 600 }
+.marker .rolled { width: min-content; white-space: normal; text-align: center; line-height: 1.1 }
 .marker.flagged { color: var(--destructive) }
 
 .readout, figcaption { display: flex; flex-wrap: wrap; align-items: baseline; gap: 0.25rem 1.25rem; color: var(--muted-foreground) }

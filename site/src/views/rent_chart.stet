@@ -110,7 +110,10 @@ view Marker(account: Account, chart: Plot, review: Review) {
   if number >= chart.columns.size { return }
   <div class="marker" class.flagged={stands.needs_attention()} style.left="{chart.x(number)}%">
     if count <= most_labels or stands.needs_attention() {
-      <span class.wide-only={count > most_labels / 2 and not stands.needs_attention()}>
+      <span
+        class.wide-only={count > most_labels / 2 and not stands.needs_attention()}
+        class.rolled={stands is :rolled_forward}
+      >
         if review.outcome is :worked(sum, :payable(_)) {
           if sum.is_held() { "Held" } else { {show.rough_change(sum.rate)} }
         } else {

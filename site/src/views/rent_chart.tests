@@ -1,4 +1,6 @@
 import test_tabs { css, open_tab }
+import ../helpers { flat_three }
+import ./reading { open_saved }
 
 with test_tabs
 
@@ -32,4 +34,12 @@ test "the index starts level with the rent, breaks at its missing figure, and ha
   expect index.cut('L').0 == rent.cut('H').0 and index.bytes.count(it => it == 'M') == 2
   expect tab.texts(css(".rent-tick")) == ["£720", "£740", "£760", "£780", "£800"]
   expect tab.texts(css(".index-tick")) == ["125", "130", "135"]
+}
+
+test "the labels of reviews that were rolled forward don't run together on a phone" {
+  tab = open_saved(flat_three())
+  tab.resize(360, 740)
+  expect tab.texts(css(".marker")) == ["Rolled forward", "Rolled forward", "Missed"]
+  boxes = [1, 2, 3].map(number => tab.bounding_box(css(":nth-child({number} of .marker) span")))
+  for at in 1..3 { expect boxes[at - 1].x + boxes[at - 1].width < boxes[at].x }
 }
