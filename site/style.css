@@ -55,6 +55,11 @@ td.editable { cursor: cell; text-decoration: underline dotted var(--input); text
 [role=grid] tr > :first-child { padding-inline-start: 0.5rem }
 [role=grid] tr > :last-child { padding-inline-end: 0.5rem }
 
+/* On a phone the grid takes its card's whole width, so that what was paid shows without scrolling. */
+@media (width < 40rem) {
+  .payments > .card > :has([role=grid]) { margin-inline: -1rem -0.4rem }
+}
+
 @media print {
   dialog.wide-dialog { width: auto }
   dialog.wide-dialog footer, form.inline, main > header button { display: none }

@@ -29,7 +29,7 @@ view MonthByMonth(account: Account) {
   live columns = [
     data_table.column("date", "Rent day", width: 116),
     data_table.column("due", "Due", width: 100),
-    data_table.column("paid", "Paid", width: 104, numeric: true, cell_class: "editable"),
+    data_table.column("paid", "Paid", width: 140, numeric: true, cell_class: "editable"),
     data_table.column("difference", "Difference"),
     data_table.column("balance", "Balance"),
   ]

@@ -236,3 +236,21 @@ test "an overpayment is a plain negative number in the CSV" {
   expect csv.rows(tab.downloads()[0].text(), ',')[14]
     == ["2024-12-01", "1337.50", "1375.00", "-37.50", "-75.00", ""]
 }
+
+test "a one-off's badge shares a line with its amount, and neither is cut off" {
+  (width, last_column) = each((1280, "Balance"), (390, "Paid"))
+  var saved = flat_one()
+  saved.leases[0].payments.one_off[month("2027-02")] = 12_345.67
+  tab = open_saved_payments(saved)
+  tab.resize(width, 800)
+  (marked, plain) = (paid_on("1 Feb 2027"), paid_on("1 Jan 2027"))
+  expect tab.texts(marked) == ["one-off £12,345.67"] and not tab.overflows_horizontally(marked)
+  (cell, badge) = (tab.bounding_box(marked), tab.bounding_box(css("td .badge")))
+  expect cell.height == tab.bounding_box(plain).height and badge.x >= cell.x
+  expect (badge.y + badge.height / 2.0 - (cell.y + cell.height / 2.0)).abs() < 3.0
+  (heading, card) = (
+    tab.bounding_box(css("th", text: last_column)),
+    tab.bounding_box(css(".payments > :first-child")),
+  )
+  expect heading.x + heading.width <= card.x + card.width
+}
