@@ -111,6 +111,22 @@ pub spec fn follows(clause: Clause, sum: Sum) -> Bool {
     and keeps_to_notice(sum)
 }
 
+// From the same figures, a lower rent never comes out above a higher one, however it's rounded.
+pub proof fn lower_rent_stays_lower(clause: Clause, lower: Sum, higher: Sum) {
+  require follows(clause, lower) and follows(clause, higher) and lower.old_rent <= higher.old_rent
+  require lower.base == higher.base and lower.latest == higher.latest
+  require lower.brought_forward == higher.brought_forward
+
+  claim lower.full_rent <= higher.full_rent and lower.carried_forward == higher.carried_forward
+
+  prove lower.change == higher.change
+  prove lower.rate == higher.rate
+  prove lower.rate.units > -whole
+
+  gap = higher.old_rent.units - lower.old_rent.units
+  prove gap * (lower.rate.units + whole) >= 0
+}
+
 // Returns none if the new rent would be more or less than a Rent can be. The rent due is the old
 // rent, unless another is given.
 pub fn Clause.work_out(

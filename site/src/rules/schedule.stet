@@ -142,6 +142,18 @@ spec fn is_sound(terms: Terms, shown: Review, figures: Figures) -> Bool {
     }
 }
 
+// Whether each review has these figures for its two months, or stops for want of one.
+pub spec fn Schedule.is_from(self, figures: Figures) -> Bool {
+  every shown in @reviews {
+    (base, latest) = (figures.get(shown.base_month), figures.get(shown.index_month))
+    match shown.outcome {
+      :worked(sum, _) => base == sum.base and latest == sum.latest
+      :missing(_) => base is none or latest is none
+      :out_of_range | :waiting => true
+    }
+  }
+}
+
 pub fn Schedule.new(terms: Terms, figures: Figures) -> Schedule {
   claim identical(result.terms, terms) and result.reviews.size == terms.reviews.size
   claim every shown in result.reviews { is_sound(terms, shown, figures) }
@@ -149,6 +161,7 @@ pub fn Schedule.new(terms: Terms, figures: Figures) -> Schedule {
     has_reason_to_stop(terms, footing_after(terms, result.reviews[..at]), shown, figures)
   }
 
+  claim result.is_from(figures)
   claim figures.has(terms.index_month(terms.start)) or result.steps.is_empty()
 
   // Once a review's figure is missing, neither it nor any later review changes the rent.
@@ -351,6 +364,91 @@ pub proof fn review_is_the_leases(schedule: Schedule, at: Int) {
   }
 
   footing_is_last_step(schedule.terms, schedule.reviews[..at])
+}
+
+pub proof fn review_keeps_to_terms(schedule: Schedule, at: Int) {
+  require 0 <= at < schedule.reviews.size
+
+  spec terms = schedule.terms
+  spec shown = schedule.reviews[at]
+  spec entry = terms.reviews[at]
+  claim shown.date == entry.date and shown.index_month == terms.index_month(entry.date)
+  claim is_right_cutoff(terms, at, shown.cutoff)
+  claim if shown.outcome is :worked(sum, start) {
+    follows(terms.clause, sum)
+      and sum.noticed_rent == rent_held_to(terms, entry, shown.cutoff)
+      and is_right_start(terms, entry, shown.cutoff, sum, start)
+  }
+
+  prove comes_next(terms, schedule.reviews[..at], shown)
+  prove entry_of(shown) == entry
+}
+
+// Where missed reviews count, each review starts from the one before, whatever became of that.
+pub proof fn builds_on_the_one_before(schedule: Schedule, at: Int) {
+  require schedule.terms.missed_reviews is :count and 0 <= at < schedule.reviews.size
+
+  spec terms = schedule.terms
+  spec shown = schedule.reviews[at]
+  claim if at == 0 {
+    shown.outcome is not :waiting
+      and shown.base_month == terms.index_month(terms.start)
+      and if shown.sum() is some(sum) { sum.old_rent == terms.rent and sum.brought_forward == 0 }
+  } else if schedule.reviews[at - 1].sum() is some(previous) {
+    shown.outcome is not :waiting
+      and shown.base_month == schedule.reviews[at - 1].index_month
+      and if shown.sum() is some(sum) {
+        sum.old_rent == previous.new_rent and sum.brought_forward == previous.carried_forward
+      }
+  } else {
+    shown.outcome is :waiting
+  }
+
+  prove comes_next(terms, schedule.reviews[..at], shown)
+  if at > 0 {
+    prove comes_next(terms, schedule.reviews[..at - 1], schedule.reviews[at - 1])
+  }
+}
+
+// The rent on a rent day, going by just these reviews.
+pub spec fn rent_after(terms: Terms, reviews: [Review], number: Int) -> Rent {
+  last = reviews.last() else return terms.rent
+  if last.outcome is :worked(sum, :payable(first)) and first <= number { return sum.new_rent }
+  rent_after(terms, reviews[..reviews.size - 1], number)
+}
+
+pub proof fn rent_follows_reviews(schedule: Schedule, number: Int) {
+  claim schedule.rent_on(number) == rent_after(schedule.terms, schedule.reviews, number)
+
+  rent_follows_steps(schedule.terms, schedule.reviews, number)
+}
+
+proof fn rent_follows_steps(terms: Terms, reviews: [Review], number: Int) {
+  claim rent_after(terms, reviews, number)
+    == (reviews.filter_map(step_of).last_where(step => step.from <= number)?.rent else terms.rent)
+
+  if reviews.size > 0 {
+    rent_follows_steps(terms, reviews[..reviews.size - 1], number)
+  }
+}
+
+// Once a review has come, the earlier ones leave the rent at its rent due.
+pub proof fn rent_due_is_charged(schedule: Schedule, at: Int, number: Int) {
+  require 0 <= at < schedule.reviews.size
+  require number >= schedule.terms.first_rent_day_from(schedule.reviews[at].date)
+
+  spec earlier = schedule.reviews[..at]
+  claim rent_after(schedule.terms, earlier, number)
+    == footing_after(schedule.terms, earlier).rent_due
+  claim if schedule.reviews[at].sum() is some(sum) {
+    rent_after(schedule.terms, earlier, number) == sum.rent_due
+  }
+
+  prove comes_next(schedule.terms, earlier, schedule.reviews[at])
+  if at > 0 {
+    prove comes_next(schedule.terms, schedule.reviews[..at - 1], schedule.reviews[at - 1])
+    rent_due_is_charged(schedule, at - 1, number)
+  }
 }
 
 spec fn starts_on(shown: Review, number: Int) -> Bool {
