@@ -120,11 +120,9 @@ pub proof fn lower_rent_stays_lower(clause: Clause, lower: Sum, higher: Sum) {
   claim lower.full_rent <= higher.full_rent and lower.carried_forward == higher.carried_forward
 
   prove lower.change == higher.change
-  prove lower.rate == higher.rate
-  prove lower.rate.units > -whole
 
-  gap = higher.old_rent.units - lower.old_rent.units
-  prove gap * (lower.rate.units + whole) >= 0
+  // No fall is more than the whole rent, so it can't swap the two.
+  prove lower.rate.units > -whole
 }
 
 // Returns none if the new rent would be more or less than a Rent can be. The rent due is the old

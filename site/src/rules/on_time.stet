@@ -151,7 +151,6 @@ proof fn no_review_is_above(real: Schedule, punctual: Schedule, figures: Figures
   schedule.review_keeps_to_terms(punctual, at)
   schedule.builds_on_the_one_before(real, at)
   schedule.builds_on_the_one_before(punctual, at)
-  prove (real.reviews[at].outcome is :waiting) == (punctual.reviews[at].outcome is :waiting)
   prove real.reviews[at].index_month == punctual.reviews[at].index_month
   prove real.reviews[at].outcome is :waiting
     or real.reviews[at].base_month == punctual.reviews[at].base_month
@@ -179,8 +178,6 @@ proof fn no_month_is_above(
     no_review_is_above(real, punctual, figures, at)
     schedule.review_keeps_to_terms(real, at)
     schedule.review_keeps_to_terms(punctual, at)
-    prove real.reviews[at].cutoff == punctual.reviews[at].cutoff
-    prove is_on_time(real.terms, punctual.reviews[at])
     if number >= real.terms.first_rent_day_from(real.reviews[at].date) {
       schedule.rent_due_is_charged(real, at, number)
     }
@@ -194,6 +191,8 @@ proof fn never_above_on_time(real: Schedule, punctual: Schedule, figures: Figure
 
   if are_comparable(real, punctual, figures) {
     no_month_is_above(real, punctual, figures, real.reviews.size, number)
+
+    // That was about the reviews, and each schedule charges what its reviews say.
     schedule.rent_follows_reviews(real, number)
     schedule.rent_follows_reviews(punctual, number)
   }

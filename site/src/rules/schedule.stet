@@ -379,9 +379,6 @@ pub proof fn review_keeps_to_terms(schedule: Schedule, at: Int) {
       and sum.noticed_rent == rent_held_to(terms, entry, shown.cutoff)
       and is_right_start(terms, entry, shown.cutoff, sum, start)
   }
-
-  prove comes_next(terms, schedule.reviews[..at], shown)
-  prove entry_of(shown) == entry
 }
 
 // Where missed reviews count, each review starts from the one before, whatever became of that.
@@ -402,11 +399,6 @@ pub proof fn builds_on_the_one_before(schedule: Schedule, at: Int) {
       }
   } else {
     shown.outcome is :waiting
-  }
-
-  prove comes_next(terms, schedule.reviews[..at], shown)
-  if at > 0 {
-    prove comes_next(terms, schedule.reviews[..at - 1], schedule.reviews[at - 1])
   }
 }
 
@@ -444,11 +436,7 @@ pub proof fn rent_due_is_charged(schedule: Schedule, at: Int, number: Int) {
     rent_after(schedule.terms, earlier, number) == sum.rent_due
   }
 
-  prove comes_next(schedule.terms, earlier, schedule.reviews[at])
-  if at > 0 {
-    prove comes_next(schedule.terms, schedule.reviews[..at - 1], schedule.reviews[at - 1])
-    rent_due_is_charged(schedule, at - 1, number)
-  }
+  if at > 0 { rent_due_is_charged(schedule, at - 1, number) }
 }
 
 spec fn starts_on(shown: Review, number: Int) -> Bool {
