@@ -263,7 +263,7 @@ pub fn Schedule.rent_on(self, rent_day: Int) -> Rent {
 
 // The reviews whose rents come in with this one's, oldest first.
 pub fn Schedule.rolled_into(self, later: Review) -> List<Review> {
-  earlier = @reviews.filter(it => it.date < later.date)
+  earlier = @reviews[..@reviews.partition_point(it => it.date < later.date)]
   last_apart = earlier.find_last_where(it => it.takes_effect() or not it.can_roll_forward) else -1
   earlier[last_apart + 1..]
 }
