@@ -11,12 +11,19 @@ pub table Precision | label: Str           | step: Int {
 claim Precision.one_place.step * 1000 == whole and Precision.two_places.step * 10_000 == whole
 claim Precision.six_places.step * 100_000_000 == whole
 
+// What a new rent is rounded to. Either way, it's worked out to the penny first.
+pub table Rounding | label: Str {
+  penny            | "To the penny"
+  pound            | "In whole pounds"
+}
+
 // With no floor, the rent falls when the index does.
 pub data Clause {
   floor: Limit? = none,
   cap: Limit? = none,
   carries_excess: Bool = false,
   precision: Precision = :six_places,
+  rounding: Rounding = :penny,
 }
 
 // Every number in a review's arithmetic, in the order that they're worked out.
@@ -30,6 +37,8 @@ pub data Sum {
   brought_forward: Percent,
   rate: Percent,
   carried_forward: Percent,
+  // The rent before any rounding to pounds, which may bring it back into a Rent's range.
+  penny_rent: Pounds,
   // This is what the lease allows. The new rent is the same, unless its notice named less.
   full_rent: Rent,
   noticed_rent: Rent?,
@@ -77,13 +86,25 @@ spec fn has_limited_rate(clause: Clause, sum: Sum) -> Bool {
 
 // The rise is to the nearest penny, or a penny less where that would break the cap.
 spec fn has_rounded_rise(clause: Clause, sum: Sum) -> Bool {
-  rise = sum.full_rent.units - sum.old_rent.units
+  rise = sum.penny_rent.units - sum.old_rent.units
   exact = sum.old_rent.units * sum.rate.units
-  is_within_cap(sum.old_rent, sum.full_rent, clause.cap)
+  is_within_cap(sum.old_rent, sum.penny_rent, clause.cap)
     and (is_nearest(rise, exact, whole)
       or (is_nearest(rise + 1, exact, whole)
         and clause.cap is some(cap)
         and (rise + 1) * 10_000 > sum.old_rent.units * cap.units))
+}
+
+// In whole pounds, the lease allows the nearest pound, where 50p goes up, or the pound below if the
+// cap needs it. The old rent stays if nothing changed, or if that pound is on its other side.
+spec fn has_rounded_rent(clause: Clause, sum: Sum) -> Bool {
+  (before, exact, allowed) = (sum.old_rent.units, sum.penny_rent.units, sum.full_rent.units)
+  if clause.rounding is :penny or exact == before { return allowed == exact }
+  below = exact - exact % 100
+  nearest = if exact % 100 >= 50 { below + 100 } else { below }
+  if exact < before { return allowed == min(before, nearest) }
+  breaks_cap = clause.cap is some(cap) and (nearest - before) * 10_000 > before * cap.units
+  allowed == max(before, if breaks_cap { below } else { nearest })
 }
 
 // What's carried forward is exactly what the cap held back, and only if the lease says so.
@@ -107,6 +128,7 @@ pub spec fn follows(clause: Clause, sum: Sum) -> Bool {
   has_index_change(clause, sum)
     and has_limited_rate(clause, sum)
     and has_rounded_rise(clause, sum)
+    and has_rounded_rent(clause, sum)
     and has_excess(clause, sum)
     and keeps_to_notice(sum)
 }
@@ -165,12 +187,13 @@ pub fn Clause.work_out(
     latest > base or brought_forward > 0 or (@floor else 0) > 0
   }
 
-  // The landlord is never a whole penny short of the minimum, unless the cap is lower still, or she
-  // gave notice of less.
+  // The landlord is never a whole penny short of the minimum, or a whole pound if rents are in
+  // pounds, unless the cap is lower still, or she gave notice of less.
   claim if result is some(sum) and @floor is some(floor) {
     least = min(floor, @cap else floor)
+    margin = if @rounding is :pound { 100 } else { 1 }
     sum.new_rent >= min(old_rent, sum.rent_due)
-      and ((sum.new_rent.units - old_rent.units + 1) * 10_000 > old_rent.units * least.units
+      and ((sum.new_rent.units - old_rent.units + margin) * 10_000 > old_rent.units * least.units
         or (noticed_rent is some(noticed) and sum.new_rent >= noticed))
   }
 
@@ -178,7 +201,8 @@ pub fn Clause.work_out(
   wanted = change + brought_forward
   rate = @limit(wanted)
   carried_forward: Percent = if @carries_excess and wanted > rate { wanted - rate } else { 0 }
-  full_rent = try Rent.of(old_rent + @rise_in_pounds(old_rent, rate))
+  penny_rent = old_rent + @rise_in_pounds(old_rent, rate)
+  full_rent = try Rent.of(@rounded(old_rent, penny_rent))
   due = rent_due else old_rent
   new_rent = min(full_rent, max(due, noticed_rent else full_rent))
   Sum {
@@ -190,6 +214,7 @@ pub fn Clause.work_out(
     brought_forward,
     rate,
     carried_forward,
+    penny_rent,
     full_rent,
     noticed_rent,
     new_rent,
@@ -216,8 +241,24 @@ fn Clause.limit(self, wanted: Percent) -> Percent {
 // Rounding up to the nearest penny could break the cap, and then the rise is rounded down.
 fn Clause.rise_in_pounds(self, rent: Rent, rate: Percent) -> Pounds {
   nearest = share_to_nearest_penny(rent, rate)
-  cap = @cap else return nearest
-  min(nearest, Pounds.units(rent.units * cap.units / 10_000))
+  min(nearest, @largest_rise(rent) else nearest)
+}
+
+fn Clause.largest_rise(self, rent: Rent) -> Pounds? {
+  @cap.map(cap => Pounds.units(rent.units * cap.units / 10_000))
+}
+
+// Rounding up to the nearest pound could break the cap too. Nor may it reverse the change.
+fn Clause.rounded(self, old_rent: Rent, penny_rent: Pounds) -> Pounds {
+  if @rounding is :penny or penny_rent == old_rent { return penny_rent }
+  nearest = nearest_pound(penny_rent)
+  if penny_rent < old_rent { return min(old_rent, nearest) }
+  breaks_cap = @largest_rise(old_rent) is some(largest) and nearest - old_rent > largest
+  max(old_rent, if breaks_cap { nearest - 1 } else { nearest })
+}
+
+pub fn nearest_pound(amount: Pounds) -> Pounds {
+  Pounds.units(Int(divide_to_nearest(amount.units, 100)) * 100)
 }
 
 pub fn share_to_nearest_penny(rent: Rent, rate: Percent) -> Pounds {

@@ -4,7 +4,7 @@ import time { Date }
 import ../helpers { day }
 import ./account { Account }
 import ./calendar { Day, NoticePeriod }
-import ./clause { Clause, Precision }
+import ./clause { Clause, Precision, Rounding }
 import ./lease { MissedReviews, ReviewDate, Terms }
 import ./payments { Payments }
 import ./portfolio { Lease, PriceIndex }
@@ -19,6 +19,13 @@ pub fn Case.account(self) -> Account { Account(@lease, @index, @today) }
 pub fn Case.where_missed(self, choice: MissedReviews) -> Case {
   var changed = copy self
   changed.lease.terms.missed_reviews = choice
+  changed
+}
+
+// A drawn lease's new rents are to the penny, until this says otherwise.
+pub fn Case.rounded_to(self, choice: Rounding) -> Case {
+  var changed = copy self
+  changed.lease.terms.clause.rounding = choice
   changed
 }
 

@@ -22,6 +22,7 @@ pub data Proposal {
   carried: Int,
   old_rent: Int,
   due: Int,
+  penny_rent: Int,
   full_rent: Int,
   new_rent: Int,
 }
@@ -62,6 +63,14 @@ fn propose(
   rate = (change + now.carried).clamp((terms.clause.floor?.units else -10_000) * 10_000, cap)
   var rise = rounded(now.rent * rate, hundred_percent)
   if rise * hundred_percent > now.rent * cap { rise -= 1 }
+  penny_rent = now.rent + rise
+  if terms.clause.rounding is :pound and rise != 0 {
+    var pounds = rounded(penny_rent, 100)
+    if rise > 0 and (pounds * 100 - now.rent) * hundred_percent > now.rent * cap { pounds -= 1 }
+    is_reversed = (pounds * 100 - now.rent) * rise < 0
+    rise = if is_reversed { 0 } else { pounds * 100 - now.rent }
+  }
+
   full_rent = now.rent + rise
 
   // Whatever part of a rise the tenant wasn't told of comes off it.
@@ -81,6 +90,7 @@ fn propose(
     carried: if terms.clause.carries_excess { max(0, change + now.carried - cap) } else { 0 },
     old_rent: now.rent,
     due,
+    penny_rent,
     full_rent,
     new_rent: now.rent + rise,
   }
@@ -235,7 +245,7 @@ pub fn on_time_rents(case: Case) -> List<Int> {
 }
 
 test "the ledger agrees with a day-by-day model" (seed: u32) {
-  case = drawn.on_any_day(seed).where_missed(each(:lapse, :count))
+  case = drawn.on_any_day(seed).where_missed(each(:lapse, :count)).rounded_to(each(:penny, :pound))
   schedule = case.account().schedule
   walked = walk(case)
   for until in [case.today, horizon(case)] {
@@ -248,7 +258,7 @@ test "the ledger agrees with a day-by-day model" (seed: u32) {
 }
 
 test "the rent now, the new rent and its dates agree with the model" (seed: u32) {
-  case = drawn.on_any_day(seed).where_missed(each(:lapse, :count))
+  case = drawn.on_any_day(seed).where_missed(each(:lapse, :count)).rounded_to(each(:penny, :pound))
   (shown, expected) = (case.account(), outlook(case))
   expect shown.rent_now().units == expected.rent
   expect shown.is_balance_provisional() == expected.is_provisional
@@ -299,4 +309,14 @@ test "the drawn leases reach each way in which a missed review can count" {
         and (it.noticed_rent?.units else rolled.new_rent) < rolled.new_rent
     )
   })) >= 10
+}
+
+test "the drawn leases reach each way in which a rent is rounded to pounds" {
+  cases = List.filled_by(300, seed => drawn.on_any_day(u32(seed)).rounded_to(:pound))
+  proposals = cases.flat_map(it => walk(it).started.map(each => each.proposal))
+  expect proposals.count(it => it.old_rent < it.penny_rent < it.full_rent) >= 30
+  expect proposals.count(it => it.penny_rent < it.full_rent < it.old_rent) >= 3
+  expect proposals.count(it => it.penny_rent - it.full_rent >= 50) >= 30
+  expect proposals.count(it => it.penny_rent == it.old_rent and it.old_rent % 100 > 0) >= 3
+  expect proposals.any(it => it.penny_rent != it.full_rent and it.full_rent % 100 > 0)
 }
