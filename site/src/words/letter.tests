@@ -35,10 +35,12 @@ fn expected_balance(expected: Outlook) -> Text {
 }
 
 test "a letter's rents, dates and balance agree with the model" (seed: u32) {
-  case = drawn.on_any_day(seed).where_missed(each(:lapse, :count))
+  case = drawn.on_any_day(seed).where_missed(each(:lapse, :count)).rounded_to(each(:penny, :pound))
   (written, expected) = (Letter(case.account()), model.outlook(case))
   expect written.subject.starts_with("Notice") == (expected.offer is not none)
   expect written.paragraphs[0] == show.date(case.today)
+  expect written.paragraphs[2].contains("New rents are rounded to whole pounds.")
+    == (case.lease.terms.clause.rounding is :pound)
   expect written.paragraphs[3..5] == [expected_news(case, expected), expected_balance(expected)]
 }
 
@@ -51,8 +53,10 @@ fn expect_written_out(enclosure: Enclosure, case: Case, sum: Proposal, starts: D
   expect answers.get("Index change") == show.percent(Percent.units(sum.change))
   expect answers.get("Rate applied") == show.percent(Percent.units(sum.rate))
   expect (answers.get("Carried forward") else "0%") == show.percent(Percent.units(sum.carried))
-  expect answers.get(if sum.full_rent < sum.old_rent { "Fall" } else { "Rise" })
-    == money((sum.full_rent - sum.old_rent).abs())
+  expect answers.get(if sum.penny_rent < sum.old_rent { "Fall" } else { "Rise" })
+    == money((sum.penny_rent - sum.old_rent).abs())
+  expect answers.get("To the penny")
+    == if case.lease.terms.clause.rounding is :pound { some(money(sum.penny_rent)) } else { none }
   expect (answers.get("The lease allows") else money(sum.new_rent)) == money(sum.full_rent)
   expect answers.get("New rent") == money(sum.new_rent)
   expect answers.get("Starts from")
@@ -71,7 +75,7 @@ fn expect_written_out(enclosure: Enclosure, case: Case, sum: Proposal, starts: D
 test "a notice writes out its own review, a statement each that takes effect, and both what rolled in" (
   seed: u32,
 ) {
-  case = drawn.on_any_day(seed).where_missed(each(:lapse, :count))
+  case = drawn.on_any_day(seed).where_missed(each(:lapse, :count)).rounded_to(each(:penny, :pound))
   expected = model.outlook(case)
   reviews: List<Started> = if expected.offer is some(offer) {
     [offer.started]
@@ -97,7 +101,7 @@ fn pence_in(amount: Str) -> Int {
 }
 
 test "a letter lists each month that differed, and its lines add up to the balance" (seed: u32) {
-  case = drawn.on_any_day(seed).where_missed(each(:lapse, :count))
+  case = drawn.on_any_day(seed).where_missed(each(:lapse, :count)).rounded_to(each(:penny, :pound))
   expected = model.outlook(case)
   differing = expected.months.filter(it => it.due != it.paid)
   listed = Letter(case.account()).enclosures.first_where(it => it.heading.starts_with("Payments"))

@@ -12,13 +12,18 @@ pub fn clause_summary(account: Account) -> Text {
     "{terms.lag.with_noun("month", "months")} before"
   }
 
+  rounding = match terms.clause.rounding {
+    :penny => ""
+    :pound => "New rents are rounded to whole pounds. "
+  }
+
   missed = match terms.missed_reviews {
     :lapse => ""
     :count => "A missed review still counts towards later rents, but no rise is backdated. "
   }
 
   "{show.money(terms.rent)} a month from {show.date(terms.start)}, following {account.index.name} "
-    + "as it stood {when} each review. {limits(terms.clause)} {missed}"
+    + "as it stood {when} each review. {limits(terms.clause)} {rounding}{missed}"
     + "The notice period is {show.period(terms.notice)}."
 }
 

@@ -1,6 +1,6 @@
 // Writes out a review's calculation, so that a tenant can check it with a pocket calculator.
 import ../rules/account { Account }
-import ../rules/clause { Clause, Sum, share_to_nearest_penny }
+import ../rules/clause { Clause, Sum, nearest_pound, share_to_nearest_penny }
 import ../rules/review { Review }
 import ../rules/standing
 import ./show
@@ -22,7 +22,7 @@ pub fn for_tenant(account: Account, review: Review) -> List<Working> {
   index_steps(account, review, sum)
     + limit_steps(clause, sum)
     + uncharged_steps(account, review, sum)
-    + rent_steps(sum)
+    + rent_steps(clause, sum)
     + date_steps(account, review, sum)
 }
 
@@ -88,8 +88,8 @@ fn uncharged_steps(account: Account, review: Review, sum: Sum) -> List<Working> 
   [step("Starts from", how, show.money(sum.old_rent))]
 }
 
-fn rent_steps(sum: Sum) -> List<Working> {
-  change = sum.full_rent - sum.old_rent
+fn rent_steps(clause: Clause, sum: Sum) -> List<Working> {
+  change = sum.penny_rent - sum.old_rent
   (old_rent, amount) = (show.money(sum.old_rent), show.money(change.abs()))
   (label, sign) = if change < 0 { ("Fall", "−") } else { ("Rise", "+") }
   rounding = if change < share_to_nearest_penny(sum.old_rent, sum.rate) {
@@ -98,22 +98,37 @@ fn rent_steps(sum: Sum) -> List<Working> {
     "to the nearest penny"
   }
 
-  share = step(label, "{old_rent} × {show.percent(sum.rate.abs())}, {rounding}", amount)
-  (total, new_rent) = ("{old_rent} {sign} {amount}", show.money(sum.new_rent))
-  if sum.is_held() and sum.noticed_rent is some(noticed) {
-    return [
-      share,
-      step("The lease allows", total, show.money(sum.full_rent)),
-      step(
-        "New rent",
-        "Held back, as the notice was for {show.money(noticed)}",
-        new_rent,
-        is_result: true,
-      ),
-    ]
+  var steps = List<Working>(), how = "{old_rent} {sign} {amount}"
+  steps.push(step(label, "{old_rent} × {show.percent(sum.rate.abs())}, {rounding}", amount))
+  if clause.rounding is :pound {
+    steps.push(step("To the penny", how, show.money(sum.penny_rent)))
+    how = how_rounded(sum)
   }
 
-  [share, step("New rent", total, new_rent, is_result: true)]
+  if sum.is_held() and sum.noticed_rent is some(noticed) {
+    steps.push(step("The lease allows", how, show.money(sum.full_rent)))
+    how = "Held back, as the notice was for {show.money(noticed)}"
+  }
+
+  steps + [step("New rent", how, show.money(sum.new_rent), is_result: true)]
+}
+
+// How a lease in whole pounds got from the rent to the penny to the rent that it allows.
+fn how_rounded(sum: Sum) -> Text {
+  if sum.penny_rent == sum.old_rent {
+    return "Not rounded, as it’s the rent that the review started from"
+  }
+
+  (exact, nearest) = (show.money(sum.penny_rent), nearest_pound(sum.penny_rent))
+  if sum.full_rent == nearest { return "{exact} rounded to the nearest pound" }
+  kept = "Kept at {show.money(sum.old_rent)}, as rounding {exact}"
+  if sum.penny_rent < sum.old_rent { return "{kept} would turn a fall into a rise" }
+  if nearest < sum.old_rent { return "{kept} would turn a rise into a fall" }
+  if sum.full_rent == nearest - 1 {
+    "{exact} rounded down to a whole pound to stay within the maximum"
+  } else {
+    "{kept} up would break the maximum, and down would turn a rise into a fall"
+  }
 }
 
 fn date_steps(account: Account, review: Review, sum: Sum) -> List<Working> {

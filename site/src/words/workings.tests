@@ -1,6 +1,6 @@
 import ../helpers { account_of, april_lease, februaries }
 import ../rules/lease { MissedReviews, Terms }
-import ../rules/units { Figure }
+import ../rules/units { Figure, Limit, Rent }
 
 const carrying = Clause { floor: 1, cap: 5, carries_excess: true, precision: :two_places }
 
@@ -72,4 +72,60 @@ test "where a missed review counts, the next starts from its figure and its unch
     "Rise: £1,040.00 × 2%, to the nearest penny = £20.80",
     "New rent: £1,040.00 + £20.80 = £1,060.80",
   ]
+}
+
+// The lines from the rise or fall to the new rent, as the index goes from 100 to `latest`.
+fn in_pounds(rent: Rent, latest: Figure, cap: Limit? = none, noticed: Rent? = none) -> List<Text> {
+  var terms = Terms { ..april_lease(Clause { cap, rounding: :pound }, ["2021-03-01"]), rent }
+  terms.reviews[0].noticed_rent = noticed
+  account = account_of(terms, februaries([100, latest]), "2021-06-01")
+  steps = for_tenant(account, account.schedule.reviews[0])
+  first = steps.find_where(it => it.label is "Rise" | "Fall") else panic("it's worked out")
+  last = steps.find_where(it => it.label == "New rent") else panic("it's worked out")
+  steps[first..last + 1].map(it => "{it.label}: {it.how} = {it.answer}")
+}
+
+test "in whole pounds, the rent to the penny is followed by its rounding" {
+  expect in_pounds(865, 103.2) == [
+    "Rise: £865.00 × 3.2%, to the nearest penny = £27.68",
+    "To the penny: £865.00 + £27.68 = £892.68",
+    "New rent: £892.68 rounded to the nearest pound = £893.00",
+  ]
+  expect in_pounds(850, 99.95) == [
+    "Fall: £850.00 × 0.05%, to the nearest penny = £0.43",
+    "To the penny: £850.00 − £0.43 = £849.57",
+    "New rent: £849.57 rounded to the nearest pound = £850.00",
+  ]
+}
+
+test "a notice holds the rent after it has been rounded" {
+  expect in_pounds(865, 103.2, noticed: 892.68)[1..] == [
+    "To the penny: £865.00 + £27.68 = £892.68",
+    "The lease allows: £892.68 rounded to the nearest pound = £893.00",
+    "New rent: Held back, as the notice was for £892.68 = £892.68",
+  ]
+}
+
+test "a rent that the cap keeps from the nearest pound says so" {
+  expect in_pounds(870.10, 110, cap: 5) == [
+    "Rise: £870.10 × 5%, rounded down to stay within the maximum = £43.50",
+    "To the penny: £870.10 + £43.50 = £913.60",
+    "New rent: £913.60 rounded down to a whole pound to stay within the maximum = £913.00",
+  ]
+  expect in_pounds(865, 110, cap: 0.1)[2]
+    == "New rent: £865.86 rounded down to a whole pound to stay within the maximum = £865.00"
+  expect in_pounds(865, 110, cap: 5)[2]
+    == "New rent: £908.25 rounded to the nearest pound = £908.00"
+}
+
+test "a rent that keeps its pence says why" {
+  expect in_pounds(865.40, 100)[2]
+    == "New rent: Not rounded, as it’s the rent that the review started from = £865.40"
+  expect in_pounds(865.40, 100.01)[2]
+    == "New rent: Kept at £865.40, as rounding £865.49 would turn a rise into a fall = £865.40"
+  expect in_pounds(865.90, 99.99)[2]
+    == "New rent: Kept at £865.90, as rounding £865.81 would turn a fall into a rise = £865.90"
+  expect in_pounds(865.40, 110, cap: 0.05)[2]
+    == "New rent: Kept at £865.40, as rounding £865.83 up would break the maximum, and down would "
+      + "turn a rise into a fall = £865.40"
 }
