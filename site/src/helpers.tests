@@ -98,3 +98,18 @@ pub fn flat_three(
     indexes: [PriceIndex { id: 1, name: "CPI", figures }],
   }
 }
+
+// Flat 4 is £865 from October 2023, and its new rents are in whole pounds. The levels are for each
+// August from 2023. Each notice was on time and has no rent recorded, and no rise has been paid.
+pub fn flat_four(levels: [Figure?] = [100, 103.2, 106.4, 108.7]) -> Portfolio {
+  var saved = flat_three(["2024-09-01", "2025-09-01", "2026-09-01"], levels: levels)
+  saved.leases[0].name = "Flat 4"
+  saved.leases[0].terms = Terms {
+    ..saved.leases[0].terms,
+    rent: 865,
+    clause: Clause { floor: 1, cap: 5, precision: :one_place, rounding: :pound },
+    missed_reviews: :lapse,
+  }
+
+  saved
+}

@@ -1,5 +1,5 @@
 import test_tabs { BrowserTab, css, open_tab }
-import ../helpers { flat_three }
+import ../helpers { flat_four, flat_three }
 import ./reading { headlines, open_saved }
 
 with test_tabs
@@ -33,6 +33,14 @@ test "a backup remembers that missed reviews count" {
   choose_backup(phone, backup_of(laptop))
   phone.click("Restore")
   expect headlines(phone) == ["£1,000.00", "£1,124.76", "1 Apr 2027", "Nothing owed"]
+}
+
+test "a backup remembers that rents are in whole pounds" {
+  phone = open_tab("/?lease=1", browser: "phone")
+  choose_backup(phone, backup_of(open_saved(flat_four())))
+  phone.click("Restore")
+  expect phone.texts(css(".change strong")) == ["£941.00", "£921.00", "£893.00"]
+  expect headlines(phone) == ["£941.00", "None", "£1,464.00 underpaid"]
 }
 
 // An earlier version of the page wrote this, less the other leases and the unused figures. It's a
@@ -86,6 +94,32 @@ test "the missed reviews in what an earlier version saved or backed up still lap
   }
 
   expect headlines(tab) == ["£1,050.00", "None", "£300.00 underpaid"]
+}
+
+// This is Flat 4 as it was saved before its rents could be rounded.
+const backup_to_the_penny: List<Text> = [
+  `{"leases":[{"id":1,"name":"Flat 4","tenant":"","index":1,"terms":{"start":"2023-10-01",`,
+  `"rent":865.00,"clause":{"floor":1.00,"cap":5.00,"carries_excess":false,`,
+  `"precision":"one_place"},"lag":2,"notice":{"length":1,"unit":"months"},`,
+  `"missed_reviews":"lapse","reviews":[{"date":"2024-10-01","notice_served":"2024-09-01"},`,
+  `{"date":"2025-10-01","notice_served":"2025-09-01"},`,
+  `{"date":"2026-10-01","notice_served":"2026-09-01"}]},`,
+  `"payments":{"regular":{},"one_off":{}},"is_example":false}],`,
+  `"indexes":[{"id":1,"name":"CPI","figures":{"2023-08":100.000,"2024-08":103.200,`,
+  `"2025-08":106.400,"2026-08":108.700},"is_example":false}]}`,
+]
+
+test "the rents in what an earlier version saved or backed up are still to the penny" {
+  tab = open_tab("/?lease=1")
+  if each(true, false) {
+    tab.store(:local, "portfolio", backup_to_the_penny.join(""))
+    tab.reload()
+  } else {
+    choose_backup(tab, backup_to_the_penny.join(""))
+    tab.click("Restore")
+  }
+
+  expect headlines(tab) == ["£940.60", "None", "£1,449.96 underpaid"]
 }
 
 test "a damaged backup changes nothing" {

@@ -4,9 +4,7 @@ input, select, label { min-width: 0 }
 .fields { display: grid; grid-template-columns: repeat(6, minmax(0, 1fr)); gap: 0.9rem 1rem; align-items: start }
 .fields > * { grid-column: span 2 }
 .fields > .half { grid-column: span 3 }
-.fields > .whole { grid-column: span 6 }
 .fields input, .fields select, .review-row input { width: 100% }
-.whole select { max-width: 14.5rem }
 
 .notice { display: grid; grid-template-columns: 4.5rem 1fr; gap: 0.5rem; align-items: start }
 .review-row { display: grid; grid-template-columns: 1fr 1fr 1fr auto; gap: 0.5rem; align-items: start }

@@ -6,7 +6,7 @@ import icons { Icon }
 import unicode
 import widgets/combobox
 import ../rules/calendar { Unit }
-import ../rules/clause { Precision }
+import ../rules/clause { Precision, Rounding }
 import ../rules/lease { MissedReviews }
 import ../rules/lease_entry { CheckedLease, LeaseEntry, ReviewRow }
 import ../state
@@ -113,10 +113,15 @@ view ClauseFields(edit draft: Draft<LeaseEntry?>) {
         </select>
       </Field>
     </div>
+    <Field label="New rents" hint="Rounding never takes a rent over the maximum." class="half">
+      <select value={edit @draft.clause.rounding}>
+        for choice in Rounding.all { <option value={choice.name}>{choice.label}</option> }
+      </select>
+    </Field>
     <Field
       label="If a review is missed"
       hint="If it counts, later rents are worked out as though it had taken place."
-      class="whole"
+      class="half"
     >
       <select value={edit @draft.missed_reviews}>
         for choice in MissedReviews.all { <option value={choice.name}>{choice.label}</option> }

@@ -1,6 +1,6 @@
 import test_tabs { BrowserTab, css, open_tab, role }
-import ../helpers { flat_one, flat_three }
-import ./reading { headlines, open_saved, saved_in }
+import ../helpers { flat_four, flat_one, flat_three }
+import ./reading { headlines, open_card, open_saved, saved_in }
 
 with test_tabs
 
@@ -9,6 +9,8 @@ const maximum = "Maximum rise (%) Leave blank if there’s no cap."
 
 const missed =
   "If a review is missed If it counts, later rents are worked out as though it had taken place."
+
+const rounding = "New rents Rounding never takes a rent over the maximum."
 
 const payments_will_go =
   "Renaming this example makes it your own, and all of its payments will go when you save."
@@ -220,4 +222,32 @@ test "letting missed reviews lapse reworks them, until that's undone" {
   expect headlines(tab)[1] == "£1,050.00"
   tab.click("Undo")
   expect headlines(tab)[1] == "£1,124.76" and saved_in(tab) == flat_three()
+}
+
+test "a new lease's rents are to the penny, unless it's said that they're in whole pounds" {
+  is_in_pounds = each(false, true)
+  tab = begin_lease()
+  if is_in_pounds { tab.type(rounding, "In whole pounds") }
+  tab.click("Save lease")
+  tab.reload()
+  expect saved_in(tab).leases.map(it => it.terms.clause.rounding is :pound)
+    == [false, false, false, is_in_pounds]
+  expect tab.has_text(css(".clause"), "New rents are rounded to whole pounds.") == is_in_pounds
+}
+
+test "putting a lease's rents back to the penny reworks them, until that's undone" {
+  tab = open_saved(flat_four())
+  for number in 1..=3 { _ = open_card(tab, number) }
+  expect tab.count(css(".workings dt", text: "To the penny")) == 3
+  tab.click("Edit lease")
+  expect tab.value(rounding) == "pound"
+  tab.type(rounding, "To the penny")
+  tab.click("Save lease")
+  expect tab.texts(css(".change strong")) == ["£940.60", "£920.35", "£892.68"]
+  expect headlines(tab) == ["£940.60", "None", "£1,449.96 underpaid"]
+  calculations = tab.texts(css(".workings"))
+  expect calculations.size == 3
+  expect not calculations.any(it => it.contains("pound") or it.contains("To the penny"))
+  tab.click("Undo")
+  expect headlines(tab)[0] == "£941.00" and saved_in(tab) == flat_four()
 }
