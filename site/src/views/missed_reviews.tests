@@ -3,7 +3,7 @@ import test_tabs { BrowserTab, css }
 import ../helpers { day, flat_three }
 import ../rules/portfolio { Portfolio }
 import ../rules/units { Figure }
-import ./reading { headlines, open_card, open_saved, saved_in }
+import ./reading { cost, headlines, open_card, open_saved, saved_in, working }
 
 with test_tabs
 
@@ -16,13 +16,6 @@ fn advice(tab: BrowserTab, number: Int) -> Text {
   tab.texts(css("{open_card(tab, number)} .advice"))[0]
 }
 
-// How a card works out one line of its calculation, and the answer.
-fn working(tab: BrowserTab, number: Int, label: Str) -> Text? {
-  cells = tab.texts(css("{open_card(tab, number)} .workings > div > *"))
-  at = try cells.find_where(it => it == label)
-  "{cells[at + 1]} = {cells[at + 2]}"
-}
-
 const all_three: List<Text> = [
   "The review of 1 October 2024",
   "The review of 1 October 2025",
@@ -30,9 +23,6 @@ const all_three: List<Text> = [
 ]
 
 fn enclosures(tab: BrowserTab) -> List<Text> { tab.texts(css(".enclosure h3")) }
-
-// The on-time rent, and how much more or less would have been due.
-fn cost(tab: BrowserTab) -> List<Text> { tab.texts(css(".missed-cost dt + dd")) }
 
 fn cost_notes(tab: BrowserTab) -> List<Text> { tab.texts(css(".missed-cost dd.muted")) }
 

@@ -23,3 +23,13 @@ pub fn open_card(tab: BrowserTab, number: Int) -> Text {
   if tab.count(css("{card} .body")) == 0 { tab.click(css("{card} h3 button")) }
   card
 }
+
+// How a card works out one line of its calculation, and the answer.
+pub fn working(tab: BrowserTab, number: Int, label: Str) -> Text? {
+  cells = tab.texts(css("{open_card(tab, number)} .workings > div > *"))
+  at = try cells.find_where(it => it == label)
+  "{cells[at + 1]} = {cells[at + 2]}"
+}
+
+// The on-time rent, and how much more or less would have been due.
+pub fn cost(tab: BrowserTab) -> List<Text> { tab.texts(css(".missed-cost dt + dd")) }
