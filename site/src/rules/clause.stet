@@ -133,13 +133,21 @@ pub spec fn follows(clause: Clause, sum: Sum) -> Bool {
     and keeps_to_notice(sum)
 }
 
-// From the same figures, a lower rent never comes out above a higher one, however it's rounded.
+pub spec fn is_whole_pounds(amount: Pounds) -> Bool { amount.units % 100 == 0 }
+
+// From the same figures, a lower rent never comes out above a higher one. In whole pounds, that
+// needs the higher to have no pence: a fall of a penny would lose them all, while the lower rent
+// might not fall, and keep its own.
 pub proof fn lower_rent_stays_lower(clause: Clause, lower: Sum, higher: Sum) {
   require follows(clause, lower) and follows(clause, higher) and lower.old_rent <= higher.old_rent
   require lower.base == higher.base and lower.latest == higher.latest
   require lower.brought_forward == higher.brought_forward
+  require clause.rounding is :penny
+    or is_whole_pounds(higher.old_rent)
+    or lower.old_rent == higher.old_rent
 
   claim lower.full_rent <= higher.full_rent and lower.carried_forward == higher.carried_forward
+  claim if lower.old_rent == higher.old_rent { lower.full_rent == higher.full_rent }
 
   prove lower.change == higher.change
 

@@ -2,7 +2,7 @@
 // tenant doesn't owe this, so it's kept out of an Account, which letters and balances come from.
 import ./account { Account }
 import ./calendar { NoticePeriod }
-import ./clause
+import ./clause { is_whole_pounds }
 import ./lease { ReviewDate, Terms }
 import ./review { Figures, Review }
 import ./schedule { Schedule, rent_after }
@@ -130,13 +130,17 @@ spec fn are_comparable(real: Schedule, punctual: Schedule, figures: Figures) -> 
     and not goes_out_of_range(punctual)
 }
 
-// Review by review, the two stop together, and the real new rent is never the higher.
+// Review by review, the two stop together, and the real new rent is never the higher. In whole
+// pounds, an on-time rent only has pence while neither has left the starting rent.
 proof fn no_review_is_above(real: Schedule, punctual: Schedule, figures: Figures, at: Int) {
   require are_comparable(real, punctual, figures) and 0 <= at < real.reviews.size
 
   claim match (real.reviews[at].sum(), punctual.reviews[at].sum()) {
-    (some(lower), some(higher)) =>
-      lower.new_rent <= higher.new_rent and lower.carried_forward == higher.carried_forward
+    (some(lower), some(higher)) => lower.new_rent <= higher.new_rent
+      and lower.carried_forward == higher.carried_forward
+      and (real.terms.clause.rounding is :penny
+        or is_whole_pounds(higher.new_rent)
+        or (lower.new_rent == higher.new_rent and lower.rent_due == higher.new_rent))
     (none, none) => true
     else => false
   }
@@ -151,6 +155,7 @@ proof fn no_review_is_above(real: Schedule, punctual: Schedule, figures: Figures
   schedule.review_keeps_to_terms(punctual, at)
   schedule.builds_on_the_one_before(real, at)
   schedule.builds_on_the_one_before(punctual, at)
+  schedule.rounding_only_moves_pence(punctual, at)
   prove real.reviews[at].index_month == punctual.reviews[at].index_month
   prove real.reviews[at].outcome is :waiting
     or real.reviews[at].base_month == punctual.reviews[at].base_month

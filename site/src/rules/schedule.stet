@@ -1,5 +1,5 @@
 // A lease's reviews in turn, and the steps that they make in its rent.
-import ./clause { Sum, follows, is_within_cap }
+import ./clause { Sum, follows, is_whole_pounds, is_within_cap }
 import ./lease { ReviewDate, Terms }
 import ./review {
   Figures, Footing, Outcome, Review, has_had_notice, is_right_start, is_right_sum, rent_held_to,
@@ -381,6 +381,30 @@ pub proof fn review_keeps_to_terms(schedule: Schedule, at: Int) {
   }
 }
 
+// What rounding to pounds may do to a tenant or a landlord, at any review of any lease.
+pub proof fn rounding_only_moves_pence(schedule: Schedule, at: Int) {
+  require 0 <= at < schedule.reviews.size
+
+  spec wording = schedule.terms.clause
+  claim if schedule.reviews[at].sum() is some(sum) {
+    match wording.rounding {
+      :penny => sum.full_rent == sum.penny_rent
+      :pound => is_whole_pounds(sum.full_rent) or sum.full_rent == sum.old_rent
+    }
+  }
+
+  // It moves the rent by less than £1, never makes a rise or a fall of its own, and keeps to the
+  // cap.
+  claim if schedule.reviews[at].sum() is some(sum) {
+    -100 < sum.full_rent.units - sum.penny_rent.units < 100
+      and (sum.full_rent <= sum.old_rent or sum.penny_rent > sum.old_rent)
+      and (sum.full_rent >= sum.old_rent or sum.penny_rent < sum.old_rent)
+      and is_within_cap(sum.old_rent, sum.full_rent, wording.cap)
+  }
+
+  review_keeps_to_terms(schedule, at)
+}
+
 // Where missed reviews count, each review starts from the one before, whatever became of that.
 pub proof fn builds_on_the_one_before(schedule: Schedule, at: Int) {
   require schedule.terms.missed_reviews is :count and 0 <= at < schedule.reviews.size
@@ -390,12 +414,16 @@ pub proof fn builds_on_the_one_before(schedule: Schedule, at: Int) {
   claim if at == 0 {
     shown.outcome is not :waiting
       and shown.base_month == terms.index_month(terms.start)
-      and if shown.sum() is some(sum) { sum.old_rent == terms.rent and sum.brought_forward == 0 }
+      and if shown.sum() is some(sum) {
+        sum.old_rent == terms.rent and sum.rent_due == terms.rent and sum.brought_forward == 0
+      }
   } else if schedule.reviews[at - 1].sum() is some(previous) {
     shown.outcome is not :waiting
       and shown.base_month == schedule.reviews[at - 1].index_month
       and if shown.sum() is some(sum) {
-        sum.old_rent == previous.new_rent and sum.brought_forward == previous.carried_forward
+        sum.old_rent == previous.new_rent
+          and (sum.rent_due == previous.new_rent or sum.rent_due == previous.rent_due)
+          and sum.brought_forward == previous.carried_forward
       }
   } else {
     shown.outcome is :waiting
