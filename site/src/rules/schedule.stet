@@ -401,8 +401,6 @@ pub proof fn rounding_only_moves_pence(schedule: Schedule, at: Int) {
       and (sum.full_rent >= sum.old_rent or sum.penny_rent < sum.old_rent)
       and is_within_cap(sum.old_rent, sum.full_rent, wording.cap)
   }
-
-  review_keeps_to_terms(schedule, at)
 }
 
 // Where missed reviews count, each review starts from the one before, whatever became of that.
