@@ -1,8 +1,9 @@
 import json
 import ../helpers { day, month }
-import ./drawn
+import ./drawn { after }
 import ./examples
-import ./lease_entry { LeaseEntry }
+import ./lease { ReviewDate }
+import ./lease_entry { LeaseEntry, ReviewRow }
 
 const today = "2027-03-01"
 
@@ -61,6 +62,58 @@ test "a lease that's opened in the form and saved again is unchanged" (seed: u32
   entry.reviews.reverse()
   apply(edit saved, :save_lease(lease.id, entry.checked(day("2100-01-01")), 2))
   expect saved == before
+}
+
+// What can be done to one review's row in the lease form.
+type RowEdit = leave | move_review | type_rent | type_notice | borrow_notice | remove | add_again
+
+test "a renamed example has just the notices that were dated in its form, and others keep all" (
+  edits: [RowEdit; 5],
+  has_rents: Bool,
+) {
+  (at, is_example, is_renamed) = (each(0..3), each(true, false), each(true, false))
+  var saved = examples.three_flats(day(today))
+  saved.leases[at].is_example = is_example
+  for number, review in copy saved.leases[at].terms.reviews {
+    if has_rents and review.notice_served is not none {
+      saved.leases[at].terms.reviews[number].noticed_rent = 900
+    }
+  }
+
+  before = copy saved.leases[at]
+  var entry = LeaseEntry.of(before, "CPI"), expected = List<ReviewDate>()
+  entry.name = if is_renamed { "Mill Cottage" } else { " {before.name} " }
+  for number, was in replace(edit entry.reviews, []) {
+    var row = copy was
+    match edits[number] {
+      :leave => {}
+      :move_review => row.date = after(row.date, 20)
+      :type_rent => if row.notice_served is not none { row.noticed_rent = 950 }
+      :type_notice => row.notice_served = after(before.terms.start, number)
+      :borrow_notice =>
+        row.notice_served = before.terms.reviews[if number == 0 { 1 } else { 0 }].notice_served
+      :remove => continue
+      :add_again => row = ReviewRow { id: number, date: was.date, notice_served: was.notice_served }
+    }
+
+    entry.reviews.push(row)
+    is_dated_here = edits[number] is :type_notice | :borrow_notice | :add_again
+    expected.push(
+      if is_dated_here or not (is_example and is_renamed) {
+        ReviewDate {
+          date: row.date,
+          notice_served: row.notice_served,
+          noticed_rent: row.noticed_rent,
+        }
+      } else {
+        ReviewDate { date: row.date }
+      }
+    )
+  }
+
+  apply(edit saved, :save_lease(before.id, entry.checked(day(today)), 3))
+  expect saved.leases[at].terms.reviews == expected
+  expect saved.leases[at].is_example == (is_example and not is_renamed)
 }
 
 test "any lease reads back the same from a backup" (seed: u32) {
