@@ -37,6 +37,7 @@ form.inline > * { align-self: end }
 form.inline .field-error { order: 1; flex-basis: 100% }
 
 dialog.wide-dialog { width: 48rem; padding-bottom: 0; scroll-padding-bottom: 6rem }
+dialog.wide-dialog:has(footer .alert) { scroll-padding-bottom: 12rem }
 dialog.wide-dialog form { max-width: none }
 
 dialog.wide-dialog footer {

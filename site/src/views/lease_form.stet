@@ -3,7 +3,6 @@ import calls
 import editing { Draft }
 import form_state
 import icons { Icon }
-import unicode
 import widgets/combobox
 import ../rules/calendar { Unit }
 import ../rules/clause { Precision, Rounding }
@@ -14,11 +13,11 @@ import ./entry_dialog { EntryDialog }
 
 const usual_indexes: List<Text> = ["CPI", "CPIH", "RPI"]
 
-pub view LeaseForm(saved: LeaseEntry?, is_example: Bool = false, on.save: CheckedLease, on.close) {
+pub view LeaseForm(saved: LeaseEntry?, on.save: CheckedLease, on.close) {
   var draft = Draft.of(saved)
   var problem = ""
   live title = if saved is none { "Add a lease" } else { "Edit the lease" }
-  live is_renamed = saved?.name != unicode.trim(@draft.name.text())
+  live renames_example = lease_entry.renames_example(saved?.example_name, @draft.name.text())
 
   // Taking an Edit makes the form ask before it overwrites another tab's change.
   fn save_edit(change: calls.Edit<LeaseEntry>) { save(form_state.typed(change)) }
@@ -51,9 +50,10 @@ pub view LeaseForm(saved: LeaseEntry?, is_example: Bool = false, on.save: Checke
       <ClauseFields draft={edit @draft}/>
       <ReviewFields draft={edit @draft}/>
       <footer>
-        if is_example and @is_renamed {
+        if @renames_example {
           <p class="alert warning" role="status">
-            "Renaming this example makes it your own, and all of its payments will go when you save."
+            "Renaming this example makes it your own, and its payments and notices will go when you "
+            "save. A notice only stays if you give it a new date here."
           </p>
         }
         <p class="danger" role="alert">{@problem}</p>

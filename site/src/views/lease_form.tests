@@ -13,7 +13,8 @@ const missed =
 const rounding = "New rents Rounding never takes a rent over the maximum."
 
 const payments_will_go =
-  "Renaming this example makes it your own, and all of its payments will go when you save."
+  "Renaming this example makes it your own, and its payments and notices will go when you save. "
+    + "A notice only stays if you give it a new date here."
 
 fn begin_lease() -> BrowserTab {
   tab = open_tab("/")

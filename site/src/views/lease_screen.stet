@@ -95,7 +95,6 @@ view LeaseButtons(account: Account) {
   if @is_editing {
     <LeaseForm
       saved={LeaseEntry.of(account.lease, account.index.name)}
-      is_example={account.lease.is_example}
       on.save={state.make(:save_lease(account.lease.id, value, IndexId(state.new_id())))}
       on.close={@is_editing = false}
     />

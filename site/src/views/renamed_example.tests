@@ -64,9 +64,9 @@ test "what another tab does to an example doesn't count as entered in this form"
   other.type(field, date)
   other.click("Save lease")
 
-  // The first press only points out the other tab's change.
+  // The first press only points out the other tab's change, and asks about a row that it moved.
   tab.click("Save lease")
-  if tab.is_visible("Keep mine") { tab.click("Keep mine") }
+  if field == "Review 1" { tab.click("Keep mine") }
   tab.click("Save lease")
   expect tab.texts(css("h1")) == ["Mill Cottage"]
   expect notices(tab, 1).filter(it => not it.is_empty()) == ["2025-08-30"]
