@@ -1,0 +1,97 @@
+// Rows that are pasted into Flat 4's two grids, with their years or rent days, on 1 March 2027.
+import test_tabs { BrowserTab, css, in_row }
+import ../helpers { flat_four }
+import ./reading { headlines, open_saved, saved_in }
+
+with test_tabs
+
+fn open_grid(link: Str) -> BrowserTab {
+  tab = open_saved(flat_four())
+  tab.click(link)
+  tab
+}
+
+// The column counts from 1.
+fn paste_at(tab: BrowserTab, row: Str, column: Int, lines: [Text]) {
+  tab.click(in_row(row, css("td:nth-child({column})")))
+  tab.paste(css("[role=grid]"), lines.join("\n"))
+}
+
+fn augusts(figures: [(Int, Str)]) -> List<Text> {
+  figures.map(((year, figure)) => "{year}{"\t".repeat(8)}{figure}")
+}
+
+fn refusals(tab: BrowserTab) -> List<Text> { tab.texts(css(".refusal")) }
+
+test "figures that are pasted oldest first are refused, and newest first they go in" {
+  tab = open_grid("CPI")
+  paste_at(tab, "2026", 1, augusts([
+    (2023, "100"), (2024, "103.2"), (2025, "106.4"), (2026, "108.7"),
+  ]))
+  expect saved_in(tab) == flat_four()
+  expect refusals(tab) == [
+    "Nothing was changed. Row 1 of the paste begins with “2023”, but would land on 2026. Each row "
+      + "has to begin with the year that it lands on. The rows here run newest first.",
+  ]
+
+  paste_at(tab, "2026", 1, augusts([
+    (2026, "110"), (2025, "106.4"), (2024, "103.2"), (2023, "100"),
+  ]))
+  expect refusals(tab).is_empty()
+  tab.click("Flat 4")
+  expect headlines(tab) == ["£952.00", "None", "£1,530.00 underpaid"]
+}
+
+test "one row with the wrong year keeps all of them out" {
+  tab = open_grid("CPI")
+  paste_at(tab, "2026", 1, augusts([
+    (2026, "110"), (2025, "106.4"), (2024, "103.2"), (2022, "100"),
+  ]))
+  expect saved_in(tab) == flat_four()
+  expect refusals(tab)[0].contains("Row 4 of the paste begins with “2022”, but would land on 2023.")
+}
+
+test "payments that are dated for other months are refused, at the rent day or at Due" {
+  tab = open_grid("Payments")
+  if each(true, false) {
+    paste_at(tab, "1 Mar 2027", 1, ["2024-10-01\t893.00\t500", "2024-11-01\t893.00\t600"])
+  } else {
+    paste_at(tab, "1 Mar 2027", 2, ["2024-10-01\t500", "2024-11-01\t600"])
+  }
+
+  expect headlines(tab)[2] == "£1,464.00 underpaid" and saved_in(tab) == flat_four()
+  expect refusals(tab) == [
+    "Nothing was changed. Row 1 of the paste begins with “2024-10-01”, but would land on 1 Mar 2027. "
+      + "Each row has to begin with the rent day that it lands on. The rows here run newest first.",
+  ]
+}
+
+test "payments go in with their own rent days, or as a bare column" {
+  tab = open_grid("Payments")
+  if each(true, false) {
+    paste_at(tab, "1 Mar 2027", 1, ["2027-03-01\t941.00\t500", "1 Feb 2027\t941.00\t600"])
+  } else {
+    paste_at(tab, "1 Mar 2027", 3, ["500", "600"])
+  }
+
+  expect headlines(tab)[2] == "£2,094.00 underpaid" and refusals(tab).is_empty()
+}
+
+test "a provisional month's rent day can be pasted with its star" {
+  tab = open_saved(flat_four(levels: [100, 103.2, 106.4, none]))
+  tab.click("Payments")
+  paste_at(tab, "1 Mar 2027 *", 1, ["1 Mar 2027 *\t921.00\t500", "1 Feb 2027\t921.00\t600"])
+  expect tab.texts(css("td.editable"))[..2] == ["one-off £500.00", "one-off £600.00"]
+}
+
+test "a refusal says how the rows run once they've been sorted" {
+  (link, heading, row, order) = each(
+    ("CPI", "Year", "2023", "run oldest first."),
+    ("Payments", "Rent day", "1 Oct 2023", "run oldest first."),
+    ("Payments", "Balance", "1 Oct 2023", "are sorted by Balance, lowest first."),
+  )
+  tab = open_grid(link)
+  tab.click(css("th button", text: heading))
+  paste_at(tab, row, 1, ["2026\t100\t100"])
+  expect saved_in(tab) == flat_four() and refusals(tab)[0].ends_with("The rows here {order}")
+}
