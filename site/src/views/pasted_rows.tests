@@ -1,6 +1,10 @@
 // Rows that are pasted into Flat 4's two grids, with their years or rent days, on 1 March 2027.
+import random
 import test_tabs { BrowserTab, css, in_row }
-import ../helpers { flat_four }
+import ../helpers { day, flat_four, month }
+import ../rules/calendar
+import ../rules/units { Points, Pounds }
+import ../words/show
 import ./reading { headlines, open_saved, saved_in }
 
 with test_tabs
@@ -94,4 +98,74 @@ test "a refusal says how the rows run once they've been sorted" {
   tab.click(css("th button", text: heading))
   paste_at(tab, row, 1, ["2026\t100\t100"])
   expect saved_in(tab) == flat_four() and refusals(tab)[0].ends_with("The rows here {order}")
+}
+
+// The seed is fixed, since a page test with parameters may get as few as four.
+test "a pasted amount goes in the month that its row names, or nothing changes" {
+  set_time_limit(120s)
+  (is_index, is_oldest_first) = (each(true, false), each(true, false))
+  tab = open_grid(if is_index { "CPI" } else { "Payments" })
+  if is_oldest_first { tab.click(css("th:first-child button")) }
+
+  // The dates of the grid's first five rows, and the ways in which each can be written.
+  first = day(if is_oldest_first { "2023-10-01" } else { "2027-03-01" })
+  step = (if is_oldest_first { 1 } else { -1 }) * (if is_index { 12 } else { 1 })
+  dates = List.filled_by(5, line => calendar.rent_day(first, step * line))
+  names = dates.map(it => if is_index {
+    ["{it.year}", " {it.year} "]
+  } else {
+    [show.short_date(it), "{it}"]
+  })
+
+  var dice = random.new(1), expected = flat_four(), accepted = 0
+  for round in 1..=24 {
+    (top, size, left) =
+      (dice.below(3), dice.between(1, 3), if is_index { 0 } else { dice.below(2) })
+    var lines = List<Text>(), pasted = copy expected, is_named = true
+    for line in top..top + size {
+      named = if dice.below(4) > 0 { line } else { dice.below(6) }
+      name = if named < 5 { names[named][dice.below(2)] } else { "" }
+      amount = 100 + 5 * round + line
+      lines.push("{name}{"\t".repeat(2 - left)}{amount}")
+      is_named = is_named and named == line
+      if is_index {
+        pasted.indexes[0].figures[month("{dates[line].year}-02")] = Points(amount)
+      } else {
+        pasted.leases[0].payments.one_off[dates[line].year_month()] = Pounds(amount)
+      }
+    }
+
+    // A paste starts at the corner of the selected block, wherever the cursor is in it.
+    tab.click(in_row(names[top][0], css("td:nth-child({left + 1})")))
+    for _ in 0..dice.below(3) { tab.press("shift+right") }
+    for _ in 0..dice.below(2) { tab.press("shift+down") }
+    tab.paste(css("[role=grid]"), lines.join("\r\n") + "\r\n".repeat(dice.below(2)))
+    if is_named { (expected, accepted) = (pasted, accepted + 1) }
+    expect saved_in(tab) == expected and refusals(tab).is_empty() == is_named
+  }
+
+  expect 6 <= accepted <= 18
+}
+
+test "a year that would fill a block is refused if the block has another year's row" {
+  tab = open_grid("CPI")
+  tab.click(in_row("2026", css("td:first-child")))
+  for key in ["shift+down", "shift+right"] { tab.press(key) }
+  tab.paste(css("[role=grid]"), "2026")
+  expect saved_in(tab) == flat_four() and refusals(tab).size == 1
+}
+
+test "rows that run off the end of the grid are told which way it runs" {
+  tab = open_grid("CPI")
+  paste_at(tab, "2023", 1, augusts([(2023, "99"), (2024, "103.2")]))
+  expect saved_in(tab) == flat_four()
+  expect refusals(tab)[0].contains("begins with “2024”, but would land below the last row.")
+  expect refusals(tab)[0].ends_with("The rows here run newest first.")
+}
+
+test "figures that are pasted at a month go in by their position" {
+  tab = open_grid("CPI")
+  paste_at(tab, "2026", 9, ["110", "106.4"])
+  tab.click("Flat 4")
+  expect headlines(tab)[0] == "£952.00"
 }
