@@ -10,6 +10,7 @@ import ../rules/units { Figure }
 import ../state
 import ../words/show
 import ./import_dialog { ImportDialog }
+import ./named_rows { NamedRows }
 import ./steady { SteadyGrid }
 import ./year_rows { YearRow }
 
@@ -73,21 +74,23 @@ view FigureGrid(index: PriceIndex, needed: Set<YearMonth>) {
     on.edit: state.make(:set_figures(index.id, value.flat_map(edited_figures))),
   )
 
-  <grid.Grid
-    table={@table}
-    cursor={@cursor}
-    label="Index figures"
-    class="pin-first"
-    style.max-height="60vh"
-  >
-    view cell(row, field) {
-      if row.cell(field) is some((month, figure)) {
-        <FigureCell figure={figure} is_needed={needed.has(month)}/>
-      } else {
-        <strong>"{row.year}"</strong>
+  <NamedRows table={@table} cursor={@cursor} first_editable="jan" names={row => ["{row.year}"]}>
+    <grid.Grid
+      table={@table}
+      cursor={@cursor}
+      label="Index figures"
+      class="pin-first"
+      style.max-height="60vh"
+    >
+      view cell(row, field) {
+        if row.cell(field) is some((month, figure)) {
+          <FigureCell figure={figure} is_needed={needed.has(month)}/>
+        } else {
+          <strong>"{row.year}"</strong>
+        }
       }
-    }
-  </grid.Grid>
+    </grid.Grid>
+  </NamedRows>
 }
 
 view FigureCell(figure: Figure?, is_needed: Bool) {

@@ -25,7 +25,12 @@ fn augusts(figures: [(Int, Str)]) -> List<Text> {
   figures.map(((year, figure)) => "{year}{"\t".repeat(8)}{figure}")
 }
 
-fn refusals(tab: BrowserTab) -> List<Text> { tab.texts(css(".refusal")) }
+// Reads the refusals that are showing, and dismisses them.
+fn refusals(tab: BrowserTab) -> List<Text> {
+  shown = tab.texts(css("[data-kind=error]")).map(it => it.replace(" ×", ""))
+  if not shown.is_empty() { tab.click(css("[data-kind=error] button")) }
+  shown
+}
 
 test "figures that are pasted oldest first are refused, and newest first they go in" {
   tab = open_grid("CPI")
@@ -79,6 +84,21 @@ test "payments go in with their own rent days, or as a bare column" {
   }
 
   expect headlines(tab)[2] == "£2,094.00 underpaid" and refusals(tab).is_empty()
+}
+
+test "a paste with the keys is checked too" {
+  tab = open_grid("Payments")
+
+  // In a test tab, only a field's copy reaches the clipboard that the keys paste from.
+  tab.paste("New amount (£)", "2027-02-01\t941.00\t500")
+  for key in ["ctrl+a", "ctrl+c"] { tab.press(key) }
+  tab.click(in_row("1 Mar 2027", css("td:first-child")))
+  tab.press("ctrl+v")
+  expect saved_in(tab) == flat_four()
+  tab.press("down")
+  tab.press("ctrl+v")
+  expect tab.texts(css("td.editable"))[..2] == ["£865.00", "one-off £500.00"]
+  expect refusals(tab).size == 1
 }
 
 test "a provisional month's rent day can be pasted with its star" {
@@ -159,8 +179,9 @@ test "rows that run off the end of the grid are told which way it runs" {
   tab = open_grid("CPI")
   paste_at(tab, "2023", 1, augusts([(2023, "99"), (2024, "103.2")]))
   expect saved_in(tab) == flat_four()
-  expect refusals(tab)[0].contains("begins with “2024”, but would land below the last row.")
-  expect refusals(tab)[0].ends_with("The rows here run newest first.")
+  refusal = refusals(tab)[0]
+  expect refusal.contains("begins with “2024”, but would land below the last row.")
+  expect refusal.ends_with("The rows here run newest first.")
 }
 
 test "figures that are pasted at a month go in by their position" {

@@ -11,6 +11,7 @@ import ../state
 import ../words/show
 import ../words/spreadsheet
 import ./month_rows { MonthRow, with_pound_sign }
+import ./named_rows { NamedRows }
 import ./parts { Balance }
 import ./steady { SteadyGrid }
 
@@ -84,33 +85,37 @@ view MonthByMonth(account: Account) {
       "A month keeps what you enter, as a one-off, until you clear it."
     </p>
     <SteadyGrid>
-      <grid.Grid
+      <NamedRows
         table={@table}
         cursor={@cursor}
-        label="Month by month"
-        class="pin-first"
-        style.max-height="30rem"
-        on.input={mark_typing()}
-        on.mount={element.on_paste(it => mark_paste(it), capture: true)}
+        first_editable="paid"
+        names={line => [show.short_date(line.date), rent_day(account, line), "{line.date}"]}
       >
-        view cell(line, field) {
-          match field {
-            "date" => {
-              {show.short_date(line.date)}
-              if account.is_provisional(line.date) { " *" }
-            }
-            "due" => "{show.money(line.due)}"
-            "paid" => {
-              if account.lease.payments.one_off.has(line.date.year_month()) {
-                <span class="badge">"one-off"</span> " "
+        <grid.Grid
+          table={@table}
+          cursor={@cursor}
+          label="Month by month"
+          class="pin-first"
+          style.max-height="30rem"
+          on.input={mark_typing()}
+          on.mount={element.on_paste(it => mark_paste(it), capture: true)}
+        >
+          view cell(line, field) {
+            match field {
+              "date" => "{rent_day(account, line)}"
+              "due" => "{show.money(line.due)}"
+              "paid" => {
+                if account.lease.payments.one_off.has(line.date.year_month()) {
+                  <span class="badge">"one-off"</span> " "
+                }
+                if line.paid is :shown(paid) { "{show.money(paid)}" }
               }
-              if line.paid is :shown(paid) { "{show.money(paid)}" }
+              "difference" => <Signed amount={line.difference}/>
+              else => <Signed amount={line.balance}/>
             }
-            "difference" => <Signed amount={line.difference}/>
-            else => <Signed amount={line.balance}/>
           }
-        }
-      </grid.Grid>
+        </grid.Grid>
+      </NamedRows>
     </SteadyGrid>
     <p class="total">
       "{show.money(account.ledger.total_due())} due − {show.money(account.ledger.total_paid())} paid = "
@@ -120,6 +125,10 @@ view MonthByMonth(account: Account) {
       <p class="muted">"* A review has stopped, so these months are at the last settled rent."</p>
     }
   </div>
+}
+
+fn rent_day(account: Account, line: MonthRow) -> Text {
+  "{show.short_date(line.date)}{if account.is_provisional(line.date) { " *" } else { "" }}"
 }
 
 view Signed(amount: Pounds) {
