@@ -1,5 +1,8 @@
-import test_tabs { BrowserTab, css, open_tab }
+import json
+import random
+import test_tabs { BrowserTab, css, in_row, open_tab }
 import ../helpers { flat_four, month }
+import ../rules/units { Figure }
 import ./reading { headlines, open_saved, saved_in }
 
 with test_tabs
@@ -68,4 +71,66 @@ test "the only figure in the first or last year is cleared and typed again, and 
   expect saved_in(tab) == saved
   tab.click("Flat 4")
   expect headlines(tab)[0] == "£941.00"
+}
+
+type Clearing = backspace | delete | blank_paste | undo | other_tab
+type Next = typing | pasting | deleting
+
+// The seed is fixed, since a page test with parameters may get as few as four.
+test "however figures go, what's typed, pasted or deleted next is for the month that I was on" {
+  set_time_limit(120s)
+  clearing = Clearing.all[each(0..Clearing.all.size)]
+  var dice = random.new(u32(Int(clearing)))
+  tab = open_saved(flat_four())
+  for next in Next.all {
+    for (edge, inward) in [(dice.between(2019, 2021), 1), (dice.between(2029, 2031), -1)] {
+      // The figures in the outermost year or two are all that gives those years their rows.
+      years = List.filled_by(dice.between(1, 2), at => edge + at * inward)
+      months = years.map(year => month("{year}-08"))
+      var filled = flat_four()
+      for it in months { filled.indexes[0].figures[it] = 90 }
+      tab.store(
+        :local,
+        "portfolio",
+        json.encode(if clearing is :undo { flat_four() } else { filled }),
+      )
+      tab.visit("/?index=1")
+      if clearing is :undo {
+        tab.click("Import figures")
+        tab.type(css("textarea"), months.map(it => "{it}, 90").join("\n"))
+        tab.click("Import")
+      }
+
+      // The block is selected from its inner end, so the cursor is on the outermost year.
+      is_oldest_first = dice.below(2) > 0
+      if is_oldest_first { tab.click(css("th:first-child button")) }
+      tab.click(in_row("{years[years.size - 1]}", css("td:nth-child(9)")))
+      if years.size > 1 {
+        tab.press(if is_oldest_first == (inward > 0) { "shift+up" } else { "shift+down" })
+      }
+
+      match clearing {
+        :backspace | :delete => tab.press(clearing.name)
+        :blank_paste => tab.paste(css("[role=grid]"), "\n")
+        :undo => tab.press("ctrl+z")
+        :other_tab => tab.store(:local, "portfolio", json.encode(flat_four()))
+      }
+
+      var expected = flat_four()
+      expect saved_in(tab) == expected
+      match next {
+        :typing => {
+          type_here(tab, "95")
+          expected.indexes[0].figures[months[0]] = 95
+        }
+        :pasting => {
+          tab.paste(css("[role=grid]"), "95")
+          for it in months { expected.indexes[0].figures[it] = 95 }
+        }
+        :deleting => tab.press("delete")
+      }
+
+      expect saved_in(tab) == expected
+    }
+  }
 }
