@@ -12,7 +12,7 @@ import ../words/show
 import ./import_dialog { ImportDialog }
 import ./named_rows { NamedRows }
 import ./steady { SteadyGrid }
-import ./year_rows { YearRow }
+import ./year_rows { YearRow, Years }
 
 pub view IndexScreen(index: PriceIndex) {
   var is_importing = false
@@ -60,9 +60,11 @@ pub view IndexScreen(index: PriceIndex) {
 }
 
 view FigureGrid(index: PriceIndex, needed: Set<YearMonth>) {
+  var years_shown = Years { first: state.today.year - 1, last: state.today.year }
+  live years = @years_shown.widened(index.figures, needed, state.today.year)
   live columns = [data_table.column("year", "Year", width: 76)] + List.filled_by(12, month_column)
   live table = data_table.table(
-    year_rows.covering(index.figures, needed, state.today.year),
+    @years.rows(index.figures),
     row => "{row.year}",
     @columns,
     default_sort: "-year",
@@ -73,6 +75,13 @@ view FigureGrid(index: PriceIndex, needed: Set<YearMonth>) {
     can_edit: (_, field) => field != "year",
     on.edit: state.make(:set_figures(index.id, value.flat_map(edited_figures))),
   )
+
+  // If a year's row went with its last figure, the cursor would move to another year's.
+  task keep_rows {
+    restart on @years
+
+    @years_shown = @years
+  }
 
   <NamedRows table={@table} cursor={@cursor} first_editable="jan" names={row => ["{row.year}"]}>
     <grid.Grid

@@ -2,7 +2,6 @@ import json
 import random
 import test_tabs { BrowserTab, css, in_row, open_tab }
 import ../helpers { flat_four, month }
-import ../rules/units { Figure }
 import ./reading { headlines, open_saved, saved_in }
 
 with test_tabs

@@ -6,8 +6,9 @@ import extra/data_table/clipboard_text
 import extra/data_table/grid
 import widgets/toasts
 
-// Goes round a grid whose first column dates its rows. It refuses a paste that starts to the left of
-// `first_editable`, unless each pasted row begins with one of the `names` of the row that it lands on.
+// Goes round a grid whose first column dates its rows. It refuses a paste that starts to the left
+// of `first_editable`, unless each pasted row begins with one of the `names` of the row that it
+// lands on.
 pub view NamedRows<T: fields.Fields + Owned + Copy>(
   table: data_table.table<T>,
   cursor: grid.cursor<T>,

@@ -23,9 +23,16 @@ pub data YearRow {
 
 pub YearRow is fields.Fields
 
-// There's a row for this year and last, and for any other that has a figure or needs one.
-pub fn covering(figures: Figures, needed: Set<YearMonth>, this_year: Int) -> List<YearRow> {
-  var first = this_year - 1, last = this_year
+// The years that have a row.
+pub data Years { first: Int, last: Int }
+
+// Adds this year, and any other that has a figure or needs one.
+pub fn Years.widened(self, figures: Figures, needed: Set<YearMonth>, this_year: Int) -> Years {
+  // No year loses its row, whatever has become of its figures.
+  claim result.first <= @first and @last <= result.last
+  claim every month, _ in figures { result.first <= month.year <= result.last }
+
+  var first = @first, last = max(@last, this_year)
   for month, _ in figures {
     (first, last) = (min(first, month.year), max(last, month.year))
   }
@@ -34,7 +41,11 @@ pub fn covering(figures: Figures, needed: Set<YearMonth>, this_year: Int) -> Lis
     (first, last) = (min(first, month.year), max(last, month.year))
   }
 
-  List.filled_by(last - first + 1, offset => row_for(first + offset, figures))
+  Years { first, last }
+}
+
+pub fn Years.rows(self, figures: Figures) -> List<YearRow> {
+  List.filled_by(@last - @first + 1, offset => row_for(@first + offset, figures))
 }
 
 fn row_for(year: time.Year, figures: Figures) -> YearRow {
