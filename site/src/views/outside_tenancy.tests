@@ -1,0 +1,127 @@
+// Months that were entered for Flat 4, and that its tenancy no longer covers, on 1 March 2027.
+import test_tabs { BrowserTab, css, in_row, open_tab }
+import ../helpers { day, flat_four, month }
+import ../rules/portfolio { Portfolio }
+import ./reading { headlines, open_saved, saved_in }
+
+with test_tabs
+
+// The standing order has kept up with each rise.
+fn paid_up() -> Portfolio {
+  var saved = flat_four()
+  saved.leases[0].payments.regular[month("2024-10")] = 893
+  saved.leases[0].payments.regular[month("2025-10")] = 921
+  saved.leases[0].payments.regular[month("2026-10")] = 941
+  saved
+}
+
+fn paid_on(date: Str) -> Text { in_row(date, css("td.editable")) }
+
+fn type_paid(tab: BrowserTab, date: Str, text: Str) {
+  tab.click("Payments")
+  tab.double_click(paid_on(date))
+  tab.type(css("td input"), text)
+  tab.press("enter")
+}
+
+fn change_date(tab: BrowserTab, field: Str, date: Str) {
+  tab.click("Edit lease")
+  tab.type(field, date)
+  tab.click("Save lease")
+}
+
+fn grid_rows(tab: BrowserTab) -> List<Text> { tab.texts(css("tr:has(.editable)")) }
+
+fn csv_rows(tab: BrowserTab) -> List<Text> {
+  tab.click("Download CSV")
+  (tab.downloads().last() else panic("it was downloaded")).text().lines().map(it => Text(it))
+}
+
+fn statement(tab: BrowserTab) -> Text {
+  tab.click("Write a statement")
+  tab.click("Copy text")
+  tab.click("Close")
+  tab.copied() else panic("it was copied")
+}
+
+test "a payment after the last day is owed back, until it's cleared" {
+  (last_day, last_rent_day, last_in_csv) =
+    each(("2027-02-28", "1 Feb 2027", "2027-02-01"), ("2026-12-31", "1 Dec 2026", "2026-12-01"))
+  tab = open_saved(paid_up())
+  type_paid(tab, "1 Mar 2027", "941")
+  change_date(tab, "Last day (optional)", last_day)
+  expect headlines(tab) == ["£941.00", "None", "£941.00 overpaid"] and tab.is_visible("Final rent")
+  expect tab.count(css(".missed-cost, .on-time")) == 0
+  expect grid_rows(tab)[..2] == [
+    "1 Mar 2027 £0.00 outside the tenancy one-off £941.00 −£941.00 −£941.00",
+    "{last_rent_day} £941.00 £941.00 £0.00 £0.00",
+  ]
+  expect csv_rows(tab).reversed()[..2] == [
+    "2027-03-01,0.00,941.00,-941.00,-941.00,Outside the tenancy",
+    "{last_in_csv},941.00,941.00,0.00,0.00,",
+  ]
+
+  letter = statement(tab)
+  expect letter.contains("The final rent was £941.00 a month.")
+  expect letter.contains("In all, you have paid £941.00 more than the rent due to date.")
+  expect letter.contains("Mar 2027, outside the tenancy: 1 × (£0.00 due − £941.00 paid) = −£941.00")
+  tab.click("All leases")
+  expect headlines(tab) == ["£0.00", "£0.00", "£941.00"]
+  expect tab.texts(css(".lease .overpaid")) == ["£941.00 overpaid"]
+
+  tab.back()
+  tab.click("Payments")
+  tab.click(paid_on("1 Mar 2027"))
+  tab.press("delete")
+  expect grid_rows(tab)[0].starts_with(last_rent_day) and headlines(tab)[2] == "Nothing owed"
+}
+
+test "a payment before the start is owed back, in a reload or a backup too, until it's covered" {
+  var saved = flat_four()
+  saved.leases[0].terms.reviews = []
+  tab = open_saved(saved)
+  type_paid(tab, "1 Oct 2023", "865")
+  change_date(tab, "Start date", "2023-11-01")
+  expect headlines(tab)[2] == "£865.00 overpaid"
+  expect csv_rows(tab)[1..3] == [
+    "2023-10-01,0.00,865.00,-865.00,-865.00,Outside the tenancy",
+    "2023-11-01,865.00,865.00,0.00,-865.00,",
+  ]
+  tab.reload()
+  expect headlines(tab)[2] == "£865.00 overpaid"
+
+  tab.click("Backup")
+  tab.click("Download a backup")
+  phone = open_tab("/?lease=1", browser: "phone")
+  phone.add_file("backup.json", "application/json", tab.downloads()[1].body)
+  phone.click("Backup")
+  phone.type(css("input[type=file]"), "backup.json")
+  phone.click("Restore")
+  expect headlines(phone)[2] == "£865.00 overpaid"
+
+  change_date(tab, "Start date", "2023-10-01")
+  expect headlines(tab)[2] == "Nothing owed"
+}
+
+test "a month that was entered can be seen and corrected before the tenancy has begun" {
+  var saved = flat_four()
+  saved.leases[0].terms.reviews = []
+  tab = open_saved(saved)
+  type_paid(tab, "1 Feb 2027", "865")
+  change_date(tab, "Start date", "2027-06-01")
+  expect headlines(tab) == ["£865.00", "None", "£865.00 overpaid"] and grid_rows(tab).size == 1
+  type_paid(tab, "1 Feb 2027", "0")
+  expect headlines(tab)[2] == "Nothing owed" and grid_rows(tab).size == 1
+  expect statement(tab).contains("Feb 2027, outside the tenancy: 1 × (£0.00 due − £0.00 paid)")
+}
+
+test "a month outside the tenancy isn't provisional, and has no regular payment" {
+  var saved = flat_four(levels: [100, 103.2, 106.4, none])
+  saved.leases[0].terms.last_day = day("2026-12-31")
+  saved.leases[0].payments.one_off[month("2027-02")] = 921
+  tab = open_saved(saved)
+  tab.click("Payments")
+  expect tab.texts(css("td:first-child"))[..2] == ["1 Feb 2027", "1 Dec 2026 *"]
+  expect csv_rows(tab).reversed()[0].ends_with(",Outside the tenancy")
+  expect tab.has_text(css("select"), "December 2026") and not tab.has_text(css("select"), "2027")
+}
