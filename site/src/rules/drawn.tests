@@ -44,10 +44,20 @@ pub fn on_day(seed: u32, today: Day) -> Case {
 
 fn draw(edit dice: random.Rng, today: Day) -> Case {
   terms = random_terms(edit dice, today)
-  payments = random_payments(edit dice, terms)
+  var payments = random_payments(edit dice, terms)
+  figures = random_figures(edit dice, terms, today)
+
+  // Some months are entered around each end of the tenancy.
+  for end in [terms.start, terms.last_day else today] {
+    for _ in 0..dice.below(3) {
+      month = after(end, dice.between(-100, 100)).year_month()
+      payments.one_off[month] = if dice.below(4) > 0 { terms.rent } else { 0 }
+    }
+  }
+
   Case {
     lease: Lease { id: 1, name: "Flat 1", tenant: "Ann Lee", index: 1, terms, payments },
-    index: PriceIndex { id: 1, name: "CPI", figures: random_figures(edit dice, terms, today) },
+    index: PriceIndex { id: 1, name: "CPI", figures },
     today,
   }
 }

@@ -33,6 +33,12 @@ pub fn Ledger.new(schedule: Schedule, payments: Payments, today: Day) -> Ledger 
     line.paid == payments.paid_in(line.date.year_month(), schedule.terms.rent)
   }
 
+  // Whatever the tenancy's dates are, a month that was entered counts from its rent day.
+  claim every month, paid in payments.one_off {
+    date = month.first_day().with_day(schedule.terms.start.day)
+    date > today or result.lines.any(line => line.date == date and line.paid == paid)
+  }
+
   terms = schedule.terms
   var ledger = Ledger { lines: [], balance: 0 }
   for number in 0..terms.rent_days_through(min(today, terms.last_day else today)) {

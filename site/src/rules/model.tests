@@ -171,11 +171,27 @@ pub fn walk(case: Case) -> Walk {
   walked
 }
 
+// The months in the balance: the tenancy's, and any other that was entered, for which nothing is
+// due.
+fn listed(case: Case, walked: Walk, until: Date) -> List<Month> {
+  var months = copy walked.months
+  for entered, paid in case.lease.payments.one_off {
+    var date = entered.first_day()
+    while not is_rent_day(case.lease.terms, date) { date = after(date, 1) }
+    if not walked.months.any(it => it.date == date) {
+      months.push(Month { date, due: 0, paid: paid.units })
+    }
+  }
+
+  months.filter(it => it.date <= until).sorted_by(it => it.date)
+}
+
 pub data Offer { started: Started, serve_by: Date }
 
 // What the page should say today.
 pub data Outlook {
   months: List<Month>,
+  listed: List<Month>,
   rent: Int,
   balance: Int,
   is_provisional: Bool,
@@ -188,10 +204,12 @@ pub data Outlook {
 pub fn outlook(case: Case) -> Outlook {
   walked = walk(case)
   months = walked.months.filter(it => it.date <= case.today)
+  in_balance = listed(case, walked, case.today)
   Outlook {
     months,
+    listed: in_balance,
     rent: months.last()?.due else case.lease.terms.rent.units,
-    balance: months.sum(it => it.due - it.paid),
+    balance: in_balance.sum(it => it.due - it.paid),
     is_provisional: walked.stopped_at is some(stopped) and months.any(it => it.date >= stopped),
     stopped_at: walked.stopped_at,
     started: walked.started,
@@ -250,7 +268,7 @@ test "the ledger agrees with a day-by-day model" (seed: u32) {
   walked = walk(case)
   for until in [case.today, horizon(case)] {
     ledger = Ledger(schedule, case.lease.payments, until)
-    expected = walked.months.filter(it => it.date <= until)
+    expected = listed(case, walked, until)
     expect ledger.lines.map(it => Month { date: it.date, due: it.due.units, paid: it.paid.units })
       == expected
     expect ledger.balance.units == expected.sum(it => it.due - it.paid)
@@ -293,6 +311,18 @@ test "the drawn leases reach each kind of outcome" {
   expect proposals.count(it => it.new_rent < it.old_rent) >= 10
   expect proposals.count(it => it.old_rent < it.new_rent < it.full_rent) >= 10
   expect proposals.count(it => it.old_rent == it.new_rent < it.full_rent) >= 10
+}
+
+test "the drawn leases have months that were entered before and after their tenancies" {
+  var before = 0, later = 0
+  for seed in 0..300 {
+    case = drawn.on_any_day(u32(seed))
+    for it in listed(case, walk(case), case.today).filter(it => it.due == 0) {
+      if it.date < case.lease.terms.start { before += 1 } else { later += 1 }
+    }
+  }
+
+  expect before >= 30 and later >= 10
 }
 
 test "the drawn leases reach each way in which a missed review can count" {
