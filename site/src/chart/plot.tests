@@ -1,5 +1,7 @@
 import ../helpers { account_of, april_lease, februaries, month }
 import ../rules/clause { Clause }
+import ../rules/drawn
+import ../rules/on_time
 import ../rules/payments { Payments }
 
 // There are 20 months, each 5 wide. The scale runs from £980 to £1,220.
@@ -47,4 +49,21 @@ test "the axes agree with each other" {
 test "a lease that hasn't begun and has no figures is a flat line" {
   plot = Plot(account_of(april_lease(Clause {}, []), februaries([]), "2019-01-01"))
   expect plot.rent_path(0, 12) == "M0.00 50.00H100.00" and plot.index_path() == ""
+}
+
+test "a month outside the tenancy changes neither the chart, the rent nor what missing has cost" (
+  seed: u32,
+) {
+  case = drawn.on_any_day(seed)
+  var without = copy case
+  for line in case.account().ledger.lines.filter(it => it.is_outside) {
+    without.lease.payments.record(line.date.year_month(), none)
+  }
+
+  (shown, expected) = (case.account(), without.account())
+  expect shown.rent_now() == expected.rent_now() and on_time.of(shown) == on_time.of(expected)
+  (chart, plain) = (Plot(shown), Plot(expected))
+  expect chart.scale == plain.scale and chart.gaps() == plain.gaps()
+  expect chart.columns.map(it => (it.date, it.rent, it.line?.paid))
+    == plain.columns.map(it => (it.date, it.rent, it.line?.paid))
 }

@@ -52,9 +52,9 @@ pub fn Account.standing(self, review: Review) -> Standing {
 }
 
 pub fn Account.rent_now(self) -> Rent {
-  claim result == @schedule.rent_on(max(0, @ledger.lines.size - 1))
+  claim result == (@ledger.tenancy.last()?.due else @lease.terms.rent)
 
-  @ledger.lines.last()?.due else @lease.terms.rent
+  @schedule.rent_on(max(0, @ledger.tenancy.size - 1))
 }
 
 pub fn Account.is_running(self) -> Bool {
@@ -125,11 +125,11 @@ pub fn Account.is_balance_provisional(self) -> Bool {
   claim every entry in @lease.terms.reviews {
     result
       or @index.figures.has(@lease.terms.index_month(entry.date))
-      or @ledger.lines.is_empty()
-      or @ledger.lines[@ledger.lines.size - 1].date < entry.date
+      or @ledger.tenancy.is_empty()
+      or @ledger.tenancy[@ledger.tenancy.size - 1].date < entry.date
   }
 
-  @ledger.lines.last() is some(line) and @is_provisional(line.date)
+  @ledger.tenancy.last() is some(line) and @is_provisional(line.date)
 }
 
 pub fn Account.needing_attention(self) -> List<Review> {

@@ -7,25 +7,49 @@ import ./schedule { Schedule }
 import ./units { Payment, Pounds, Rent }
 
 // A difference or a balance is positive when the tenant has underpaid.
-pub data Line { date: Date, due: Rent, paid: Payment, difference: Pounds, balance: Pounds }
+pub data Line {
+  date: Date,
+  due: Pounds,
+  paid: Payment,
+  difference: Pounds,
+  balance: Pounds,
+  // The month was entered, but the tenancy doesn't cover its rent day.
+  is_outside: Bool,
+}
 
-pub type Ledger { pub readonly lines: List<Line>, pub readonly balance: Pounds }
+pub type Ledger {
+  // Every month that's in the balance.
+  pub readonly lines: List<Line>,
+  // Just those in the tenancy, so that a line's position is the number of its rent day.
+  pub readonly tenancy: List<Line>,
+  pub readonly balance: Pounds,
+}
+  claim @tenancy == @lines.filter(line => not line.is_outside)
   claim @balance.units == @lines.sum(line => line.difference.units)
   claim every line in @lines { line.difference == line.due - line.paid }
   claim every i in 0..@lines.size {
     @lines[i].balance.units == @lines[..i + 1].sum(line => line.difference.units)
   }
 
-// Has a line for each rent day up to today, or to the end of the tenancy if that came first.
+spec fn is_entered_outside(line: Line, terms: Terms, payments: Payments, today: Day) -> Bool {
+  line.due == 0
+    and payments.one_off.has(line.date.year_month())
+    and line.date == line.date.with_day(terms.start.day)
+    and line.date <= today
+    and (line.date < terms.start or line.date > (terms.last_day else today))
+}
+
+// Has a line for each rent day up to today that's in the tenancy, or whose month was entered.
 pub fn Ledger.new(schedule: Schedule, payments: Payments, today: Day) -> Ledger {
-  // No month is left out, and none is added. No date that can be entered is 2,000 months in.
-  claim result.lines.size <= 2_000
+  // No month of the tenancy is left out or added. No date that can be entered is 2,000 months in.
+  claim result.tenancy.size <= 2_000
   claim every number in 0..2_000 {
     date = schedule.terms.rent_day(number)
-    (number < result.lines.size) == (date <= today and date <= (schedule.terms.last_day else date))
+    (number < result.tenancy.size)
+      == (date <= today and date <= (schedule.terms.last_day else date))
   }
 
-  claim every number, line in result.lines {
+  claim every number, line in result.tenancy {
     line.date == schedule.terms.rent_day(number) and line.due == schedule.rent_on(number)
   }
 
@@ -39,20 +63,60 @@ pub fn Ledger.new(schedule: Schedule, payments: Payments, today: Day) -> Ledger 
     date > today or result.lines.any(line => line.date == date and line.paid == paid)
   }
 
+  // No other month outside the tenancy is listed, and nothing is due for one that is.
+  claim every line in result.lines {
+    not line.is_outside or is_entered_outside(line, schedule.terms, payments, today)
+  }
+
+  // The months are in order, so none counts twice.
+  claim every at in 1..result.lines.size {
+    result.lines[at - 1].date.year_month() < result.lines[at].date.year_month()
+  }
+
   terms = schedule.terms
-  var ledger = Ledger { lines: [], balance: 0 }
-  for number in 0..terms.rent_days_through(min(today, terms.last_day else today)) {
+  first_month = terms.start.year_month()
+  earliest = min(first_month, payments.one_off.keys().min() else first_month)
+  months_let = terms.rent_days_through(min(today, terms.last_day else today))
+  var ledger = Ledger { lines: [], tenancy: [], balance: 0 }
+  for number in first_month.months_until(earliest)..terms.rent_days_through(today) {
+    invariant ledger.tenancy.size == max(0, min(number, months_let))
+    invariant every at, line in ledger.tenancy {
+      line.date == terms.rent_day(at) and line.due == schedule.rent_on(at)
+    }
+
+    invariant every line in ledger.lines {
+      first_month.months_until(line.date.year_month()) < number
+        and (not line.is_outside or is_entered_outside(line, terms, payments, today))
+    }
+
+    invariant every month, paid in payments.one_off {
+      first_month.months_until(month) >= number
+        or ledger.lines.any(
+          line => line.date == month.first_day().with_day(terms.start.day) and line.paid == paid
+        )
+    }
+
     date = terms.rent_day(number)
-    ledger.add(date, schedule.rent_on(number), payments.paid_in(date.year_month(), terms.rent))
+    if 0 <= number < months_let {
+      ledger.add(date, schedule.rent_on(number), payments.paid_in(date.year_month(), terms.rent))
+    } else if payments.one_off.get(date.year_month()) is some(paid) {
+      prove date <= today
+      prove date < terms.start or date > (terms.last_day else today)
+      ledger.add(date, none, paid)
+    }
   }
 
   ledger
 }
 
-fn Ledger.add(edit self, date: Date, due: Rent, paid: Payment) {
+// A month that's outside the tenancy has no rent.
+fn Ledger.add(edit self, date: Date, rent: Rent?, paid: Payment) {
+  due: Pounds = rent else 0
   difference = due - paid
   @balance += difference
-  @lines.push(Line { date, due, paid, difference, balance: @balance })
+  line = Line { date, due, paid, difference, balance: @balance, is_outside: rent is none }
+  @lines.push(line)
+  if not line.is_outside { @tenancy.push(line) }
 }
 
 pub fn Ledger.total_due(self) -> Pounds {

@@ -83,7 +83,7 @@ fn expected_headlines(case: Case) -> List<Text> {
   note = if expected.is_provisional {
     "Provisional while a review is stopped"
   } else {
-    "over {expected.months.size.with_noun("month", "months")}"
+    "over {expected.listed.size.with_noun("month", "months")}"
   }
 
   lines + ["Balance", show.balance(Pounds.units(expected.balance)), note]

@@ -3,15 +3,23 @@ import fields
 import format { Levels, Reader, Writer }
 import time { Date }
 import ../rules/ledger { Line }
-import ../rules/units { Payment, Pounds, Rent }
+import ../rules/units { Payment, Pounds }
 import ../words/amounts
 
-pub data MonthRow { date: Date, due: Rent, paid: PaidCell, difference: Pounds, balance: Pounds }
+pub data MonthRow {
+  date: Date,
+  due: Pounds,
+  paid: PaidCell,
+  difference: Pounds,
+  balance: Pounds,
+  is_outside: Bool,
+}
+
 pub MonthRow is fields.Fields
 
 pub fn MonthRow.of(line: Line) -> MonthRow {
-  Line { date, due, paid, difference, balance } = line
-  MonthRow { date, due, paid: :shown(paid), difference, balance }
+  Line { date, due, paid, difference, balance, is_outside } = line
+  MonthRow { date, due, paid: :shown(paid), difference, balance, is_outside }
 }
 
 // The grid leaves out an edit whose cell is written as it was before, but a month that's entered at

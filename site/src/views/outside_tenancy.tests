@@ -1,4 +1,5 @@
 // Months that were entered for Flat 4, and that its tenancy no longer covers, on 1 March 2027.
+import csv
 import test_tabs { BrowserTab, css, in_row, open_tab }
 import ../helpers { day, flat_four, month }
 import ../rules/portfolio { Portfolio }
@@ -34,7 +35,8 @@ fn grid_rows(tab: BrowserTab) -> List<Text> { tab.texts(css("tr:has(.editable)")
 
 fn csv_rows(tab: BrowserTab) -> List<Text> {
   tab.click("Download CSV")
-  (tab.downloads().last() else panic("it was downloaded")).text().lines().map(it => Text(it))
+  text = tab.downloads().last()?.text() else panic("it was downloaded")
+  csv.rows(text, ',').map(row => row.join(","))
 }
 
 fn statement(tab: BrowserTab) -> Text {
@@ -123,5 +125,18 @@ test "a month outside the tenancy isn't provisional, and has no regular payment"
   tab.click("Payments")
   expect tab.texts(css("td:first-child"))[..2] == ["1 Feb 2027", "1 Dec 2026 *"]
   expect csv_rows(tab).reversed()[0].ends_with(",Outside the tenancy")
-  expect tab.has_text(css("select"), "December 2026") and not tab.has_text(css("select"), "2027")
+  expect ["2026-12", "2027-02"].map(it => tab.count(css("option[value='{it}']"))) == [1, 0]
+}
+
+test "the mark fits its cell, and doesn't make its row any higher" {
+  var saved = paid_up()
+  saved.leases[0].terms.last_day = day("2027-02-28")
+  saved.leases[0].payments.one_off[month("2027-03")] = 941
+  tab = open_saved(saved)
+  tab.click("Payments")
+  tab.resize(each(1280, 390), 800)
+  (cell, mark) = (tab.bounding_box(css("td:has(.outside)")), tab.bounding_box(css("td small")))
+  expect not tab.overflows_horizontally(css("td:has(.outside), td small"))
+  expect cell.y <= mark.y and mark.y + mark.height <= cell.y + cell.height
+  expect (cell.height - tab.bounding_box(paid_on("1 Jan 2027")).height).abs() < 1.0
 }

@@ -8,3 +8,7 @@ li button, .no-button { flex: none; width: 1.75rem; margin: 0 }
 
 /* The badge is small, and uses its cell's padding, so that it fits beside its amount. */
 .badge { margin-inline-start: -0.7rem; padding-inline: 0.3rem; font-size: 0.7rem }
+
+/* The note goes under its amount, and uses its cell's padding, so its row is as high as any other. */
+.outside { margin-block: -0.3rem; line-height: 1.1 }
+.outside small { display: block; margin-inline: -1rem -0.6rem; color: var(--warning); font-size: 0.68rem }

@@ -103,6 +103,11 @@ view MonthByMonth(account: Account) {
           view cell(line, field) {
             match field {
               "date" => "{rent_day(account, line)}"
+              "due" if line.is_outside => {
+                <div class="outside">
+                  "{show.money(line.due)} " <small>"outside the tenancy"</small>
+                </div>
+              }
               "due" => "{show.money(line.due)}"
               "paid" => {
                 if account.lease.payments.one_off.has(line.date.year_month()) {
@@ -128,7 +133,8 @@ view MonthByMonth(account: Account) {
 }
 
 fn rent_day(account: Account, line: MonthRow) -> Text {
-  "{show.short_date(line.date)}{if account.is_provisional(line.date) { " *" } else { "" }}"
+  is_starred = not line.is_outside and account.is_provisional(line.date)
+  "{show.short_date(line.date)}{if is_starred { " *" } else { "" }}"
 }
 
 view Signed(amount: Pounds) {
@@ -182,7 +188,7 @@ view RegularPaymentForm(account: Account) {
       "Payment changed in"
       <select name="from">
         <option value="">"Choose a month"</option>
-        for line in account.ledger.lines.reversed() key line.date {
+        for line in account.ledger.tenancy.reversed() key line.date {
           month = line.date.year_month()
           <option value="{month}">"{show.month(month)} ({show.money(line.due)} due)"</option>
         }

@@ -82,7 +82,9 @@ fn calculation(account: Account, review: Review) -> Enclosure {
 }
 
 fn differences(ledger: Ledger) -> List<Enclosure> {
-  var steps = runs_of(ledger.lines).filter(run => run.first.difference != 0).map(describe)
+  var steps = runs_of(ledger.lines)
+    .filter(run => run.first.difference != 0 or run.first.is_outside)
+    .map(describe)
   if steps.is_empty() { return [] }
   steps.push(Working {
     label: "Balance",
@@ -94,13 +96,17 @@ fn differences(ledger: Ledger) -> List<Enclosure> {
   [Enclosure { heading: "Payments that differed from the rent", steps }]
 }
 
-// Months in a row that had the same rent and the same payment.
+// Months in a row that had the same rent and the same payment. Those outside the tenancy may have
+// gaps between them, so each stands alone.
 data Run { first: Line, last: Line, months: Int }
 
 fn runs_of(lines: [Line]) -> List<Run> {
   var runs = List<Run>()
   for line in lines {
-    if runs.last() is some(run) and run.last.due == line.due and run.last.paid == line.paid {
+    if runs.last() is some(run)
+        and not line.is_outside
+        and run.last.due == line.due
+        and run.last.paid == line.paid {
       runs[runs.size - 1] = Run { first: run.first, last: line, months: run.months + 1 }
     } else {
       runs.push(Run { first: line, last: line, months: 1 })
@@ -112,8 +118,9 @@ fn runs_of(lines: [Line]) -> List<Run> {
 
 fn describe(run: Run) -> Working {
   (from, to) = (show.short_month(run.first.date), show.short_month(run.last.date))
+  when = if run.months == 1 { from } else { "{from} to {to}" }
   Working {
-    label: if run.months == 1 { from } else { "{from} to {to}" },
+    label: if run.first.is_outside { "{when}, outside the tenancy" } else { when },
     how: "{run.months} × ({show.money(run.first.due)} due − {show.money(run.first.paid)} paid)",
     answer: show.signed_money(run.first.difference * run.months),
     is_result: false,

@@ -100,10 +100,12 @@ fn pence_in(amount: Str) -> Int {
   if amount.starts_with("−") { -digits } else { digits }
 }
 
-test "a letter lists each month that differed, and its lines add up to the balance" (seed: u32) {
+test "a letter lists each month that differed or is outside the tenancy, and its lines add up to the balance" (
+  seed: u32,
+) {
   case = drawn.on_any_day(seed).where_missed(each(:lapse, :count)).rounded_to(each(:penny, :pound))
   expected = model.outlook(case)
-  differing = expected.months.filter(it => it.due != it.paid)
+  differing = expected.listed.filter(it => it.due != it.paid or not expected.months.has(it))
   listed = Letter(case.account()).enclosures.first_where(it => it.heading.starts_with("Payments"))
   expect (listed is none) == differing.is_empty()
   steps = listed?.steps else return
@@ -113,7 +115,10 @@ test "a letter lists each month that differed, and its lines add up to the balan
     months = run.how.cut(' ').0.to_int() else panic("it starts with the number of months")
     covered = differing[at..at + months]
     expect run.label.starts_with(show.short_month(covered[0].date))
-    expect run.label.ends_with(show.short_month(covered[months - 1].date))
+    mark = if expected.months.has(covered[0]) { "" } else { ", outside the tenancy" }
+    expect run.label.ends_with("{show.short_month(covered[months - 1].date)}{mark}")
+    expect covered[0].date.year_month().months_until(covered[months - 1].date.year_month())
+      == months - 1
     expect covered.all(it => run.how == "{months} × ({money(it.due)} due − {money(it.paid)} paid)")
     expect pence_in(run.answer) == covered.sum(it => it.due - it.paid)
     at += months
