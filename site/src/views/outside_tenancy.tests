@@ -1,5 +1,6 @@
 // Months that were entered for Flat 4, and that its tenancy no longer covers, on 1 March 2027.
 import csv
+import json
 import test_tabs { BrowserTab, css, in_row, open_tab }
 import ../helpers { day, flat_four, month }
 import ../rules/portfolio { Portfolio }
@@ -126,6 +127,45 @@ test "a month outside the tenancy isn't provisional, and has no regular payment"
   expect tab.texts(css("td:first-child"))[..2] == ["1 Feb 2027", "1 Dec 2026 *"]
   expect csv_rows(tab).reversed()[0].ends_with(",Outside the tenancy")
   expect ["2026-12", "2027-02"].map(it => tab.count(css("option[value='{it}']"))) == [1, 0]
+}
+
+type Clearing = backspace | blank_entry | blank_paste | block | redo | other_tab
+
+test "once a month's row has gone, what's typed, pasted or deleted next changes no other month" {
+  set_time_limit(120s)
+  clearing = Clearing.all[each(0..Clearing.all.size)]
+  var cleared = paid_up()
+  cleared.leases[0].terms.last_day = day("2026-12-31")
+  for it in ["2026-11", "2026-12", "2027-03"] {
+    cleared.leases[0].payments.one_off[month(it)] = 900
+  }
+
+  var saved = copy cleared
+  saved.leases[0].payments.one_off[month("2027-02")] = 941
+  if clearing is :block { cleared.leases[0].payments.record(month("2026-12"), none) }
+
+  tab = open_saved(saved)
+  tab.click("Payments")
+  tab.click(paid_on("1 Feb 2027"))
+  match clearing {
+    :backspace => tab.press("backspace")
+    :blank_entry => type_paid(tab, "1 Feb 2027", "")
+    :blank_paste => tab.paste(css("[role=grid]"), "\n")
+    :block => for key in ["shift+down", "delete"] { tab.press(key) }
+    :redo => {
+      for key in ["delete", "ctrl+z"] { tab.press(key) }
+      tab.click(paid_on("1 Feb 2027"))
+      tab.press("ctrl+shift+z")
+    }
+    :other_tab => tab.store(:local, "portfolio", json.encode(cleared))
+  }
+
+  expect saved_in(tab) == cleared
+  tab.press("backspace")
+  expect saved_in(tab) == cleared
+  tab.paste(css("[role=grid]"), "5")
+  for key in ["5", "enter"] { tab.press(key) }
+  expect saved_in(tab) == cleared
 }
 
 test "the mark fits its cell, and doesn't make its row any higher" {

@@ -3,6 +3,7 @@ import browser
 import icons { Icon }
 import time { YearMonth }
 import extra/data_table
+import extra/data_table/cells { Cell }
 import extra/data_table/clipboard_text
 import extra/data_table/grid
 import ../rules/account { Account }
@@ -27,6 +28,8 @@ pub view PaymentsPanel(account: Account) {
 }
 
 view MonthByMonth(account: Account) {
+  var outside_before: List<YearMonth> = []
+  live outside = account.ledger.lines.filter(it => it.is_outside).map(it => it.date.year_month())
   live columns = [
     data_table.column("date", "Rent day", width: 116),
     data_table.column("due", "Due", width: 100),
@@ -42,6 +45,16 @@ view MonthByMonth(account: Account) {
     is_paged: false,
   )
   live cursor = grid.cursor(@table, can_edit: (_, field) => field == "paid", on.edit: record(value))
+
+  // A month outside the tenancy loses its row when it's cleared, which would leave the cursor on
+  // what was paid in another. It goes to the rent day, where the next key can't change anything.
+  task leave_paid_when_a_row_goes {
+    restart on @outside
+
+    is_one_cleared = @outside_before.any(it => not account.lease.payments.one_off.has(it))
+    if is_one_cleared and @cursor.cell is some(cell) { @cursor.go_to(Cell { ..cell, column: 0 }) }
+    @outside_before = @outside
+  }
 
   fn record(edits: [grid.Edit<MonthRow>]) {
     state.make(
