@@ -114,3 +114,19 @@ test "Backup, Undo, Redo and the last index can be reached on a phone that's sid
     expect_reachable(tab, screen)
   }
 }
+
+// Under some width the links are a bar along the bottom, and leases are reached from the overview.
+test "they can be reached in a window of any shape, however many leases and indexes there are" {
+  set_time_limit(120s)
+  (width, height) = each((320, 568), (667, 320), (800, 240), (1366, 650))
+  screen = Screen { width, height, is_touched: each(true, false) }
+  tab = open_on(screen, many(0, 1))
+  for (leases, indexes) in [(0, 1), (18, 14)] {
+    var saved = many(leases, indexes)
+    saved.indexes[0].name = "The Consumer Prices Index, including owner occupiers’ housing costs"
+    tab.store(:local, "portfolio", json.encode(saved))
+    tab.visit("/")
+    expect tab.count(css(".lease a")) == leases
+    expect_reachable(tab, screen)
+  }
+}
