@@ -1,3 +1,4 @@
+import browser
 import icons { Icon }
 import ../rules/portfolio { IndexId, LeaseId }
 import ../state
@@ -5,8 +6,10 @@ import ./backup_menu { BackupMenu }
 
 pub view Sidebar(lease: LeaseId?, index: IndexId?) {
   <header>
-    <a class="brand" href="/"><Icon name={icons.chart_no_axes_combined}/>"Rent Reviews"</a>
-    <nav>
+    <a class="brand" href="/" aria-label="Rent Reviews">
+      <Icon name={icons.chart_no_axes_combined}/><span>"Rent Reviews"</span>
+    </a>
+    <nav on.focusin={show_focused_link()}>
       <a href="/" aria-current={if lease is none and index is none { "page" }}>
         <Icon name={icons.layout_grid}/>"All leases"
       </a>
@@ -50,4 +53,11 @@ pub view Sidebar(lease: LeaseId?, index: IndexId?) {
       <BackupMenu/>
     </div>
   </header>
+}
+
+// The browser doesn't scroll sideways to a link that's only partly hidden.
+fn show_focused_link() {
+  if document.query_selector("nav a:focus-visible") is some(link) {
+    link.scroll_into_view(block: :nearest, inline: :nearest)
+  }
 }

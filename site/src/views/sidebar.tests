@@ -67,7 +67,7 @@ fn scroll_to_last_link(tab: BrowserTab, screen: Screen) {
   for _ in 0..40 {
     if is_link_in_sight(tab, screen, css("nav a:last-child")) { return }
     tab.finger_down(css("nav"), x, y)
-    if list.height > list.width / 2.0 or list.y < 100.0 {
+    if list.width < F64(screen.width) {
       tab.finger_move(css("nav"), x, 0.0)
     } else {
       tab.finger_move(css("nav"), 0.0, y)
