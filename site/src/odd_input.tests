@@ -6,6 +6,7 @@ import ./rules/calendar { Day, NoticePeriod }
 import ./rules/clause { Clause }
 import ./rules/lease { MissedReviews, ReviewDate, Terms }
 import ./rules/on_time
+import ./rules/payments { Payments }
 import ./rules/review { Figures }
 import ./rules/units { Figure, Points, Rent }
 import ./words/letter { Letter }
@@ -56,6 +57,14 @@ test "any terms that a backup can hold, on any day" (
   }
 
   expect_presentable(account_of(terms, figures, "{today}"))
+}
+
+test "any payments that a backup can hold, however far they are from the tenancy" (
+  payments: Payments,
+) {
+  terms = Terms { ..april_lease(Clause {}, [""]), last_day: day("2021-12-31") }
+  shown = account_of(terms, februaries([100, 104]), "2023-06-30", payments)
+  expect_presentable(shown)
 }
 
 test "the longest lease that the dates allow" {
