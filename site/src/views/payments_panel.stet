@@ -102,7 +102,7 @@ view MonthByMonth(account: Account) {
         table={@table}
         cursor={@cursor}
         first_editable="paid"
-        names={line => [show.short_date(line.date), rent_day(account, line), "{line.date}"]}
+        names={line => [show.short_date(line.date), rent_day_label(account, line), "{line.date}"]}
       >
         <grid.Grid
           table={@table}
@@ -115,7 +115,7 @@ view MonthByMonth(account: Account) {
         >
           view cell(line, field) {
             match field {
-              "date" => "{rent_day(account, line)}"
+              "date" => "{rent_day_label(account, line)}"
               "due" if line.is_outside => {
                 <div class="outside">
                   "{show.money(line.due)} " <small>"outside the tenancy"</small>
@@ -145,7 +145,8 @@ view MonthByMonth(account: Account) {
   </div>
 }
 
-fn rent_day(account: Account, line: MonthRow) -> Text {
+// A star marks a month that a stopped review may yet change.
+fn rent_day_label(account: Account, line: MonthRow) -> Text {
   is_starred = not line.is_outside and account.is_provisional(line.date)
   "{show.short_date(line.date)}{if is_starred { " *" } else { "" }}"
 }
