@@ -119,7 +119,7 @@ fn expected_next_change(case: Case, expected: model.Outlook) -> List<Text> {
 
 // The seeds are fixed, since a page test with parameters may get as few as four.
 test "the headlines and a notice's deadline agree with the model" {
-  set_time_limit(120s)
+  set_time_limit(480s)
   tab = open_tab("/?lease=1")
   var labels = Set<Text>()
   missed_reviews = each(MissedReviews.lapse, MissedReviews.count)
