@@ -37,6 +37,11 @@ pub fn on_any_day(seed: u32) -> Case {
   draw(edit dice, today)
 }
 
+// The test that calls this runs once for each way of treating missed reviews and of rounding.
+pub fn of_each_kind(seed: u32) -> Case {
+  on_any_day(seed).where_missed(each(:lapse, :count)).rounded_to(each(:penny, :pound))
+}
+
 pub fn on_day(seed: u32, today: Day) -> Case {
   var dice = random.new(seed)
   draw(edit dice, today)

@@ -263,7 +263,7 @@ pub fn on_time_rents(case: Case) -> List<Int> {
 }
 
 test "the ledger agrees with a day-by-day model" (seed: u32) {
-  case = drawn.on_any_day(seed).where_missed(each(:lapse, :count)).rounded_to(each(:penny, :pound))
+  case = drawn.of_each_kind(seed)
   schedule = case.account().schedule
   walked = walk(case)
   for until in [case.today, horizon(case)] {
@@ -277,7 +277,7 @@ test "the ledger agrees with a day-by-day model" (seed: u32) {
 }
 
 test "the rent now, the new rent and its dates agree with the model" (seed: u32) {
-  case = drawn.on_any_day(seed).where_missed(each(:lapse, :count)).rounded_to(each(:penny, :pound))
+  case = drawn.of_each_kind(seed)
   (shown, expected) = (case.account(), outlook(case))
   expect shown.rent_now().units == expected.rent
   expect shown.is_balance_provisional() == expected.is_provisional

@@ -5,7 +5,7 @@ import ./model
 import ./units { Figure }
 
 test "the on-time rents and their total agree with the model" (seed: u32) {
-  case = drawn.on_any_day(seed).where_missed(each(:lapse, :count)).rounded_to(each(:penny, :pound))
+  case = drawn.of_each_kind(seed)
   (expected, rents) = (model.outlook(case), model.on_time_rents(case))
   due = expected.months.map(it => it.due)
   found = of(case.account())

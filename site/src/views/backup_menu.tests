@@ -1,5 +1,5 @@
 import test_tabs { BrowserTab, css, open_tab }
-import ../helpers { flat_four, flat_three }
+import ../helpers { missed_review_flat, whole_pound_flat }
 import ./reading { headlines, open_saved }
 
 with test_tabs
@@ -27,7 +27,7 @@ test "a backup moves everything to another browser" {
 }
 
 test "a backup remembers that missed reviews count" {
-  laptop = open_saved(flat_three())
+  laptop = open_saved(missed_review_flat())
   laptop.click("Record notice")
   phone = open_tab("/?lease=1", browser: "phone")
   choose_backup(phone, backup_of(laptop))
@@ -37,7 +37,7 @@ test "a backup remembers that missed reviews count" {
 
 test "a backup remembers that rents are in whole pounds" {
   phone = open_tab("/?lease=1", browser: "phone")
-  choose_backup(phone, backup_of(open_saved(flat_four())))
+  choose_backup(phone, backup_of(open_saved(whole_pound_flat())))
   phone.click("Restore")
   expect phone.texts(css(".change strong")) == ["£941.00", "£921.00", "£893.00"]
   expect headlines(phone) == ["£941.00", "None", "£1,464.00 underpaid"]

@@ -1,7 +1,7 @@
 import json
 import random
 import test_tabs { BrowserTab, css, in_row, open_tab }
-import ../helpers { flat_four, month }
+import ../helpers { month, whole_pound_flat }
 import ./reading { headlines, open_saved, saved_in }
 
 with test_tabs
@@ -47,7 +47,7 @@ fn type_here(tab: BrowserTab, figure: Str) {
 }
 
 test "the only figure in the first or last year is cleared and typed again, and no other changes" {
-  var saved = flat_four()
+  var saved = whole_pound_flat()
   saved.indexes[0].figures[month("2022-08")] = 93.7
   saved.indexes[0].figures[month("2028-08")] = 120
   tab = open_saved(saved)
@@ -80,18 +80,18 @@ test "however figures go, what's typed, pasted or deleted next is for the month 
   set_time_limit(120s)
   clearing = Clearing.all[each(0..Clearing.all.size)]
   var dice = random.new(u32(Int(clearing)))
-  tab = open_saved(flat_four())
+  tab = open_saved(whole_pound_flat())
   for next in Next.all {
     for (edge, inward) in [(dice.between(2019, 2021), 1), (dice.between(2029, 2031), -1)] {
       // The figures in the outermost year or two are all that gives those years their rows.
       years = List.filled_by(dice.between(1, 2), at => edge + at * inward)
       months = years.map(year => month("{year}-08"))
-      var filled = flat_four()
+      var filled = whole_pound_flat()
       for it in months { filled.indexes[0].figures[it] = 90 }
       tab.store(
         :local,
         "portfolio",
-        json.encode(if clearing is :undo { flat_four() } else { filled }),
+        json.encode(if clearing is :undo { whole_pound_flat() } else { filled }),
       )
       tab.visit("/?index=1")
       if clearing is :undo {
@@ -112,10 +112,10 @@ test "however figures go, what's typed, pasted or deleted next is for the month 
         :backspace | :delete => tab.press(clearing.name)
         :blank_paste => tab.paste(css("[role=grid]"), "\n")
         :undo => tab.press("ctrl+z")
-        :other_tab => tab.store(:local, "portfolio", json.encode(flat_four()))
+        :other_tab => tab.store(:local, "portfolio", json.encode(whole_pound_flat()))
       }
 
-      var expected = flat_four()
+      var expected = whole_pound_flat()
       expect saved_in(tab) == expected
       match next {
         :typing => {

@@ -1,5 +1,5 @@
 import test_tabs { BrowserTab, css, open_tab, role }
-import ../helpers { flat_four, flat_one, flat_three }
+import ../helpers { missed_review_flat, paid_up_flat, whole_pound_flat }
 import ./reading { headlines, open_card, open_saved, saved_in }
 
 with test_tabs
@@ -122,13 +122,13 @@ test "the form warns of just the names that will drop an example's payments" {
 }
 
 test "renaming a lease of one's own keeps its payments" {
-  tab = open_saved(flat_one())
+  tab = open_saved(paid_up_flat())
   tab.click("Edit lease")
   tab.type("Property", "Mill Cottage")
   expect not tab.is_visible(payments_will_go)
   tab.click("Save lease")
   expect tab.texts(css("h1")) == ["Mill Cottage"]
-  expect saved_in(tab).leases[0].payments == flat_one().leases[0].payments
+  expect saved_in(tab).leases[0].payments == paid_up_flat().leases[0].payments
 }
 
 test "an edit that's cancelled leaves no trace" {
@@ -214,7 +214,7 @@ test "a new lease's missed reviews lapse, unless it's said that they count" {
 }
 
 test "letting missed reviews lapse reworks them, until that's undone" {
-  tab = open_saved(flat_three())
+  tab = open_saved(missed_review_flat())
   tab.click("Edit lease")
   expect tab.value(missed) == "count"
   tab.type(missed, "It lapses")
@@ -222,7 +222,7 @@ test "letting missed reviews lapse reworks them, until that's undone" {
   expect tab.texts(css(".review .badge")) == ["Missed", "Lapsed", "Lapsed"]
   expect headlines(tab)[1] == "£1,050.00"
   tab.click("Undo")
-  expect headlines(tab)[1] == "£1,124.76" and saved_in(tab) == flat_three()
+  expect headlines(tab)[1] == "£1,124.76" and saved_in(tab) == missed_review_flat()
 }
 
 test "a new lease's rents are to the penny, unless it's said that they're in whole pounds" {
@@ -237,7 +237,7 @@ test "a new lease's rents are to the penny, unless it's said that they're in who
 }
 
 test "putting a lease's rents back to the penny reworks them, until that's undone" {
-  tab = open_saved(flat_four())
+  tab = open_saved(whole_pound_flat())
   for number in 1..=3 { _ = open_card(tab, number) }
   expect tab.count(css(".workings dt", text: "To the penny")) == 3
   tab.click("Edit lease")
@@ -250,5 +250,5 @@ test "putting a lease's rents back to the penny reworks them, until that's undon
   expect calculations.size == 3
   expect not calculations.any(it => it.contains("pound") or it.contains("To the penny"))
   tab.click("Undo")
-  expect headlines(tab)[0] == "£941.00" and saved_in(tab) == flat_four()
+  expect headlines(tab)[0] == "£941.00" and saved_in(tab) == whole_pound_flat()
 }

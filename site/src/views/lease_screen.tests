@@ -1,7 +1,7 @@
 // A page test's today is 1 March 2027.
 import json
 import test_tabs { css, open_tab, wait }
-import ../helpers { day }
+import ../helpers { day, money }
 import ../rules/drawn { Case }
 import ../rules/lease { MissedReviews }
 import ../rules/model
@@ -66,8 +66,6 @@ test "each review's card gives its old and new rent, and opens to show its own c
   expect tab.texts(css(".review:last-child .answer"))[..7]
     == ["110.0", "120.1", "9.18%", "5%", "4.18%", "£47.50", "£997.50"]
 }
-
-fn money(pence: Int) -> Text { show.money(Pounds.units(pence)) }
 
 fn expected_headlines(case: Case) -> List<Text> {
   (terms, expected) = (case.lease.terms, model.outlook(case))

@@ -1,6 +1,6 @@
 // Flat 3, whose missed reviews count, as the page shows it on 1 March 2027.
 import test_tabs { BrowserTab, css }
-import ../helpers { day, flat_three }
+import ../helpers { day, missed_review_flat, timely_notices }
 import ../rules/portfolio { Portfolio }
 import ../rules/units { Figure }
 import ./reading { cost, headlines, open_card, open_saved, saved_in, working }
@@ -28,20 +28,20 @@ fn cost_notes(tab: BrowserTab) -> List<Text> { tab.texts(css(".missed-cost dd.mu
 
 // August 2025 is 107.8, and there's no minimum.
 fn with_falling_index(august_2026: Figure) -> Portfolio {
-  var saved = flat_three(levels: [100, 110, 107.8, august_2026])
+  var saved = missed_review_flat(levels: [100, 110, 107.8, august_2026])
   saved.leases[0].terms.clause.floor = none
   saved
 }
 
 // The notice for 2025 named £1,030, and that for 2026 was on time.
 fn with_low_notice(served: Str) -> Portfolio {
-  var saved = flat_three(["", served, "2026-09-01"])
+  var saved = missed_review_flat(["", served, "2026-09-01"])
   saved.leases[0].terms.reviews[1].noticed_rent = 1030
   saved
 }
 
 test "earlier reviews are rolled into the missed one, which alone is flagged" {
-  tab = open_saved(flat_three())
+  tab = open_saved(missed_review_flat())
   expect badges(tab) == ["Missed", "Rolled forward", "Rolled forward"]
   expect headings(tab)
     == ["£1,000.00 → £1,124.76", "£1,000.00 → £1,092.00", "£1,000.00 → £1,050.00"]
@@ -61,7 +61,7 @@ test "earlier reviews are rolled into the missed one, which alone is flagged" {
 }
 
 test "the notice goes from the rent due, and encloses the reviews that were rolled into it" {
-  tab = open_saved(flat_three())
+  tab = open_saved(missed_review_flat())
   tab.click("Write the notice")
   expect tab.texts(css(".prose"))[2..4] == [
     "Your lease sets the rent at £1,000.00 a month from 1 October 2023, following CPI as it stood 2 "
@@ -79,7 +79,7 @@ test "the notice goes from the rent due, and encloses the reviews that were roll
 }
 
 test "a notice that's recorded today is for all three rises, and nothing is backdated" {
-  tab = open_saved(flat_three())
+  tab = open_saved(missed_review_flat())
   tab.click("Record notice")
   tab.reload()
   expect saved_in(tab).leases[0].terms.reviews[2].noticed_rent == 1124.76
@@ -88,7 +88,7 @@ test "a notice that's recorded today is for all three rises, and nothing is back
 }
 
 test "an excess is carried through reviews that were rolled forward" {
-  var saved = flat_three()
+  var saved = missed_review_flat()
   saved.leases[0].terms.clause.carries_excess = true
   tab = open_saved(saved)
   expect tab.texts(css(".change strong")) == ["£1,157.62", "£1,102.50", "£1,050.00"]
@@ -96,7 +96,7 @@ test "an excess is carried through reviews that were rolled forward" {
 }
 
 test "a late notice brings in the review before it too" {
-  tab = open_saved(flat_three(["", "2025-12-15", "2026-09-01"]))
+  tab = open_saved(missed_review_flat(["", "2025-12-15", "2026-09-01"]))
   expect headings(tab)
     == ["£1,092.00 → £1,124.76", "£1,000.00 → £1,092.00", "£1,000.00 → £1,050.00"]
   expect [2, 1].map(number => advice(tab, number))
@@ -142,13 +142,13 @@ test "a rent below the rent due starts at its review, with no notice" {
 }
 
 test "a missed review's missing figure stops it, and the next one waits" {
-  tab = open_saved(flat_three(levels: [100, 110, none, 117.832]))
+  tab = open_saved(missed_review_flat(levels: [100, 110, none, 117.832]))
   expect badges(tab) == ["Waiting", "Stopped", "Rolled forward"]
   expect headlines(tab) == ["£1,000.00", "Not known", "Nothing owed"]
 }
 
 test "the last review lapses if the tenancy ends first" {
-  var saved = flat_three()
+  var saved = missed_review_flat()
   saved.leases[0].terms.last_day = day("2027-03-20")
   tab = open_saved(saved)
   expect badges(tab) == ["Lapsed", "Rolled forward", "Rolled forward"]
@@ -157,7 +157,7 @@ test "the last review lapses if the tenancy ends first" {
 }
 
 test "what missing has cost is the same for Flat 3, whether its reviews count or lapse" {
-  var saved = flat_three()
+  var saved = missed_review_flat()
   saved.leases[0].terms.missed_reviews = each(:count, :lapse)
   tab = open_saved(saved)
   expect tab.texts(css(".missed-cost dt")) == ["On-time rent now", "In all"]
@@ -178,7 +178,7 @@ test "what missing has cost is the same for Flat 3, whether its reviews count or
 }
 
 test "with every notice in time, either choice gives the same rent, and no cost is shown" {
-  var saved = flat_three(["2024-09-01", "2025-09-01", "2026-09-01"])
+  var saved = missed_review_flat(timely_notices)
   saved.leases[0].terms.missed_reviews = each(:count, :lapse)
   tab = open_saved(saved)
   expect headlines(tab) == ["£1,124.76", "None", "£2,452.56 underpaid"]
@@ -186,7 +186,7 @@ test "with every notice in time, either choice gives the same rent, and no cost 
 }
 
 test "the cost of a late notice stays out of the statement and the CSV file" {
-  tab = open_saved(flat_three(["", "2025-12-15", "2026-09-01"]))
+  tab = open_saved(missed_review_flat(["", "2025-12-15", "2026-09-01"]))
   expect cost(tab) == ["£1,124.76", "£968.00 more"]
   tab.click("Write a statement")
   tab.click("Copy text")
@@ -204,20 +204,20 @@ test "a fall that has started doesn't undo the cost of the years before it" {
 }
 
 test "both amounts are provisional while a review is stopped" {
-  tab = open_saved(flat_three(levels: [100, 110, none, 117.832]))
+  tab = open_saved(missed_review_flat(levels: [100, 110, none, 117.832]))
   expect cost(tab) == ["£1,050.00", "£1,500.00 more"]
   expect cost_notes(tab) == ["a month (provisional)", "would have been due (provisional)"]
 }
 
 test "the cost stops growing when the tenancy ends" {
-  var saved = flat_three()
+  var saved = missed_review_flat()
   saved.leases[0].terms.last_day = day("2026-11-30")
   tab = open_saved(saved)
   expect tab.is_visible("Final on-time rent") and cost(tab) == ["£1,124.76", "£1,953.52 more"]
 }
 
 test "where reviews lapse, being on time can mean that less would have been due" {
-  var saved = flat_three(["", "2025-09-01", ""], levels: [100, 120, 105, 105])
+  var saved = missed_review_flat(["", "2025-09-01", ""], levels: [100, 120, 105, 105])
   saved.leases[0].terms.missed_reviews = :lapse
   saved.leases[0].terms.clause.floor = none
   tab = open_saved(saved)

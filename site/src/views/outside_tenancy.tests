@@ -2,18 +2,15 @@
 import csv
 import json
 import test_tabs { BrowserTab, css, in_row, open_tab }
-import ../helpers { day, flat_four, month }
+import ../helpers { day, month, paid_each_october, whole_pound_flat }
 import ../rules/portfolio { Portfolio }
 import ./reading { headlines, open_saved, saved_in }
 
 with test_tabs
 
-// The standing order has kept up with each rise.
-fn paid_up() -> Portfolio {
-  var saved = flat_four()
-  saved.leases[0].payments.regular[month("2024-10")] = 893
-  saved.leases[0].payments.regular[month("2025-10")] = 921
-  saved.leases[0].payments.regular[month("2026-10")] = 941
+fn with_rises_paid() -> Portfolio {
+  var saved = whole_pound_flat()
+  saved.leases[0].payments = paid_each_october([893, 921, 941])
   saved
 }
 
@@ -50,7 +47,7 @@ fn statement(tab: BrowserTab) -> Text {
 test "a payment after the last day is owed back, until it's cleared" {
   (last_day, last_rent_day, last_in_csv) =
     each(("2027-02-28", "1 Feb 2027", "2027-02-01"), ("2026-12-31", "1 Dec 2026", "2026-12-01"))
-  tab = open_saved(paid_up())
+  tab = open_saved(with_rises_paid())
   type_paid(tab, "1 Mar 2027", "941")
   change_date(tab, "Last day (optional)", last_day)
   expect headlines(tab) == ["£941.00", "None", "£941.00 overpaid"] and tab.is_visible("Final rent")
@@ -80,7 +77,7 @@ test "a payment after the last day is owed back, until it's cleared" {
 }
 
 test "a payment before the start is owed back, in a reload or a backup too, until it's covered" {
-  var saved = flat_four()
+  var saved = whole_pound_flat()
   saved.leases[0].terms.reviews = []
   tab = open_saved(saved)
   type_paid(tab, "1 Oct 2023", "865")
@@ -107,7 +104,7 @@ test "a payment before the start is owed back, in a reload or a backup too, unti
 }
 
 test "a month that was entered can be seen and corrected before the tenancy has begun" {
-  var saved = flat_four()
+  var saved = whole_pound_flat()
   saved.leases[0].terms.reviews = []
   tab = open_saved(saved)
   type_paid(tab, "1 Feb 2027", "865")
@@ -119,7 +116,7 @@ test "a month that was entered can be seen and corrected before the tenancy has 
 }
 
 test "a month outside the tenancy isn't provisional, and has no regular payment" {
-  var saved = flat_four(levels: [100, 103.2, 106.4, none])
+  var saved = whole_pound_flat(levels: [100, 103.2, 106.4, none])
   saved.leases[0].terms.last_day = day("2026-12-31")
   saved.leases[0].payments.one_off[month("2027-02")] = 921
   tab = open_saved(saved)
@@ -134,7 +131,7 @@ type Clearing = backspace | blank_entry | blank_paste | block | redo | other_tab
 test "once a month's row has gone, what's typed, pasted or deleted next changes no other month" {
   set_time_limit(120s)
   clearing = Clearing.all[each(0..Clearing.all.size)]
-  var cleared = paid_up()
+  var cleared = with_rises_paid()
   cleared.leases[0].terms.last_day = day("2026-12-31")
   for it in ["2026-11", "2026-12", "2027-03"] {
     cleared.leases[0].payments.one_off[month(it)] = 900
@@ -169,7 +166,7 @@ test "once a month's row has gone, what's typed, pasted or deleted next changes 
 }
 
 test "the mark fits its cell, and doesn't make its row any higher" {
-  var saved = paid_up()
+  var saved = with_rises_paid()
   saved.leases[0].terms.last_day = day("2027-02-28")
   saved.leases[0].payments.one_off[month("2027-03")] = 941
   tab = open_saved(saved)

@@ -1,7 +1,7 @@
 // Rows that are pasted into Flat 4's two grids, with their years or rent days, on 1 March 2027.
 import random
 import test_tabs { BrowserTab, css, in_row }
-import ../helpers { day, flat_four, month }
+import ../helpers { day, month, whole_pound_flat }
 import ../rules/calendar
 import ../rules/units { Points, Pounds }
 import ../words/show
@@ -10,7 +10,7 @@ import ./reading { headlines, open_saved, saved_in }
 with test_tabs
 
 fn open_grid(link: Str) -> BrowserTab {
-  tab = open_saved(flat_four())
+  tab = open_saved(whole_pound_flat())
   tab.click(link)
   tab
 }
@@ -37,7 +37,7 @@ test "figures that are pasted oldest first are refused, and newest first they go
   paste_at(tab, "2026", 1, augusts([
     (2023, "100"), (2024, "103.2"), (2025, "106.4"), (2026, "108.7"),
   ]))
-  expect saved_in(tab) == flat_four()
+  expect saved_in(tab) == whole_pound_flat()
   expect refusals(tab) == [
     "Nothing was changed. Row 1 of the paste begins with “2023”, but would land on 2026. Each row "
       + "has to begin with the year that it lands on. The rows here run newest first.",
@@ -56,7 +56,7 @@ test "one row with the wrong year keeps all of them out" {
   paste_at(tab, "2026", 1, augusts([
     (2026, "110"), (2025, "106.4"), (2024, "103.2"), (2022, "100"),
   ]))
-  expect saved_in(tab) == flat_four()
+  expect saved_in(tab) == whole_pound_flat()
   expect refusals(tab)[0].contains("Row 4 of the paste begins with “2022”, but would land on 2023.")
 }
 
@@ -68,7 +68,7 @@ test "payments that are dated for other months are refused, at the rent day or a
     paste_at(tab, "1 Mar 2027", 2, ["2024-10-01\t500", "2024-11-01\t600"])
   }
 
-  expect headlines(tab)[2] == "£1,464.00 underpaid" and saved_in(tab) == flat_four()
+  expect headlines(tab)[2] == "£1,464.00 underpaid" and saved_in(tab) == whole_pound_flat()
   expect refusals(tab) == [
     "Nothing was changed. Row 1 of the paste begins with “2024-10-01”, but would land on 1 Mar 2027. "
       + "Each row has to begin with the rent day that it lands on. The rows here run newest first.",
@@ -94,7 +94,7 @@ test "a paste with the keys is checked too" {
   for key in ["ctrl+a", "ctrl+c"] { tab.press(key) }
   tab.click(in_row("1 Mar 2027", css("td:first-child")))
   tab.press("ctrl+v")
-  expect saved_in(tab) == flat_four()
+  expect saved_in(tab) == whole_pound_flat()
   tab.press("down")
   tab.press("ctrl+v")
   expect tab.texts(css("td.editable"))[..2] == ["£865.00", "one-off £500.00"]
@@ -102,7 +102,7 @@ test "a paste with the keys is checked too" {
 }
 
 test "a provisional month's rent day can be pasted with its star" {
-  tab = open_saved(flat_four(levels: [100, 103.2, 106.4, none]))
+  tab = open_saved(whole_pound_flat(levels: [100, 103.2, 106.4, none]))
   tab.click("Payments")
   paste_at(tab, "1 Mar 2027 *", 1, ["1 Mar 2027 *\t921.00\t500", "1 Feb 2027\t921.00\t600"])
   expect tab.texts(css("td.editable"))[..2] == ["one-off £500.00", "one-off £600.00"]
@@ -117,7 +117,7 @@ test "a refusal says how the rows run once they've been sorted" {
   tab = open_grid(link)
   tab.click(css("th button", text: heading))
   paste_at(tab, row, 1, ["2026\t100\t100"])
-  expect saved_in(tab) == flat_four() and refusals(tab)[0].ends_with("The rows here {order}")
+  expect saved_in(tab) == whole_pound_flat() and refusals(tab)[0].ends_with("The rows here {order}")
 }
 
 // The seed is fixed, since a page test with parameters may get as few as four.
@@ -137,7 +137,7 @@ test "a pasted amount goes in the month that its row names, or nothing changes" 
     [show.short_date(it), "{it}"]
   })
 
-  var dice = random.new(1), expected = flat_four(), accepted = 0
+  var dice = random.new(1), expected = whole_pound_flat(), accepted = 0
   for round in 1..=24 {
     (top, size, left) =
       (dice.below(3), dice.between(1, 3), if is_index { 0 } else { dice.below(2) })
@@ -172,13 +172,13 @@ test "a year that would fill a block is refused if the block has another year's 
   tab.click(in_row("2026", css("td:first-child")))
   for key in ["shift+down", "shift+right"] { tab.press(key) }
   tab.paste(css("[role=grid]"), "2026")
-  expect saved_in(tab) == flat_four() and refusals(tab).size == 1
+  expect saved_in(tab) == whole_pound_flat() and refusals(tab).size == 1
 }
 
 test "rows that run off the end of the grid are told which way it runs" {
   tab = open_grid("CPI")
   paste_at(tab, "2023", 1, augusts([(2023, "99"), (2024, "103.2")]))
-  expect saved_in(tab) == flat_four()
+  expect saved_in(tab) == whole_pound_flat()
   refusal = refusals(tab)[0]
   expect refusal.contains("begins with “2024”, but would land below the last row.")
   expect refusal.ends_with("The rows here run newest first.")

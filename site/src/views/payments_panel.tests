@@ -1,7 +1,7 @@
 import csv
 import random
 import test_tabs { BrowserTab, css, open_tab }
-import ../helpers { day, flat_one, month }
+import ../helpers { day, month, paid_up_flat }
 import ../rules/account
 import ../rules/calendar
 import ../rules/portfolio { Portfolio }
@@ -70,7 +70,7 @@ test "a pasted column is one change" {
 }
 
 test "a month that was pasted at the regular amount keeps it, until it's cleared" {
-  var saved = flat_one()
+  var saved = paid_up_flat()
   saved.leases[0].payments.set_regular(month("2026-10"), none)
   tab = open_saved_payments(saved)
   paste_paid(tab, "1 Mar 2027", ["1125", "1125", "1081.60", "1125", "1125", "1125"])
@@ -94,7 +94,7 @@ type Way = typed | typed_over | pasted | pasted_in_editor | filled
 // "1125.00" is the grid's own text for the cell, which it would take for no change.
 test "the regular amount is kept, however it's spelled and however it's entered" {
   set_time_limit(120s)
-  var expected = flat_one()
+  var expected = paid_up_flat()
   tab = open_saved_payments(expected)
   way = Way.all[each(0..Way.all.size)]
   for at, text in ["1125.00", " 1125.00 ", "1125", "£1,125.00"] {
@@ -127,7 +127,7 @@ test "the regular amount is kept, however it's spelled and however it's entered"
 }
 
 test "a month that's opened and left, with nothing typed, isn't entered" {
-  tab = open_saved_payments(flat_one())
+  tab = open_saved_payments(paid_up_flat())
   for key in ["enter", "tab", "escape"] {
     tab.double_click(paid_on("1 Feb 2027"))
     expect tab.value(css("td input")) == "1125.00"
@@ -136,11 +136,11 @@ test "a month that's opened and left, with nothing typed, isn't entered" {
 
   tab.double_click(paid_on("1 Feb 2027"))
   tab.click(css("h1"))
-  expect saved_in(tab) == flat_one() and tab.is_disabled("Undo")
+  expect saved_in(tab) == paid_up_flat() and tab.is_disabled("Undo")
 }
 
 test "a blank entry clears a month, but a paste with no text in it doesn't" {
-  tab = open_saved_payments(flat_one())
+  tab = open_saved_payments(paid_up_flat())
   paste_paid(tab, "1 Mar 2027", ["900", "900", "900"])
   paste_paid(tab, "1 Mar 2027", [])
   expect headlines(tab)[2] == "£675.00 underpaid"
@@ -151,7 +151,7 @@ test "a blank entry clears a month, but a paste with no text in it doesn't" {
 }
 
 test "a month that's copied and pasted back with the keys outlasts a new starting rent" {
-  var saved = flat_one()
+  var saved = paid_up_flat()
   saved.leases[0].payments.regular = Map()
   tab = open_saved_payments(saved)
 
@@ -165,7 +165,7 @@ test "a month that's copied and pasted back with the keys outlasts a new startin
 }
 
 test "the grid takes a pound sign and commas between thousands, and no other comma" {
-  tab = open_saved_payments(flat_one())
+  tab = open_saved_payments(paid_up_flat())
   paste_paid(tab, "1 Mar 2027", ["£1,100.00", "1,100"])
   expect headlines(tab)[2] == "£50.00 underpaid"
   before = saved_in(tab)
@@ -190,7 +190,7 @@ test "an amount of any size is taken as the page shows it, with or without its s
   }
 
   (sign, pence) = (each("£", ""), each(".00", ""))
-  tab = open_saved_payments(flat_one())
+  tab = open_saved_payments(paid_up_flat())
   texts = amounts.map(it => show.money(it).replace("£", sign).replace(".00", pence))
   paste_paid(tab, "1 Mar 2027", texts)
   shown = account.all_in(saved_in(tab), day("2027-03-01"))[0]
@@ -198,7 +198,7 @@ test "an amount of any size is taken as the page shows it, with or without its s
 }
 
 test "what was paid sorts by its amount, and is copied as a plain number" {
-  tab = open_saved_payments(flat_one())
+  tab = open_saved_payments(paid_up_flat())
   type_paid(tab, "1 Feb 2027", "997.5")
   tab.click(paid_on("1 Mar 2027"))
   tab.press("shift+down")
@@ -239,7 +239,7 @@ test "an overpayment is a plain negative number in the CSV" {
 
 test "a one-off's badge shares a line with its amount, and neither is cut off" {
   (width, last_column) = each((1280, "Balance"), (390, "Paid"))
-  var saved = flat_one()
+  var saved = paid_up_flat()
   saved.leases[0].payments.one_off[month("2027-02")] = 12_345.67
   tab = open_saved_payments(saved)
   tab.resize(width, 800)

@@ -1,6 +1,6 @@
 // 2B Wharf House, as it's edited into a real lease on 1 March 2027.
 import test_tabs { BrowserTab, css, open_tab }
-import ../helpers { flat_four }
+import ../helpers { whole_pound_flat }
 import ./reading { headlines, open_saved, saved_in }
 
 with test_tabs
@@ -73,12 +73,12 @@ test "what another tab does to an example doesn't count as entered in this form"
 }
 
 test "renaming a lease of one's own keeps every notice" {
-  tab = open_saved(flat_four())
+  tab = open_saved(whole_pound_flat())
   tab.click("Edit lease")
   tab.type("Property", "Mill Cottage")
   tab.click("Save lease")
   expect tab.texts(css("h1")) == ["Mill Cottage"]
-  expect saved_in(tab).leases[0].terms == flat_four().leases[0].terms
+  expect saved_in(tab).leases[0].terms == whole_pound_flat().leases[0].terms
 }
 
 test "changing only an example's tenant keeps every notice" {

@@ -1,5 +1,5 @@
 import test_tabs { css, open_tab }
-import ../helpers { flat_three }
+import ../helpers { missed_review_flat }
 import ./reading { open_saved }
 
 with test_tabs
@@ -37,7 +37,7 @@ test "the index starts level with the rent, breaks at its missing figure, and ha
 }
 
 test "the labels of reviews that were rolled forward don't run together on a phone" {
-  tab = open_saved(flat_three())
+  tab = open_saved(missed_review_flat())
   tab.resize(360, 740)
   expect tab.texts(css(".marker")) == ["Rolled forward", "Rolled forward", "Missed"]
   boxes = [1, 2, 3].map(number => tab.bounding_box(css(":nth-child({number} of .marker) span")))

@@ -1,5 +1,5 @@
 import test_tabs { BrowserTab, css, open_tab }
-import ../helpers { day, februaries, flat_one }
+import ../helpers { day, februaries, paid_up_flat }
 import ../rules/clause { Clause }
 import ../rules/lease { ReviewDate, Terms }
 import ../rules/portfolio { Lease, Portfolio, PriceIndex }
@@ -97,7 +97,7 @@ test "the rent in a lapsed review's notice isn't filled in" {
 }
 
 test "old notices that are recorded by their dates alone have no rent, in either order" {
-  var saved = flat_one()
+  var saved = paid_up_flat()
   for edit entry in saved.leases[0].terms.reviews { entry.notice_served = none }
   tab = open_saved(saved)
   for number in each([1, 2, 3], [3, 2, 1]) {
@@ -108,7 +108,7 @@ test "old notices that are recorded by their dates alone have no rent, in either
 
   expect tab.texts(css(".change strong")) == ["£1,125.00", "£1,081.60", "£1,040.00"]
   expect headlines(tab) == ["£1,125.00", "None", "Nothing owed"]
-  expect not tab.is_visible("Held to its notice") and saved_in(tab) == flat_one()
+  expect not tab.is_visible("Held to its notice") and saved_in(tab) == paid_up_flat()
   expect tab.texts(css(".no-rent")) == [no_rent, no_rent, no_rent]
 }
 
@@ -143,7 +143,7 @@ test "a card that's left open overnight offers the new day's notice" {
 
 // The second review's notice is for £1,070, where the lease allows £1,081.60.
 fn open_held_notice() -> BrowserTab {
-  tab = open_saved(flat_one())
+  tab = open_saved(paid_up_flat())
   tab.click("Edit lease")
   tab.type("Rent in notice 2 (£)", "1070")
   tab.click("Save lease")
@@ -211,7 +211,7 @@ test "a notice only ever has a rent that was typed, or that's offered for today"
 ) {
   set_time_limit(120s)
   today = "2027-03-01"
-  var portfolio = flat_one()
+  var portfolio = paid_up_flat()
   portfolio.leases[0].terms.reviews[2].notice_served = none
   tab = open_saved(portfolio)
 

@@ -1,5 +1,5 @@
 import test_tabs { BrowserTab, css }
-import ../helpers { flat_one, month }
+import ../helpers { month, paid_up_flat }
 import ./reading { headlines, open_saved }
 
 with test_tabs
@@ -18,7 +18,7 @@ test "a figure under 20 is used, but its card and the overview say that it looks
     ("20", "£1,092.42", false),
     ("112.5", "£1,125.00", false),
   )
-  var saved = flat_one()
+  var saved = paid_up_flat()
   _ = saved.indexes[0].figures.swap_remove(month("2026-08"))
   tab = open_saved(saved)
   tab.type("CPI for August 2026", figure)
@@ -30,7 +30,7 @@ test "a figure under 20 is used, but its card and the overview say that it looks
 }
 
 test "both reviews that use such a figure warn about its month" {
-  var saved = flat_one()
+  var saved = paid_up_flat()
   saved.indexes[0].figures[month("2025-08")] = 4
   tab = open_saved(saved)
   expected = [rate_warning("August 2025", "4.0"), rate_warning("August 2025", "4.0")]
@@ -41,7 +41,7 @@ test "both reviews that use such a figure warn about its month" {
 }
 
 test "each low figure of a review is named, and the warning leads to where it's corrected" {
-  var saved = flat_one()
+  var saved = paid_up_flat()
   saved.indexes[0].figures[month("2023-08")] = 6.7
   saved.indexes[0].figures[month("2024-08")] = 2.2
   tab = open_saved(saved)

@@ -1,6 +1,6 @@
 import json
 import test_tabs { BoundingBox, BrowserTab, css, open_blank_tab }
-import ../helpers { day, flat_four }
+import ../helpers { day, whole_pound_flat }
 import ../rules/examples
 import ../rules/portfolio { IndexId, Lease, LeaseId, Portfolio, PriceIndex }
 
@@ -12,7 +12,7 @@ const phone_sideways = Screen { width: 844, height: 390, is_touched: true }
 const laptop = Screen { width: 1366, height: 650, is_touched: false }
 
 fn many(leases: Int, indexes: Int) -> Portfolio {
-  flat = flat_four()
+  flat = whole_pound_flat()
   Portfolio {
     leases: List.filled_by(leases, at => Lease {
       ..flat.leases[0],

@@ -1,6 +1,6 @@
 // Flat 4, whose new rents are in whole pounds, as the page shows it on 1 March 2027.
 import test_tabs { BrowserTab, css }
-import ../helpers { flat_four }
+import ../helpers { whole_pound_flat }
 import ./reading { cost, headlines, open_saved, saved_in, working }
 
 with test_tabs
@@ -32,7 +32,7 @@ const to_the_pound: List<Text> = [
 ]
 
 test "each review is rounded, and the next starts from there, with no pence carried forward" {
-  var saved = flat_four()
+  var saved = whole_pound_flat()
   saved.leases[0].terms.clause.carries_excess = each(false, true)
   tab = open_saved(saved)
   tab.reload()
@@ -42,7 +42,7 @@ test "each review is rounded, and the next starts from there, with no pence carr
 }
 
 test "the statement says that rents are in whole pounds, and shows each rounding" {
-  statement = letter(open_saved(flat_four()), "Write a statement")
+  statement = letter(open_saved(whole_pound_flat()), "Write a statement")
   expect statement.contains(
     "Any excess is lost. New rents are rounded to whole pounds. The notice period is 1 month."
   )
@@ -52,7 +52,7 @@ test "the statement says that rents are in whole pounds, and shows each rounding
 }
 
 test "a missed review's notice is for the rounded rent" {
-  var saved = flat_four()
+  var saved = whole_pound_flat()
   saved.leases[0].terms.reviews[2].notice_served = none
   tab = open_saved(saved)
   expect tab.texts(css(".review .badge")) == ["Missed", "Applied", "Applied"]
@@ -67,7 +67,7 @@ test "a missed review's notice is for the rounded rent" {
 }
 
 test "it's the rounded rents that are rolled forward" {
-  var saved = flat_four()
+  var saved = whole_pound_flat()
   saved.leases[0].terms.missed_reviews = :count
   for at in 0..3 { saved.leases[0].terms.reviews[at].notice_served = none }
   tab = open_saved(saved)
@@ -78,7 +78,7 @@ test "it's the rounded rents that are rolled forward" {
 }
 
 test "a notice that named less holds the rent there, pence and all" {
-  var saved = flat_four()
+  var saved = whole_pound_flat()
   saved.leases[0].terms.reviews[0].noticed_rent = 890.50
   tab = open_saved(saved)
   expect lines(tab, "The lease allows") == [to_the_pound[0]]
@@ -92,7 +92,7 @@ test "a notice that named less holds the rent there, pence and all" {
 }
 
 test "rounding can leave a rise some pence short of the minimum" {
-  var saved = flat_four(levels: [100, 100, 100, 100])
+  var saved = whole_pound_flat(levels: [100, 100, 100, 100])
   saved.leases[0].terms.rent = 1030
   tab = open_saved(saved)
   expect lines(tab, "New rent") == [
@@ -104,7 +104,7 @@ test "rounding can leave a rise some pence short of the minimum" {
 }
 
 test "50p goes up in a fall too" {
-  var saved = flat_four(levels: [100, 97, 97, 97])
+  var saved = whole_pound_flat(levels: [100, 97, 97, 97])
   saved.leases[0].terms.rent = 850
   saved.leases[0].terms.clause.floor = none
   tab = open_saved(saved)
@@ -114,7 +114,7 @@ test "50p goes up in a fall too" {
 }
 
 test "a rent keeps its pence until a rise takes it to another pound" {
-  var saved = flat_four(levels: [100, 100, 100.01, 102.01])
+  var saved = whole_pound_flat(levels: [100, 100, 100.01, 102.01])
   saved.leases[0].terms.rent = 865.40
   saved.leases[0].terms.clause.floor = 0
   saved.leases[0].terms.clause.precision = :two_places
@@ -128,7 +128,7 @@ test "a rent keeps its pence until a rise takes it to another pound" {
 }
 
 test "a rise that's at the cap isn't rounded up past it" {
-  var saved = flat_four(levels: [100, 110, 121, 133.1])
+  var saved = whole_pound_flat(levels: [100, 110, 121, 133.1])
   saved.leases[0].terms.rent = 870
   tab = open_saved(saved)
   expect lines(tab, "New rent") == [

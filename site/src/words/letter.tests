@@ -1,10 +1,9 @@
 // Each amount and date that a tenant is sent, against the day-by-day model.
 import time { Date }
+import ../helpers { money }
 import ../rules/drawn { Case, after }
 import ../rules/model { Outlook, Proposal, Started }
 import ../rules/units { Percent, Points, Pounds }
-
-fn money(pence: Int) -> Text { show.money(Pounds.units(pence)) }
 
 fn expected_news(case: Case, expected: Outlook) -> Text {
   if expected.offer is some(offer) {
@@ -35,7 +34,7 @@ fn expected_balance(expected: Outlook) -> Text {
 }
 
 test "a letter's rents, dates and balance agree with the model" (seed: u32) {
-  case = drawn.on_any_day(seed).where_missed(each(:lapse, :count)).rounded_to(each(:penny, :pound))
+  case = drawn.of_each_kind(seed)
   (written, expected) = (Letter(case.account()), model.outlook(case))
   expect written.subject.starts_with("Notice") == (expected.offer is not none)
   expect written.paragraphs[0] == show.date(case.today)
@@ -75,7 +74,7 @@ fn expect_written_out(enclosure: Enclosure, case: Case, sum: Proposal, starts: D
 test "a notice writes out its own review, a statement each that takes effect, and both what rolled in" (
   seed: u32,
 ) {
-  case = drawn.on_any_day(seed).where_missed(each(:lapse, :count)).rounded_to(each(:penny, :pound))
+  case = drawn.of_each_kind(seed)
   expected = model.outlook(case)
   reviews: List<Started> = if expected.offer is some(offer) {
     [offer.started]
@@ -103,7 +102,7 @@ fn pence_in(amount: Str) -> Int {
 test "a letter lists each month that differed or is outside the tenancy, and its lines add up to the balance" (
   seed: u32,
 ) {
-  case = drawn.on_any_day(seed).where_missed(each(:lapse, :count)).rounded_to(each(:penny, :pound))
+  case = drawn.of_each_kind(seed)
   expected = model.outlook(case)
   differing = expected.listed.filter(it => it.due != it.paid or not expected.months.has(it))
   listed = Letter(case.account()).enclosures.first_where(it => it.heading.starts_with("Payments"))

@@ -4,7 +4,7 @@ import ../rules/units { Pounds }
 import ./workings
 
 test "the advice on a rise that needs notice has the model's deadlines and cost" (seed: u32) {
-  case = drawn.on_any_day(seed).where_missed(each(:lapse, :count)).rounded_to(each(:penny, :pound))
+  case = drawn.of_each_kind(seed)
   offer = model.outlook(case).offer else return
   (shown, terms, rise) = (case.account(), case.lease.terms, offer.started.proposal)
   review =
