@@ -1,28 +1,16 @@
 import test_tabs { BrowserTab, css, open_tab }
 import ../helpers { missed_review_flat, whole_pound_flat }
-import ./reading { headlines, open_saved }
+import ./actions { choose_backup, download_backup, open_saved, restore_backup }
+import ./reading { headlines }
 
 with test_tabs
-
-fn backup_of(tab: BrowserTab) -> Text {
-  tab.click("Backup")
-  tab.click("Download a backup")
-  tab.downloads()[0].text()
-}
-
-fn choose_backup(tab: BrowserTab, text: Str) {
-  tab.add_file("backup.json", "application/json", text.bytes)
-  tab.click("Backup")
-  tab.type(css("input[type=file]"), "backup.json")
-}
 
 test "a backup moves everything to another browser" {
   laptop = open_tab("/?lease=2")
   laptop.type("Notice served on", "2026-10-15")
   laptop.click("Record notice")
   phone = open_tab("/", browser: "phone")
-  choose_backup(phone, backup_of(laptop))
-  phone.click("Restore")
+  restore_backup(phone, download_backup(laptop))
   expect headlines(phone) == ["£3,361.15", "£479.49", "£272.28"]
 }
 
@@ -30,17 +18,28 @@ test "a backup remembers that missed reviews count" {
   laptop = open_saved(missed_review_flat())
   laptop.click("Record notice")
   phone = open_tab("/?lease=1", browser: "phone")
-  choose_backup(phone, backup_of(laptop))
-  phone.click("Restore")
+  restore_backup(phone, download_backup(laptop))
   expect headlines(phone) == ["£1,000.00", "£1,124.76", "1 Apr 2027", "Nothing owed"]
 }
 
 test "a backup remembers that rents are in whole pounds" {
   phone = open_tab("/?lease=1", browser: "phone")
-  choose_backup(phone, backup_of(open_saved(whole_pound_flat())))
-  phone.click("Restore")
+  restore_backup(phone, download_backup(open_saved(whole_pound_flat())))
   expect phone.texts(css(".change strong")) == ["£941.00", "£921.00", "£893.00"]
   expect headlines(phone) == ["£941.00", "None", "£1,464.00 underpaid"]
+}
+
+// Opens a lease from this text, once as what the browser had saved, and once as a backup.
+fn open_from_earlier_version(pieces: [Text], lease: Int) -> BrowserTab {
+  tab = open_tab("/?lease={lease}")
+  if each(true, false) {
+    tab.store(:local, "portfolio", pieces.join(""))
+    tab.reload()
+  } else {
+    restore_backup(tab, pieces.join(""))
+  }
+
+  tab
 }
 
 // An earlier version of the page wrote this, less the other leases and the unused figures. It's a
@@ -59,15 +58,7 @@ const earlier_backup: List<Text> = [
 ]
 
 test "what an earlier version saved or backed up has the same rent and balance" {
-  tab = open_tab("/?lease=2")
-  if each(true, false) {
-    tab.store(:local, "portfolio", earlier_backup.join(""))
-    tab.reload()
-  } else {
-    choose_backup(tab, earlier_backup.join(""))
-    tab.click("Restore")
-  }
-
+  tab = open_from_earlier_version(earlier_backup, 2)
   expect headlines(tab) == ["£1,436.87", "1 Nov 2027", "£1,082.98 underpaid"]
 }
 
@@ -84,15 +75,7 @@ const backup_with_missed_reviews: List<Text> = [
 ]
 
 test "the missed reviews in what an earlier version saved or backed up still lapse" {
-  tab = open_tab("/?lease=1")
-  if each(true, false) {
-    tab.store(:local, "portfolio", backup_with_missed_reviews.join(""))
-    tab.reload()
-  } else {
-    choose_backup(tab, backup_with_missed_reviews.join(""))
-    tab.click("Restore")
-  }
-
+  tab = open_from_earlier_version(backup_with_missed_reviews, 1)
   expect headlines(tab) == ["£1,050.00", "None", "£300.00 underpaid"]
 }
 
@@ -110,15 +93,7 @@ const backup_to_the_penny: List<Text> = [
 ]
 
 test "the rents in what an earlier version saved or backed up are still to the penny" {
-  tab = open_tab("/?lease=1")
-  if each(true, false) {
-    tab.store(:local, "portfolio", backup_to_the_penny.join(""))
-    tab.reload()
-  } else {
-    choose_backup(tab, backup_to_the_penny.join(""))
-    tab.click("Restore")
-  }
-
+  tab = open_from_earlier_version(backup_to_the_penny, 1)
   expect headlines(tab) == ["£940.60", "None", "£1,449.96 underpaid"]
 }
 
@@ -130,7 +105,7 @@ test "a damaged backup changes nothing" {
     (`"date":"2023-10-01"`, `"date":"2026-12-01"`),
   )
   tab = open_tab("/")
-  choose_backup(tab, backup_of(tab).replace(good, bad))
+  choose_backup(tab, download_backup(tab).replace(good, bad))
   expect tab.is_visible("That isn’t a backup from this page, so nothing has changed.")
   expect tab.is_disabled("Undo")
 }

@@ -1,4 +1,5 @@
 import test_tabs { css, open_tab, role }
+import ./actions { edit_lease }
 
 with test_tabs
 
@@ -11,9 +12,7 @@ test "cleared examples stay cleared" {
 
 test "an example that was renamed is kept, with a warning about its index" {
   tab = open_tab("/?lease=2")
-  tab.click("Edit lease")
-  tab.type("Property", "My flat")
-  tab.click("Save lease")
+  edit_lease(tab, "Property", "My flat")
   expect tab.is_visible("This lease follows a made-up index. Edit it, and name the real one.")
   tab.click("All leases")
   tab.click("Clear the examples")

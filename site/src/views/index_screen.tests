@@ -1,8 +1,8 @@
-import json
 import random
 import test_tabs { BrowserTab, css, in_row, open_tab }
 import ../helpers { month, whole_pound_flat }
-import ./reading { headlines, open_saved, saved_in }
+import ./actions { open_saved, store_portfolio }
+import ./reading { badges, headlines, saved_in }
 
 with test_tabs
 
@@ -26,7 +26,7 @@ test "deleting a figure stops its review, and the later ones wait" {
   tab.click(css("td .used", text: "367.9"))
   tab.press("delete")
   tab.click("2B Wharf House")
-  expect tab.texts(css(".review .badge")) == ["Upcoming", "Waiting", "Waiting", "Stopped"]
+  expect badges(tab) == ["Upcoming", "Waiting", "Waiting", "Stopped"]
   expect headlines(tab)[..2] == ["£1,250.00", "Not known"]
 }
 
@@ -88,11 +88,7 @@ test "however figures go, what's typed, pasted or deleted next is for the month 
       months = years.map(year => month("{year}-08"))
       var filled = whole_pound_flat()
       for it in months { filled.indexes[0].figures[it] = 90 }
-      tab.store(
-        :local,
-        "portfolio",
-        json.encode(if clearing is :undo { whole_pound_flat() } else { filled }),
-      )
+      store_portfolio(tab, if clearing is :undo { whole_pound_flat() } else { filled })
       tab.visit("/?index=1")
       if clearing is :undo {
         tab.click("Import figures")
@@ -112,7 +108,7 @@ test "however figures go, what's typed, pasted or deleted next is for the month 
         :backspace | :delete => tab.press(clearing.name)
         :blank_paste => tab.paste(css("[role=grid]"), "\n")
         :undo => tab.press("ctrl+z")
-        :other_tab => tab.store(:local, "portfolio", json.encode(whole_pound_flat()))
+        :other_tab => store_portfolio(tab, whole_pound_flat())
       }
 
       var expected = whole_pound_flat()

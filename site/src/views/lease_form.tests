@@ -1,6 +1,7 @@
 import test_tabs { BrowserTab, css, open_tab, role }
 import ../helpers { missed_review_flat, paid_up_flat, whole_pound_flat }
-import ./reading { headlines, open_card, open_saved, saved_in }
+import ./actions { edit_lease, open_card, open_saved }
+import ./reading { badges, headlines, saved_in }
 
 with test_tabs
 
@@ -35,7 +36,7 @@ test "a lease is entered from nothing, and asks for each figure that it needs" {
   tab.type("Notice 1 served", "2025-11-04")
   tab.click("Save lease")
   expect tab.texts(css("h1")) == ["Mill Cottage"]
-  expect tab.texts(css(".review .badge")) == ["Upcoming", "Waiting", "Stopped"]
+  expect badges(tab) == ["Upcoming", "Waiting", "Stopped"]
   for (year, figure) in [(2024, "200"), (2025, "212"), (2026, "214.12")] {
     tab.type("CPI for October {year}", figure)
     tab.press("enter")
@@ -84,9 +85,7 @@ test "a field that's blank or out of range is marked" {
 
 test "editing the clause reworks every review, and keeps the payments" {
   tab = open_tab("/?lease=2")
-  tab.click("Edit lease")
-  tab.type(maximum, "10")
-  tab.click("Save lease")
+  edit_lease(tab, maximum, "10")
 
   // The first rise was right after all, and 17 months have been £1,416.25 − £1,377.63 short.
   expect headlines(tab) == ["£1,416.25", "£1,477.15", "1 May 2027", "£656.54 underpaid"]
@@ -160,7 +159,7 @@ test "a tenancy that has ended has a final rent, and its missed review lapses" {
   tab.click("Add yearly reviews")
   tab.click("Save lease")
   expect tab.is_visible("Final rent") and tab.is_visible("over 38 months")
-  expect tab.texts(css(".review .badge")) == ["Lapsed", "Applied", "Applied"]
+  expect badges(tab) == ["Lapsed", "Applied", "Applied"]
 }
 
 test "a tenancy that hasn't begun owes nothing" {
@@ -219,7 +218,7 @@ test "letting missed reviews lapse reworks them, until that's undone" {
   expect tab.value(missed) == "count"
   tab.type(missed, "It lapses")
   tab.click("Save lease")
-  expect tab.texts(css(".review .badge")) == ["Missed", "Lapsed", "Lapsed"]
+  expect badges(tab) == ["Missed", "Lapsed", "Lapsed"]
   expect headlines(tab)[1] == "£1,050.00"
   tab.click("Undo")
   expect headlines(tab)[1] == "£1,124.76" and saved_in(tab) == missed_review_flat()

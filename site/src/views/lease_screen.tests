@@ -1,5 +1,4 @@
 // A page test's today is 1 March 2027.
-import json
 import test_tabs { css, open_tab, wait }
 import ../helpers { day, money }
 import ../rules/drawn { Case }
@@ -7,6 +6,8 @@ import ../rules/lease { MissedReviews }
 import ../rules/model
 import ../rules/portfolio { Portfolio }
 import ../rules/units { Pounds }
+import ./actions { store_portfolio }
+import ./reading { badges }
 
 with test_tabs
 
@@ -21,7 +22,7 @@ test "a missed review gives the new rent, its first payable date and the balance
     "1 May 2027", "if notice is served today",
     "£450.00 overpaid", "over 41 months",
   ]
-  expect tab.texts(css(".review .badge")) == ["Upcoming", "Missed", "Applied", "Applied"]
+  expect badges(tab) == ["Upcoming", "Missed", "Applied", "Applied"]
   expect tab.texts(css(".advice")) == [
     "No notice is recorded, so the rise isn’t payable. Serve it by 1 March 2027 and the rise starts "
       + "on 1 May 2027. It lapses if there’s no notice by 1 August 2027.",
@@ -123,11 +124,7 @@ test "the headlines and a notice's deadline agree with the model" {
   missed_reviews = each(MissedReviews.lapse, MissedReviews.count)
   for seed in 0..60 {
     case = drawn.on_day(u32(seed), day("2027-03-01")).where_missed(missed_reviews)
-    tab.store(:local, "portfolio", json.encode(Portfolio {
-      leases: [case.lease],
-      indexes: [case.index],
-    }))
-
+    store_portfolio(tab, Portfolio { leases: [case.lease], indexes: [case.index] })
     tab.reload()
     expected = expected_headlines(case)
     expect tab.texts(css(".stats dt, .stats dd")) == expected

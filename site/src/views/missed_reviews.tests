@@ -3,13 +3,12 @@ import test_tabs { BrowserTab, css }
 import ../helpers { day, missed_review_flat, timely_notices }
 import ../rules/portfolio { Portfolio }
 import ../rules/units { Figure }
-import ./reading { cost, headlines, open_card, open_saved, saved_in, working }
+import ./actions { copy_letter, open_card, open_saved, open_working }
+import ./reading { badges, cost, headlines, saved_in }
 
 with test_tabs
 
 // Cards are listed latest first.
-fn badges(tab: BrowserTab) -> List<Text> { tab.texts(css(".review .badge")) }
-
 fn headings(tab: BrowserTab) -> List<Text> { tab.texts(css(".change")) }
 
 fn advice(tab: BrowserTab, number: Int) -> Text {
@@ -51,7 +50,7 @@ test "earlier reviews are rolled into the missed one, which alone is flagged" {
   expect advice(tab, 2)
     == "No notice is recorded, and it’s too late for this rent to start by itself. It comes in with "
       + "the next review that takes effect, and isn’t backdated. If you did serve one, record the date."
-  expect [3, 2, 1].filter_map(number => working(tab, number, "Cost of the delay")) == [
+  expect [3, 2, 1].filter_map(number => open_working(tab, number, "Cost of the delay")) == [
     "12 months × £50.00, which the tenant doesn’t owe = £600.00",
     "12 months × £92.00, which the tenant doesn’t owe = £1,104.00",
     "6 months × £124.76, which the tenant doesn’t owe = £748.56",
@@ -92,7 +91,7 @@ test "an excess is carried through reviews that were rolled forward" {
   saved.leases[0].terms.clause.carries_excess = true
   tab = open_saved(saved)
   expect tab.texts(css(".change strong")) == ["£1,157.62", "£1,102.50", "£1,050.00"]
-  expect working(tab, 1, "Carried forward") == "7% − 5% = 2%"
+  expect open_working(tab, 1, "Carried forward") == "7% − 5% = 2%"
 }
 
 test "a late notice brings in the review before it too" {
@@ -188,11 +187,8 @@ test "with every notice in time, either choice gives the same rent, and no cost 
 test "the cost of a late notice stays out of the statement and the CSV file" {
   tab = open_saved(missed_review_flat(["", "2025-12-15", "2026-09-01"]))
   expect cost(tab) == ["£1,124.76", "£968.00 more"]
-  tab.click("Write a statement")
-  tab.click("Copy text")
-  statement = tab.copied() else ""
+  statement = copy_letter(tab)
   expect statement.contains("£1,484.56") and not statement.contains("968")
-  tab.click("Close")
   tab.click("Payments")
   tab.click("Download CSV")
   sheet = tab.downloads()[0].text()

@@ -1,10 +1,12 @@
 // Months that were entered for Flat 4, and that its tenancy no longer covers, on 1 March 2027.
-import csv
-import json
 import test_tabs { BrowserTab, css, in_row, open_tab }
 import ../helpers { day, month, paid_each_october, whole_pound_flat }
 import ../rules/portfolio { Portfolio }
-import ./reading { headlines, open_saved, saved_in }
+import ./actions {
+  copy_letter, download_backup, download_csv, edit_lease, open_payments, restore_backup,
+  store_portfolio, type_paid,
+}
+import ./reading { headlines, paid_on, payment_rows, saved_in }
 
 with test_tabs
 
@@ -14,54 +16,24 @@ fn with_rises_paid() -> Portfolio {
   saved
 }
 
-fn paid_on(date: Str) -> Text { in_row(date, css("td.editable")) }
-
-fn type_paid(tab: BrowserTab, date: Str, text: Str) {
-  tab.click("Payments")
-  tab.double_click(paid_on(date))
-  tab.type(css("td input"), text)
-  tab.press("enter")
-}
-
-fn change_date(tab: BrowserTab, field: Str, date: Str) {
-  tab.click("Edit lease")
-  tab.type(field, date)
-  tab.click("Save lease")
-}
-
-fn grid_rows(tab: BrowserTab) -> List<Text> { tab.texts(css("tr:has(.editable)")) }
-
-fn csv_rows(tab: BrowserTab) -> List<Text> {
-  tab.click("Download CSV")
-  text = tab.downloads().last()?.text() else panic("it was downloaded")
-  csv.rows(text, ',').map(row => row.join(","))
-}
-
-fn statement(tab: BrowserTab) -> Text {
-  tab.click("Write a statement")
-  tab.click("Copy text")
-  tab.click("Close")
-  tab.copied() else panic("it was copied")
-}
-
 test "a payment after the last day is owed back, until it's cleared" {
   (last_day, last_rent_day, last_in_csv) =
     each(("2027-02-28", "1 Feb 2027", "2027-02-01"), ("2026-12-31", "1 Dec 2026", "2026-12-01"))
-  tab = open_saved(with_rises_paid())
+  tab = open_payments(with_rises_paid())
   type_paid(tab, "1 Mar 2027", "941")
-  change_date(tab, "Last day (optional)", last_day)
+  edit_lease(tab, "Last day (optional)", last_day)
   expect headlines(tab) == ["£941.00", "None", "£941.00 overpaid"] and tab.is_visible("Final rent")
   expect tab.count(css(".missed-cost, .on-time")) == 0
-  expect grid_rows(tab)[..2] == [
+  expect payment_rows(tab)[..2] == [
     "1 Mar 2027 £0.00 outside the tenancy one-off £941.00 −£941.00 −£941.00",
     "{last_rent_day} £941.00 £941.00 £0.00 £0.00",
   ]
-  expect csv_rows(tab).reversed()[..2] == [
+  expect download_csv(tab).reversed()[..2] == [
     "2027-03-01,0.00,941.00,-941.00,-941.00,Outside the tenancy",
     "{last_in_csv},941.00,941.00,0.00,0.00,",
   ]
 
-  letter = statement(tab)
+  letter = copy_letter(tab)
   expect letter.contains("The final rent was £941.00 a month.")
   expect letter.contains("In all, you have paid £941.00 more than the rent due to date.")
   expect letter.contains("Mar 2027, outside the tenancy: 1 × (£0.00 due − £941.00 paid) = −£941.00")
@@ -73,56 +45,50 @@ test "a payment after the last day is owed back, until it's cleared" {
   tab.click("Payments")
   tab.click(paid_on("1 Mar 2027"))
   tab.press("delete")
-  expect grid_rows(tab)[0].starts_with(last_rent_day) and headlines(tab)[2] == "Nothing owed"
+  expect payment_rows(tab)[0].starts_with(last_rent_day) and headlines(tab)[2] == "Nothing owed"
 }
 
 test "a payment before the start is owed back, in a reload or a backup too, until it's covered" {
   var saved = whole_pound_flat()
   saved.leases[0].terms.reviews = []
-  tab = open_saved(saved)
+  tab = open_payments(saved)
   type_paid(tab, "1 Oct 2023", "865")
-  change_date(tab, "Start date", "2023-11-01")
+  edit_lease(tab, "Start date", "2023-11-01")
   expect headlines(tab)[2] == "£865.00 overpaid"
-  expect csv_rows(tab)[1..3] == [
+  expect download_csv(tab)[1..3] == [
     "2023-10-01,0.00,865.00,-865.00,-865.00,Outside the tenancy",
     "2023-11-01,865.00,865.00,0.00,-865.00,",
   ]
   tab.reload()
   expect headlines(tab)[2] == "£865.00 overpaid"
 
-  tab.click("Backup")
-  tab.click("Download a backup")
   phone = open_tab("/?lease=1", browser: "phone")
-  phone.add_file("backup.json", "application/json", tab.downloads()[1].body)
-  phone.click("Backup")
-  phone.type(css("input[type=file]"), "backup.json")
-  phone.click("Restore")
+  restore_backup(phone, download_backup(tab))
   expect headlines(phone)[2] == "£865.00 overpaid"
 
-  change_date(tab, "Start date", "2023-10-01")
+  edit_lease(tab, "Start date", "2023-10-01")
   expect headlines(tab)[2] == "Nothing owed"
 }
 
 test "a month that was entered can be seen and corrected before the tenancy has begun" {
   var saved = whole_pound_flat()
   saved.leases[0].terms.reviews = []
-  tab = open_saved(saved)
+  tab = open_payments(saved)
   type_paid(tab, "1 Feb 2027", "865")
-  change_date(tab, "Start date", "2027-06-01")
-  expect headlines(tab) == ["£865.00", "None", "£865.00 overpaid"] and grid_rows(tab).size == 1
+  edit_lease(tab, "Start date", "2027-06-01")
+  expect headlines(tab) == ["£865.00", "None", "£865.00 overpaid"] and payment_rows(tab).size == 1
   type_paid(tab, "1 Feb 2027", "0")
-  expect headlines(tab)[2] == "Nothing owed" and grid_rows(tab).size == 1
-  expect statement(tab).contains("Feb 2027, outside the tenancy: 1 × (£0.00 due − £0.00 paid)")
+  expect headlines(tab)[2] == "Nothing owed" and payment_rows(tab).size == 1
+  expect copy_letter(tab).contains("Feb 2027, outside the tenancy: 1 × (£0.00 due − £0.00 paid)")
 }
 
 test "a month outside the tenancy isn't provisional, and has no regular payment" {
   var saved = whole_pound_flat(levels: [100, 103.2, 106.4, none])
   saved.leases[0].terms.last_day = day("2026-12-31")
   saved.leases[0].payments.one_off[month("2027-02")] = 921
-  tab = open_saved(saved)
-  tab.click("Payments")
+  tab = open_payments(saved)
   expect tab.texts(css("td:first-child"))[..2] == ["1 Feb 2027", "1 Dec 2026 *"]
-  expect csv_rows(tab).reversed()[0].ends_with(",Outside the tenancy")
+  expect download_csv(tab).reversed()[0].ends_with(",Outside the tenancy")
   expect ["2026-12", "2027-02"].map(it => tab.count(css("option[value='{it}']"))) == [1, 0]
 }
 
@@ -141,8 +107,7 @@ test "once a month's row has gone, what's typed, pasted or deleted next changes 
   saved.leases[0].payments.one_off[month("2027-02")] = 941
   if clearing is :block { cleared.leases[0].payments.record(month("2026-12"), none) }
 
-  tab = open_saved(saved)
-  tab.click("Payments")
+  tab = open_payments(saved)
   tab.click(paid_on("1 Feb 2027"))
   match clearing {
     :backspace => tab.press("backspace")
@@ -154,7 +119,7 @@ test "once a month's row has gone, what's typed, pasted or deleted next changes 
       tab.click(paid_on("1 Feb 2027"))
       tab.press("ctrl+shift+z")
     }
-    :other_tab => tab.store(:local, "portfolio", json.encode(cleared))
+    :other_tab => store_portfolio(tab, cleared)
   }
 
   expect saved_in(tab) == cleared
@@ -169,8 +134,7 @@ test "the mark fits its cell, and doesn't make its row any higher" {
   var saved = with_rises_paid()
   saved.leases[0].terms.last_day = day("2027-02-28")
   saved.leases[0].payments.one_off[month("2027-03")] = 941
-  tab = open_saved(saved)
-  tab.click("Payments")
+  tab = open_payments(saved)
   tab.resize(each(1280, 390), 800)
   (cell, mark) = (tab.bounding_box(css("td:has(.outside)")), tab.bounding_box(css("td small")))
   expect not tab.overflows_horizontally(css("td:has(.outside), td small"))

@@ -5,7 +5,8 @@ import ../helpers { day, month, whole_pound_flat }
 import ../rules/calendar
 import ../rules/units { Points, Pounds }
 import ../words/show
-import ./reading { headlines, open_saved, saved_in }
+import ./actions { open_payments, open_saved, paste_at }
+import ./reading { headlines, saved_in }
 
 with test_tabs
 
@@ -13,12 +14,6 @@ fn open_grid(link: Str) -> BrowserTab {
   tab = open_saved(whole_pound_flat())
   tab.click(link)
   tab
-}
-
-// The column counts from 1.
-fn paste_at(tab: BrowserTab, row: Str, column: Int, lines: [Text]) {
-  tab.click(in_row(row, css("td:nth-child({column})")))
-  tab.paste(css("[role=grid]"), lines.join("\n"))
 }
 
 fn augusts(figures: [(Int, Str)]) -> List<Text> {
@@ -102,8 +97,7 @@ test "a paste with the keys is checked too" {
 }
 
 test "a provisional month's rent day can be pasted with its star" {
-  tab = open_saved(whole_pound_flat(levels: [100, 103.2, 106.4, none]))
-  tab.click("Payments")
+  tab = open_payments(whole_pound_flat(levels: [100, 103.2, 106.4, none]))
   paste_at(tab, "1 Mar 2027 *", 1, ["1 Mar 2027 *\t921.00\t500", "1 Feb 2027\t921.00\t600"])
   expect tab.texts(css("td.editable"))[..2] == ["one-off £500.00", "one-off £600.00"]
 }

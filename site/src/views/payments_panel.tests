@@ -4,41 +4,24 @@ import test_tabs { BrowserTab, css, open_tab }
 import ../helpers { day, month, paid_up_flat }
 import ../rules/account
 import ../rules/calendar
-import ../rules/portfolio { Portfolio }
 import ../rules/units { Pounds }
 import ../words/show
-import ./reading { headlines, open_saved, saved_in }
+import ./actions { add_regular_payment, edit_lease, open_payments, paste_at, type_paid }
+import ./reading { headlines, paid_on, saved_in }
 
 with test_tabs
 
-fn open_payments(lease: Int) -> BrowserTab {
+fn open_example_payments(lease: Int) -> BrowserTab {
   tab = open_tab("/?lease={lease}")
   tab.click("Payments")
   tab
 }
 
-fn paid_on(date: Str) -> Text { test_tabs.in_row(date, css("td.editable")) }
-
-fn open_saved_payments(saved: Portfolio) -> BrowserTab {
-  tab = open_saved(saved)
-  tab.click("Payments")
-  tab
-}
-
-fn type_paid(tab: BrowserTab, date: Str, text: Str) {
-  tab.double_click(paid_on(date))
-  tab.type(css("td input"), text)
-  tab.press("enter")
-}
-
 // The months run back in time from `date`.
-fn paste_paid(tab: BrowserTab, date: Str, texts: [Text]) {
-  tab.click(paid_on(date))
-  tab.paste(css("[role=grid]"), texts.join("\n"))
-}
+fn paste_paid(tab: BrowserTab, date: Str, texts: [Text]) { paste_at(tab, date, 3, texts) }
 
 test "each month has its difference, and they add up to the balance" {
-  tab = open_payments(1)
+  tab = open_example_payments(1)
   expect tab.texts(css("tr:has(.editable) > *"))[..10] == [
     "1 Mar 2027", "£1,154.71", "£1,099.73", "+£54.98", "+£479.49",
     "1 Feb 2027", "£1,154.71", "£1,099.73", "+£54.98", "+£424.51",
@@ -49,7 +32,7 @@ test "each month has its difference, and they add up to the balance" {
 }
 
 test "one month's payment is corrected in place" {
-  tab = open_payments(2)
+  tab = open_example_payments(2)
   tab.double_click(paid_on("1 Feb 2027"))
   tab.type(css("td input"), "-5")
   tab.press("enter")
@@ -61,7 +44,7 @@ test "one month's payment is corrected in place" {
 }
 
 test "a pasted column is one change" {
-  tab = open_payments(2)
+  tab = open_example_payments(2)
   tab.click(paid_on("1 Mar 2027"))
   tab.paste(css("[role=grid]"), "1177.63\n1127.63")
   expect headlines(tab)[3] == "Nothing owed"
@@ -72,12 +55,10 @@ test "a pasted column is one change" {
 test "a month that was pasted at the regular amount keeps it, until it's cleared" {
   var saved = paid_up_flat()
   saved.leases[0].payments.set_regular(month("2026-10"), none)
-  tab = open_saved_payments(saved)
+  tab = open_payments(saved)
   paste_paid(tab, "1 Mar 2027", ["1125", "1125", "1081.60", "1125", "1125", "1125"])
   expect headlines(tab)[2] == "£43.40 underpaid"
-  tab.type("Payment changed in", "October 2026 (£1,125.00 due)")
-  tab.type("New amount (£)", "1125")
-  tab.click("Add regular payment")
+  add_regular_payment(tab, "October 2026 (£1,125.00 due)", "1125")
   tab.reload()
   tab.click("Payments")
   expect headlines(tab)[2] == "£43.40 underpaid"
@@ -95,7 +76,7 @@ type Way = typed | typed_over | pasted | pasted_in_editor | filled
 test "the regular amount is kept, however it's spelled and however it's entered" {
   set_time_limit(120s)
   var expected = paid_up_flat()
-  tab = open_saved_payments(expected)
+  tab = open_payments(expected)
   way = Way.all[each(0..Way.all.size)]
   for at, text in ["1125.00", " 1125.00 ", "1125", "£1,125.00"] {
     date = calendar.rent_day(day("2027-03-01"), -at)
@@ -127,7 +108,7 @@ test "the regular amount is kept, however it's spelled and however it's entered"
 }
 
 test "a month that's opened and left, with nothing typed, isn't entered" {
-  tab = open_saved_payments(paid_up_flat())
+  tab = open_payments(paid_up_flat())
   for key in ["enter", "tab", "escape"] {
     tab.double_click(paid_on("1 Feb 2027"))
     expect tab.value(css("td input")) == "1125.00"
@@ -140,7 +121,7 @@ test "a month that's opened and left, with nothing typed, isn't entered" {
 }
 
 test "a blank entry clears a month, but a paste with no text in it doesn't" {
-  tab = open_saved_payments(paid_up_flat())
+  tab = open_payments(paid_up_flat())
   paste_paid(tab, "1 Mar 2027", ["900", "900", "900"])
   paste_paid(tab, "1 Mar 2027", [])
   expect headlines(tab)[2] == "£675.00 underpaid"
@@ -153,19 +134,17 @@ test "a blank entry clears a month, but a paste with no text in it doesn't" {
 test "a month that's copied and pasted back with the keys outlasts a new starting rent" {
   var saved = paid_up_flat()
   saved.leases[0].payments.regular = Map()
-  tab = open_saved_payments(saved)
+  tab = open_payments(saved)
 
   // In a test tab, only a field's copy reaches the clipboard that the keys paste from.
   tab.double_click(paid_on("1 Mar 2027"))
   for key in ["ctrl+a", "ctrl+c", "escape", "ctrl+v"] { tab.press(key) }
-  tab.click("Edit lease")
-  tab.type("Starting rent (£ a month)", "950")
-  tab.click("Save lease")
+  edit_lease(tab, "Starting rent (£ a month)", "950")
   expect tab.texts(css("td.editable"))[..2] == ["one-off £1,000.00", "£950.00"]
 }
 
 test "the grid takes a pound sign and commas between thousands, and no other comma" {
-  tab = open_saved_payments(paid_up_flat())
+  tab = open_payments(paid_up_flat())
   paste_paid(tab, "1 Mar 2027", ["£1,100.00", "1,100"])
   expect headlines(tab)[2] == "£50.00 underpaid"
   before = saved_in(tab)
@@ -190,7 +169,7 @@ test "an amount of any size is taken as the page shows it, with or without its s
   }
 
   (sign, pence) = (each("£", ""), each(".00", ""))
-  tab = open_saved_payments(paid_up_flat())
+  tab = open_payments(paid_up_flat())
   texts = amounts.map(it => show.money(it).replace("£", sign).replace(".00", pence))
   paste_paid(tab, "1 Mar 2027", texts)
   shown = account.all_in(saved_in(tab), day("2027-03-01"))[0]
@@ -198,7 +177,7 @@ test "an amount of any size is taken as the page shows it, with or without its s
 }
 
 test "what was paid sorts by its amount, and is copied as a plain number" {
-  tab = open_saved_payments(paid_up_flat())
+  tab = open_payments(paid_up_flat())
   type_paid(tab, "1 Feb 2027", "997.5")
   tab.click(paid_on("1 Mar 2027"))
   tab.press("shift+down")
@@ -209,7 +188,7 @@ test "what was paid sorts by its amount, and is copied as a plain number" {
 }
 
 test "a regular payment counts from its month on, until it's removed" {
-  tab = open_payments(1)
+  tab = open_example_payments(1)
   tab.type("New amount (£)", "1154.71")
   tab.click("Add regular payment")
   expect tab.count(css(".field-error")) == 1
@@ -221,7 +200,7 @@ test "a regular payment counts from its month on, until it's removed" {
 }
 
 test "the CSV has every month, and marks those that are provisional" {
-  tab = open_payments(3)
+  tab = open_example_payments(3)
   expect tab.is_visible("1 Jan 2027 *") and tab.is_visible("1 Dec 2026")
   tab.click("Download CSV")
   rows = tab.downloads()[0].text().lines()
@@ -231,7 +210,7 @@ test "the CSV has every month, and marks those that are provisional" {
 }
 
 test "an overpayment is a plain negative number in the CSV" {
-  tab = open_payments(2)
+  tab = open_example_payments(2)
   tab.click("Download CSV")
   expect csv.rows(tab.downloads()[0].text(), ',')[14]
     == ["2024-12-01", "1337.50", "1375.00", "-37.50", "-75.00", ""]
@@ -241,7 +220,7 @@ test "a one-off's badge shares a line with its amount, and neither is cut off" {
   (width, last_column) = each((1280, "Balance"), (390, "Paid"))
   var saved = paid_up_flat()
   saved.leases[0].payments.one_off[month("2027-02")] = 12_345.67
-  tab = open_saved_payments(saved)
+  tab = open_payments(saved)
   tab.resize(width, 800)
   (marked, plain) = (paid_on("1 Feb 2027"), paid_on("1 Jan 2027"))
   expect tab.texts(marked) == ["one-off £12,345.67"] and not tab.overflows_horizontally(marked)

@@ -1,14 +1,7 @@
+// What a page test reads from a tab. Nothing here changes the page.
 import json
-import test_tabs { BrowserTab, css, open_blank_tab }
+import test_tabs { BrowserTab, css, in_row }
 import ../rules/portfolio { Portfolio }
-
-// Opens the first lease's screen, in a browser that has this saved.
-pub fn open_saved(saved: Portfolio) -> BrowserTab {
-  tab = open_blank_tab()
-  tab.store(:local, "portfolio", json.encode(saved))
-  tab.visit("/?lease=1")
-  tab
-}
 
 pub fn saved_in(tab: BrowserTab) -> Portfolio {
   json.try_decode<Portfolio>(tab.stored(:local, "portfolio") else "") else panic("nothing is saved")
@@ -17,19 +10,13 @@ pub fn saved_in(tab: BrowserTab) -> Portfolio {
 // The large figures at the top of a screen.
 pub fn headlines(tab: BrowserTab) -> List<Text> { tab.texts(css(".stats dt + dd")) }
 
-// Opens a review's card, counting from 1 at the top, and returns a selector for it.
-pub fn open_card(tab: BrowserTab, number: Int) -> Text {
-  card = ".review:nth-child({number})"
-  if tab.count(css("{card} .body")) == 0 { tab.click(css("{card} h3 button")) }
-  card
-}
-
-// How a card works out one line of its calculation, and the answer.
-pub fn working(tab: BrowserTab, number: Int, label: Str) -> Text? {
-  cells = tab.texts(css("{open_card(tab, number)} .workings > div > *"))
-  at = try cells.find_where(it => it == label)
-  "{cells[at + 1]} = {cells[at + 2]}"
-}
+// The badges on a lease's reviews, latest first.
+pub fn badges(tab: BrowserTab) -> List<Text> { tab.texts(css(".review .badge")) }
 
 // The on-time rent, and how much more or less would have been due.
 pub fn cost(tab: BrowserTab) -> List<Text> { tab.texts(css(".missed-cost dt + dd")) }
+
+// A selector for what was paid on a rent day, in the payments grid.
+pub fn paid_on(date: Str) -> Text { in_row(date, css("td.editable")) }
+
+pub fn payment_rows(tab: BrowserTab) -> List<Text> { tab.texts(css("tr:has(.editable)")) }

@@ -1,7 +1,8 @@
 // 2B Wharf House, as it's edited into a real lease on 1 March 2027.
 import test_tabs { BrowserTab, css, open_tab }
 import ../helpers { whole_pound_flat }
-import ./reading { headlines, open_saved, saved_in }
+import ./actions { edit_lease, open_saved }
+import ./reading { badges, headlines, saved_in }
 
 with test_tabs
 
@@ -32,7 +33,7 @@ test "a renamed example charges no rise on its made-up notices, until that's und
   warning = tab.texts(css("dialog .warning"))
   save_with_figures(tab)
   expect headlines(tab) == ["£800.00", "£856.00", "1 May 2027", "Nothing owed"]
-  expect tab.texts(css(".review .badge")) == ["Upcoming", "Missed", "Lapsed", "Lapsed"]
+  expect badges(tab) == ["Upcoming", "Missed", "Lapsed", "Lapsed"]
   expect warning[0].contains("its payments and notices will go")
   for _ in 0..5 { tab.click("Undo") }
   expect tab.texts(css("h1")) == ["2B Wharf House"] and headlines(tab)[3] == "£450.00 overpaid"
@@ -74,17 +75,13 @@ test "what another tab does to an example doesn't count as entered in this form"
 
 test "renaming a lease of one's own keeps every notice" {
   tab = open_saved(whole_pound_flat())
-  tab.click("Edit lease")
-  tab.type("Property", "Mill Cottage")
-  tab.click("Save lease")
+  edit_lease(tab, "Property", "Mill Cottage")
   expect tab.texts(css("h1")) == ["Mill Cottage"]
   expect saved_in(tab).leases[0].terms == whole_pound_flat().leases[0].terms
 }
 
 test "changing only an example's tenant keeps every notice" {
   tab = open_tab("/?lease=2")
-  tab.click("Edit lease")
-  tab.type("Tenant (optional)", "Tom and Ada")
-  tab.click("Save lease")
+  edit_lease(tab, "Tenant (optional)", "Tom and Ada")
   expect notices(tab, 1) == ["2024-08-28", "2025-08-28", "", ""]
 }

@@ -1,6 +1,6 @@
 import test_tabs { css, open_tab }
 import ../helpers { missed_review_flat }
-import ./reading { open_saved }
+import ./actions { open_saved }
 
 with test_tabs
 

@@ -4,7 +4,8 @@ import ../rules/clause { Clause }
 import ../rules/lease { ReviewDate, Terms }
 import ../rules/portfolio { Lease, Portfolio, PriceIndex }
 import ../rules/units { Pounds }
-import ./reading { headlines, open_card, open_saved, saved_in }
+import ./actions { edit_lease, open_card, open_saved }
+import ./reading { badges, headlines, saved_in }
 
 with test_tabs
 
@@ -14,7 +15,7 @@ test "serving notice today schedules the missed rise, and nothing is owed for th
   tab = open_tab("/?lease=2")
   tab.double_click("Record notice")
   tab.reload()
-  expect tab.texts(css(".review .badge"))[1] == "Scheduled"
+  expect badges(tab)[1] == "Scheduled"
   expect headlines(tab) == ["£1,377.63", "£1,436.87", "1 May 2027", "£450.00 overpaid"]
 }
 
@@ -144,9 +145,7 @@ test "a card that's left open overnight offers the new day's notice" {
 // The second review's notice is for £1,070, where the lease allows £1,081.60.
 fn open_held_notice() -> BrowserTab {
   tab = open_saved(paid_up_flat())
-  tab.click("Edit lease")
-  tab.type("Rent in notice 2 (£)", "1070")
-  tab.click("Save lease")
+  edit_lease(tab, "Rent in notice 2 (£)", "1070")
   tab.reload()
   tab
 }

@@ -1,6 +1,7 @@
 import test_tabs { BrowserTab, css }
 import ../helpers { month, paid_up_flat }
-import ./reading { headlines, open_saved }
+import ./actions { open_saved }
+import ./reading { headlines }
 
 with test_tabs
 

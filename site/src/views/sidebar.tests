@@ -1,8 +1,8 @@
-import json
 import test_tabs { BoundingBox, BrowserTab, css, open_blank_tab }
 import ../helpers { day, whole_pound_flat }
 import ../rules/examples
 import ../rules/portfolio { IndexId, Lease, LeaseId, Portfolio, PriceIndex }
+import ./actions { store_portfolio }
 
 with test_tabs
 
@@ -31,7 +31,7 @@ fn open_on(screen: Screen, saved: Portfolio) -> BrowserTab {
   tab = open_blank_tab()
   if screen.is_touched { tab.add_touch_screen() }
   tab.resize(screen.width, screen.height)
-  tab.store(:local, "portfolio", json.encode(saved))
+  store_portfolio(tab, saved)
   tab
 }
 
@@ -124,7 +124,7 @@ test "they can be reached in a window of any shape, however many leases and inde
   for (leases, indexes) in [(0, 1), (18, 14)] {
     var saved = many(leases, indexes)
     saved.indexes[0].name = "The Consumer Prices Index, including owner occupiers’ housing costs"
-    tab.store(:local, "portfolio", json.encode(saved))
+    store_portfolio(tab, saved)
     tab.visit("/")
     expect tab.count(css(".lease a")) == leases
     expect_reachable(tab, screen)

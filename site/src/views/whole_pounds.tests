@@ -1,7 +1,8 @@
 // Flat 4, whose new rents are in whole pounds, as the page shows it on 1 March 2027.
 import test_tabs { BrowserTab, css }
 import ../helpers { whole_pound_flat }
-import ./reading { cost, headlines, open_saved, saved_in, working }
+import ./actions { copy_letter, open_saved, open_working }
+import ./reading { badges, cost, headlines, saved_in }
 
 with test_tabs
 
@@ -9,14 +10,7 @@ with test_tabs
 fn new_rents(tab: BrowserTab) -> List<Text> { tab.texts(css(".change strong")).reversed() }
 
 fn lines(tab: BrowserTab, label: Str) -> List<Text> {
-  [3, 2, 1].filter_map(number => working(tab, number, label))
-}
-
-fn letter(tab: BrowserTab, button: Str) -> Text {
-  tab.click(button)
-  tab.click("Copy text")
-  tab.click("Close")
-  tab.copied() else panic("it was copied")
+  [3, 2, 1].filter_map(number => open_working(tab, number, label))
 }
 
 const to_the_penny: List<Text> = [
@@ -42,7 +36,7 @@ test "each review is rounded, and the next starts from there, with no pence carr
 }
 
 test "the statement says that rents are in whole pounds, and shows each rounding" {
-  statement = letter(open_saved(whole_pound_flat()), "Write a statement")
+  statement = copy_letter(open_saved(whole_pound_flat()))
   expect statement.contains(
     "Any excess is lost. New rents are rounded to whole pounds. The notice period is 1 month."
   )
@@ -55,11 +49,11 @@ test "a missed review's notice is for the rounded rent" {
   var saved = whole_pound_flat()
   saved.leases[0].terms.reviews[2].notice_served = none
   tab = open_saved(saved)
-  expect tab.texts(css(".review .badge")) == ["Missed", "Applied", "Applied"]
+  expect badges(tab) == ["Missed", "Applied", "Applied"]
   expect headlines(tab) == ["£921.00", "£941.00", "1 Apr 2027", "£1,344.00 underpaid"]
   expect lines(tab, "Cost of the delay")
     == ["6 months × £20.00, which the tenant doesn’t owe = £120.00"]
-  expect letter(tab, "Write the notice").contains(
+  expect copy_letter(tab, button: "Write the notice").contains(
     "rise from £921.00 to £941.00 a month. The new rent is first payable on 1 April 2027."
   )
   tab.click("Record notice")
@@ -71,10 +65,11 @@ test "it's the rounded rents that are rolled forward" {
   saved.leases[0].terms.missed_reviews = :count
   for at in 0..3 { saved.leases[0].terms.reviews[at].notice_served = none }
   tab = open_saved(saved)
-  expect tab.texts(css(".review .badge")) == ["Missed", "Rolled forward", "Rolled forward"]
+  expect badges(tab) == ["Missed", "Rolled forward", "Rolled forward"]
   expect new_rents(tab) == ["£893.00", "£921.00", "£941.00"]
   expect cost(tab) == ["£941.00", "£1,464.00 more"]
-  expect letter(tab, "Write the notice").contains("rise from £865.00 to £941.00 a month")
+  expect copy_letter(tab, button: "Write the notice")
+    .contains("rise from £865.00 to £941.00 a month")
 }
 
 test "a notice that named less holds the rent there, pence and all" {
@@ -108,7 +103,7 @@ test "50p goes up in a fall too" {
   saved.leases[0].terms.rent = 850
   saved.leases[0].terms.clause.floor = none
   tab = open_saved(saved)
-  expect working(tab, 3, "New rent") == "£824.50 rounded to the nearest pound = £825.00"
+  expect open_working(tab, 3, "New rent") == "£824.50 rounded to the nearest pound = £825.00"
   expect lines(tab, "First payable")[0].ends_with("= 1 October 2024")
   expect headlines(tab) == ["£825.00", "None", "£750.00 overpaid"]
 }
