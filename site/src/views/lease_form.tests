@@ -1,5 +1,5 @@
 import test_tabs { BrowserTab, css, open_tab, role }
-import ../helpers { missed_review_flat, paid_up_flat, whole_pound_flat }
+import ../helpers { missed_review_flat, whole_pound_flat }
 import ./actions { edit_lease, open_card, open_saved }
 import ./reading { badges, headlines, saved_in }
 
@@ -12,10 +12,6 @@ const missed =
   "If a review is missed If it counts, later rents are worked out as though it had taken place."
 
 const rounding = "New rents Rounding never takes a rent over the maximum."
-
-const payments_will_go =
-  "Renaming this example makes it your own, and its payments and notices will go when you save. "
-    + "A notice only stays if you give it a new date here."
 
 fn begin_lease() -> BrowserTab {
   tab = open_tab("/")
@@ -89,45 +85,6 @@ test "editing the clause reworks every review, and keeps the payments" {
 
   // The first rise was right after all, and 17 months have been £1,416.25 − £1,377.63 short.
   expect headlines(tab) == ["£1,416.25", "£1,477.15", "1 May 2027", "£656.54 underpaid"]
-}
-
-test "a renamed example loses its made-up payments, until that's undone" {
-  tab = open_tab("/?lease=2")
-  tab.click("Edit lease")
-  tab.type("Property", "Mill Cottage")
-  tab.type("Starting rent (£ a month)", "800")
-  tab.type("Price index", "CPI")
-  expect tab.is_visible(payments_will_go)
-  tab.click("Save lease")
-  expect headlines(tab) == ["£800.00", "Not known", "Nothing owed"]
-  tab.click("Payments")
-  expect tab.texts(css(".payments li")) == ["At first £800.00"]
-  tab.click("Undo")
-  expect tab.texts(css("h1")) == ["2B Wharf House"] and headlines(tab)[3] == "£450.00 overpaid"
-}
-
-test "the form warns of just the names that will drop an example's payments" {
-  (name, is_renamed) =
-    each(("2B Wharf House", false), (" 2B Wharf House ", false), ("2b Wharf House", true))
-  tab = open_tab("/?lease=2")
-  tab.click("Edit lease")
-  tab.type("Tenant (optional)", "Tom and Ada")
-  tab.type("Property", "Mill Cottage")
-  tab.type("Property", name)
-  expect tab.is_visible(payments_will_go) == is_renamed
-  tab.click("Save lease")
-  lease = saved_in(tab).leases[1]
-  expect lease.payments.regular.is_empty() == is_renamed and lease.is_example != is_renamed
-}
-
-test "renaming a lease of one's own keeps its payments" {
-  tab = open_saved(paid_up_flat())
-  tab.click("Edit lease")
-  tab.type("Property", "Mill Cottage")
-  expect not tab.is_visible(payments_will_go)
-  tab.click("Save lease")
-  expect tab.texts(css("h1")) == ["Mill Cottage"]
-  expect saved_in(tab).leases[0].payments == paid_up_flat().leases[0].payments
 }
 
 test "an edit that's cancelled leaves no trace" {

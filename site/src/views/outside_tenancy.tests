@@ -2,10 +2,7 @@
 import test_tabs { BrowserTab, css, in_row, open_tab }
 import ../helpers { day, month, paid_each_october, whole_pound_flat }
 import ../rules/portfolio { Portfolio }
-import ./actions {
-  copy_letter, download_backup, download_csv, edit_lease, open_payments, restore_backup,
-  store_portfolio, type_paid,
-}
+import ./actions { copy_letter, download_backup, download_csv, edit_lease, open_payments, restore_backup, store_portfolio, type_paid }
 import ./reading { headlines, paid_on, payment_rows, saved_in }
 
 with test_tabs

@@ -1,10 +1,14 @@
 // 2B Wharf House, as it's edited into a real lease on 1 March 2027.
 import test_tabs { BrowserTab, css, open_tab }
-import ../helpers { whole_pound_flat }
+import ../helpers { paid_up_flat, whole_pound_flat }
 import ./actions { edit_lease, open_saved }
 import ./reading { badges, headlines, saved_in }
 
 with test_tabs
+
+const warning =
+  "Renaming this example makes it your own, and its payments and notices will go when you save. "
+    + "A notice only stays if you give it a new date here."
 
 fn begin_mill_cottage() -> BrowserTab {
   tab = open_tab("/?lease=2")
@@ -28,13 +32,37 @@ fn notices(tab: BrowserTab, lease: Int) -> List<Text> {
   saved_in(tab).leases[lease].terms.reviews.map(it => it.notice_served.map(on => "{on}") else "")
 }
 
+test "a renamed example loses its made-up payments, until that's undone" {
+  tab = begin_mill_cottage()
+  expect tab.is_visible(warning)
+  tab.click("Save lease")
+  expect headlines(tab) == ["£800.00", "Not known", "Nothing owed"]
+  tab.click("Payments")
+  expect tab.texts(css(".payments li")) == ["At first £800.00"]
+  tab.click("Undo")
+  expect tab.texts(css("h1")) == ["2B Wharf House"] and headlines(tab)[3] == "£450.00 overpaid"
+}
+
+test "the form warns of just the names that will drop an example's payments" {
+  (name, is_renamed) =
+    each(("2B Wharf House", false), (" 2B Wharf House ", false), ("2b Wharf House", true))
+  tab = open_tab("/?lease=2")
+  tab.click("Edit lease")
+  tab.type("Tenant (optional)", "Tom and Ada")
+  tab.type("Property", "Mill Cottage")
+  tab.type("Property", name)
+  expect tab.is_visible(warning) == is_renamed
+  tab.click("Save lease")
+  lease = saved_in(tab).leases[1]
+  expect lease.payments.regular.is_empty() == is_renamed and lease.is_example != is_renamed
+}
+
 test "a renamed example charges no rise on its made-up notices, until that's undone" {
   tab = begin_mill_cottage()
-  warning = tab.texts(css("dialog .warning"))
+  expect tab.texts(css("dialog .warning")) == [warning]
   save_with_figures(tab)
   expect headlines(tab) == ["£800.00", "£856.00", "1 May 2027", "Nothing owed"]
   expect badges(tab) == ["Upcoming", "Missed", "Lapsed", "Lapsed"]
-  expect warning[0].contains("its payments and notices will go")
   for _ in 0..5 { tab.click("Undo") }
   expect tab.texts(css("h1")) == ["2B Wharf House"] and headlines(tab)[3] == "£450.00 overpaid"
   expect notices(tab, 1) == ["2024-08-28", "2025-08-28", "", ""]
@@ -60,10 +88,7 @@ test "what another tab does to an example doesn't count as entered in this form"
   tab = begin_mill_cottage()
   tab.type("Rent in notice 1 (£)", "820")
   tab.type("Notice 2 served", "2025-08-30")
-  other = open_tab("/?lease=2")
-  other.click("Edit lease")
-  other.type(field, date)
-  other.click("Save lease")
+  edit_lease(open_tab("/?lease=2"), field, date)
 
   // The first press only points out the other tab's change, and asks about a row that it moved.
   tab.click("Save lease")
@@ -73,11 +98,15 @@ test "what another tab does to an example doesn't count as entered in this form"
   expect notices(tab, 1).filter(it => not it.is_empty()) == ["2025-08-30"]
 }
 
-test "renaming a lease of one's own keeps every notice" {
-  tab = open_saved(whole_pound_flat())
-  edit_lease(tab, "Property", "Mill Cottage")
-  expect tab.texts(css("h1")) == ["Mill Cottage"]
-  expect saved_in(tab).leases[0].terms == whole_pound_flat().leases[0].terms
+test "renaming a lease of one's own keeps its payments and every notice" {
+  var saved = each(paid_up_flat(), whole_pound_flat())
+  tab = open_saved(saved)
+  tab.click("Edit lease")
+  tab.type("Property", "Mill Cottage")
+  expect not tab.is_visible(warning)
+  tab.click("Save lease")
+  saved.leases[0].name = "Mill Cottage"
+  expect tab.texts(css("h1")) == ["Mill Cottage"] and saved_in(tab) == saved
 }
 
 test "changing only an example's tenant keeps every notice" {
