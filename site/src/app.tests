@@ -1,4 +1,7 @@
 import test_tabs { BrowserTab, css, open_tab }
+import ./helpers { whole_pound_flat }
+import ./views/actions { open_payments, type_paid }
+import ./views/reading { headlines, paid_on }
 
 with test_tabs
 
@@ -18,6 +21,15 @@ test "the usual keys undo and redo" {
   expect tab.count(css(".lease")) == 3
   tab.press("ctrl+shift+z")
   expect tab.count(css(".lease")) == 0
+}
+
+test "undo goes back 100 changes" {
+  set_time_limit(300s)
+  tab = open_payments(whole_pound_flat())
+  for amount in 1..=101 { type_paid(tab, "1 Mar 2027", "{amount}") }
+  for _ in 0..100 { tab.click("Undo") }
+  expect tab.texts(paid_on("1 Mar 2027")) == ["one-off £1.00"]
+  expect headlines(tab)[2] == "£2,328.00 underpaid" and tab.is_disabled("Undo")
 }
 
 test "two tabs keep each other's changes, and one can't undo the other's" {

@@ -29,6 +29,15 @@ test "a backup remembers that rents are in whole pounds" {
   expect headlines(phone) == ["£941.00", "None", "£1,464.00 underpaid"]
 }
 
+test "restoring a backup replaces everything, until that's undone" {
+  phone = open_tab("/", browser: "phone")
+  restore_backup(phone, download_backup(open_saved(whole_pound_flat())))
+  expect headlines(phone) == ["£941.00", "£1,464.00", "£0.00"]
+  phone.click("Undo")
+  expect phone.is_visible("Undid restoring the backup.")
+  expect headlines(phone) == ["£3,301.91", "£479.49", "£450.00"]
+}
+
 // Opens a lease from this text, once as what the browser had saved, and once as a backup.
 fn open_from_earlier_version(pieces: [Text], lease: Int) -> BrowserTab {
   tab = open_tab("/?lease={lease}")

@@ -1,4 +1,7 @@
 import test_tabs { css, open_tab }
+import ../helpers { month, whole_pound_flat }
+import ./actions { copy_letter, open_saved }
+import ./reading { headlines }
 
 with test_tabs
 
@@ -43,4 +46,17 @@ test "once notice is recorded, the statement gives the rent that's coming" {
   tab.click("Record notice")
   tab.click("Write a statement")
   expect tab.is_visible("The rent is £1,377.63 a month. From 1 May 2027 it will be £1,436.87.")
+}
+
+test "a statement has words for a tenant with no name, and for an index with no lag" {
+  var saved = whole_pound_flat(levels: [])
+  saved.leases[0].terms.lag = 0
+  saved.leases[0].terms.reviews.truncate(1)
+  saved.indexes[0].figures[month("2023-10")] = 100
+  saved.indexes[0].figures[month("2024-10")] = 104
+  tab = open_saved(saved)
+  expect headlines(tab) == ["£900.00", "None", "£1,050.00 underpaid"]
+  statement = copy_letter(tab)
+  expect statement.contains("\nDear Tenant,\n")
+  expect statement.contains("following CPI as it stood in the month of each review.")
 }

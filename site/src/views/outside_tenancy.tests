@@ -2,7 +2,10 @@
 import test_tabs { BrowserTab, css, in_row, open_tab }
 import ../helpers { day, month, paid_each_october, whole_pound_flat }
 import ../rules/portfolio { Portfolio }
-import ./actions { copy_letter, download_backup, download_csv, edit_lease, open_payments, restore_backup, store_portfolio, type_paid }
+import ./actions {
+  copy_letter, download_backup, download_csv, edit_lease, open_payments, paste_at, restore_backup,
+  store_portfolio, type_paid,
+}
 import ./reading { headlines, paid_on, payment_rows, saved_in }
 
 with test_tabs
@@ -87,6 +90,28 @@ test "a month outside the tenancy isn't provisional, and has no regular payment"
   expect tab.texts(css("td:first-child"))[..2] == ["1 Feb 2027", "1 Dec 2026 *"]
   expect download_csv(tab).reversed()[0].ends_with(",Outside the tenancy")
   expect ["2026-12", "2027-02"].map(it => tab.count(css("option[value='{it}']"))) == [1, 0]
+}
+
+test "where rent is due on the 31st, a month outside the tenancy is listed from its last day" {
+  var saved = whole_pound_flat(levels: [100, 103.2, 106.4, none])
+  for at in 0..3 {
+    saved.leases[0].terms.reviews[at].date = day("{2024 + at}-10-31")
+  }
+
+  saved.leases[0].terms.start = day("2023-10-31")
+  saved.leases[0].terms.last_day = day("2027-01-30")
+  for it in ["2027-02", "2027-03"] { saved.leases[0].payments.one_off[month(it)] = 921 }
+  tab = open_payments(saved)
+  expect tab.is_visible("Final rent") and tab.is_visible("Provisional while a review is stopped")
+  expect headlines(tab) == ["£921.00", "Not known", "£255.00 underpaid"]
+  expect payment_rows(tab)[..2] == [
+    "28 Feb 2027 £0.00 outside the tenancy one-off £921.00 −£921.00 +£255.00",
+    "31 Dec 2026 * £921.00 £865.00 +£56.00 +£1,176.00",
+  ]
+  expect download_csv(tab).filter(it => it.ends_with(",Provisional")).map(it => it.first_bytes(10))
+    == ["2026-10-31", "2026-11-30", "2026-12-31"]
+  paste_at(tab, "28 Feb 2027", 1, ["2027-02-28\t0\t900"])
+  expect headlines(tab)[2] == "£276.00 underpaid"
 }
 
 type Clearing = backspace | blank_entry | blank_paste | block | redo | other_tab

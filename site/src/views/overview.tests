@@ -1,4 +1,8 @@
 import test_tabs { css, open_tab }
+import ../helpers { whole_pound_flat }
+import ../rules/portfolio { Lease }
+import ./actions { open_saved }
+import ./reading { headlines }
 
 with test_tabs
 
@@ -44,4 +48,23 @@ test "a lease with years still to run is listed too, though it has a last day" {
   tab.click("Save lease")
   tab.click("All leases")
   expect tab.texts(css(".list a"))[0] == "Garden Flat, Alma Road, next review"
+}
+
+test "clearing a figure stops each lease that follows its index, and the totals say so" {
+  var saved = whole_pound_flat()
+  saved.leases.push(Lease { ..saved.leases[0], id: 2, name: "Flat 5" })
+  saved.leases[1].terms.clause.rounding = :penny
+  tab = open_saved(saved)
+  tab.click("All leases")
+  expect headlines(tab) == ["£1,881.60", "£2,913.96", "£0.00"] and tab.is_visible("owed to you")
+
+  tab.click("CPI")
+  tab.click(css("td .used", text: "108.7"))
+  tab.press("delete")
+  tab.click("All leases")
+  expect tab.texts(css(".list a")).filter(it => it.contains("review of"))
+    == ["Flat 4, review of 1 October 2026", "Flat 5, review of 1 October 2026"]
+  expect tab.texts(css(".list .badge")) == ["Stopped", "Stopped"]
+  expect headlines(tab) == ["£1,841.35", "£2,672.46", "£0.00"]
+  expect tab.is_visible("owed to you, on settled rents")
 }

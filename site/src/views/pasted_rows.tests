@@ -5,7 +5,7 @@ import ../helpers { day, month, whole_pound_flat }
 import ../rules/calendar
 import ../rules/units { Points, Pounds }
 import ../words/show
-import ./actions { open_payments, open_saved, paste_at }
+import ./actions { add_regular_payment, open_payments, open_saved, paste_at }
 import ./reading { headlines, saved_in }
 
 with test_tabs
@@ -79,6 +79,23 @@ test "payments go in with their own rent days, or as a bare column" {
   }
 
   expect headlines(tab)[2] == "£2,094.00 underpaid" and refusals(tab).is_empty()
+}
+
+test "a dated row at the regular amount is a one-off too, and outlasts a new regular payment" {
+  tab = open_grid("Payments")
+  paste_at(tab, "1 Mar 2027", 1, ["2027-03-01\t941.00\t865.00", "1 Feb 2027\t941.00\t£1,000"])
+  expect tab.texts(css("td.editable"))[..3] == ["one-off £865.00", "one-off £1,000.00", "£865.00"]
+  expect headlines(tab)[2] == "£1,329.00 underpaid"
+  add_regular_payment(tab, "October 2026 (£941.00 due)", "941")
+  expect headlines(tab)[2] == "£1,025.00 underpaid"
+  for _ in 0..2 { tab.click("Undo") }
+  expect headlines(tab)[2] == "£1,464.00 underpaid" and saved_in(tab) == whole_pound_flat()
+}
+
+test "one dated row with a bad amount keeps all of them out" {
+  tab = open_grid("Payments")
+  paste_at(tab, "1 Mar 2027", 1, ["2027-03-01\t941.00\t865.00", "1 Feb 2027\t941.00\t11,25"])
+  expect tab.screen().contains("Nothing was changed.") and saved_in(tab) == whole_pound_flat()
 }
 
 test "a paste with the keys is checked too" {

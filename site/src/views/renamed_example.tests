@@ -76,6 +76,27 @@ test "a notice whose date is changed in the same form is the only one that's kep
   expect headlines(tab) == ["£825.60", "£869.36", "1 May 2027", "£742.40 underpaid"]
 }
 
+test "a renamed example stays one's own when it's given its old name back" {
+  tab = open_tab("/?lease=2")
+  tab.click("Edit lease")
+  tab.type("Property", "Mill Cottage")
+  tab.type("Notice 2 served", "2025-08-30")
+  tab.click("Save lease")
+  expect badges(tab)[2..] == ["Applied", "Lapsed"]
+  expect tab.texts(css(".change"))[1] == "£1,250.00 → £1,337.50"
+  renamed = headlines(tab)
+  expect renamed[0] == "£1,337.50" and renamed[3] == "£1,487.50 underpaid"
+
+  tab.click("Edit lease")
+  tab.type("Property", "2B Wharf House")
+  expect not tab.is_visible(warning)
+  tab.click("Save lease")
+  expect headlines(tab) == renamed
+  tab.click("All leases")
+  tab.click("Clear the examples")
+  expect tab.texts(css("nav a")) == ["All leases", "2B Wharf House", "Example RPI"]
+}
+
 test "a notice that's about to go doesn't stop the form, though it's before the new start" {
   tab = begin_mill_cottage()
   tab.type("Start date", "2024-10-01")

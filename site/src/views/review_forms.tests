@@ -1,5 +1,5 @@
 import test_tabs { BrowserTab, css, open_tab }
-import ../helpers { day, februaries, paid_up_flat }
+import ../helpers { day, februaries, paid_each_october, paid_up_flat, whole_pound_flat }
 import ../rules/clause { Clause }
 import ../rules/lease { ReviewDate, Terms }
 import ../rules/portfolio { Lease, Portfolio, PriceIndex }
@@ -88,6 +88,18 @@ test "a rise that's held to its notice says so, until the notice's rent is chang
   tab.type("Rent in the notice (£)", each("", "1500"))
   tab.click("Change notice")
   expect headlines(tab)[1] == "£1,436.87" and not tab.is_visible("Held to its notice")
+}
+
+test "a second notice undoes the months that were charged under the first" {
+  var saved = whole_pound_flat()
+  saved.leases[0].terms.reviews[2].noticed_rent = 930
+  saved.leases[0].payments = paid_each_october([893, 921, 930])
+  tab = open_saved(saved)
+  expect headlines(tab) == ["£930.00", "None", "Nothing owed"]
+  tab.type("Notice served on", "2027-03-01")
+  tab.type("Rent in the notice (£)", "941")
+  tab.click("Change notice")
+  expect headlines(tab) == ["£921.00", "£941.00", "1 Apr 2027", "£54.00 overpaid"]
 }
 
 test "the rent in a lapsed review's notice isn't filled in" {
