@@ -9,9 +9,8 @@ import ../rules/portfolio { PriceIndex }
 import ../rules/units { Figure }
 import ../state
 import ../words/show
+import ./entry_grid { EntryGrid }
 import ./import_dialog { ImportDialog }
-import ./named_rows { NamedRows }
-import ./steady { SteadyGrid }
 import ./year_rows { YearRow, Years }
 
 pub view IndexScreen(index: PriceIndex) {
@@ -51,7 +50,7 @@ pub view IndexScreen(index: PriceIndex) {
       "Double-click a month and enter the index’s level, such as 131.5, and not the rate of "
       "inflation. Only the marked months are needed. The others fill in the chart."
     </p>
-    <SteadyGrid><FigureGrid index={index} needed={@needed}/></SteadyGrid>
+    <FigureGrid index={index} needed={@needed}/>
     <div class="row">
       <span class="figure used">"Used by a review"</span>
       <span class="figure missing">"Needed, and missing"</span>
@@ -83,23 +82,24 @@ view FigureGrid(index: PriceIndex, needed: Set<YearMonth>) {
     @years_shown = @years
   }
 
-  <NamedRows table={@table} cursor={@cursor} first_editable="jan" names={row => ["{row.year}"]}>
-    <grid.Grid
-      table={@table}
-      cursor={@cursor}
-      label="Index figures"
-      class="pin-first"
-      style.max-height="60vh"
-    >
-      view cell(row, field) {
-        if row.cell(field) is some((month, figure)) {
-          <FigureCell figure={figure} is_needed={needed.has(month)}/>
-        } else {
-          <strong>"{row.year}"</strong>
-        }
+  <EntryGrid
+    table={@table}
+    cursor={@cursor}
+    label="Index figures"
+    first_editable="jan"
+    names={row => ["{row.year}"]}
+    as_typed={(_, text) => text}
+    as_pasted={text => text}
+    style.max-height="60vh"
+  >
+    view cell(row, field) {
+      if row.cell(field) is some((month, figure)) {
+        <FigureCell figure={figure} is_needed={needed.has(month)}/>
+      } else {
+        <strong>"{row.year}"</strong>
       }
-    </grid.Grid>
-  </NamedRows>
+    }
+  </EntryGrid>
 }
 
 view FigureCell(figure: Figure?, is_needed: Bool) {

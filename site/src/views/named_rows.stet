@@ -1,52 +1,38 @@
-// A grid lays a paste over its rows by position, and never reads a cell that it can't edit.
-import browser
+// A grid lays a paste over its rows by position, and never reads a cell that it can't edit. So a
+// row that's pasted with its year or rent day could land on another's.
 import fields
 import extra/data_table
 import extra/data_table/clipboard_text
 import extra/data_table/grid
-import widgets/toasts
 
-// Goes round a grid whose first column dates its rows. It refuses a paste that starts to the left
-// of `first_editable`, unless each pasted row begins with one of the `names` of the row that it
-// lands on.
-pub view NamedRows<T: fields.Fields + Owned + Copy>(
+// Says why a paste is refused, if it starts to the left of `first_editable`, and one of its rows
+// doesn't begin with any of the `names` of the row that it would land on.
+pub fn refusal<T: fields.Fields + Owned + Copy>(
+  pasted: Str,
   table: data_table.table<T>,
   cursor: grid.cursor<T>,
   first_editable: Str,
   names: fn(T) -> List<Text>,
-  children: view(),
-) {
-  fn check_paste(event: ClipboardEvent) {
-    text = event.clipboard_data?.get_data("text/plain") else ""
-    block = cursor.block else return
-    if text.is_empty() or cursor.editing is not none { return }
-    if table.visible_columns[..=block.left].any(it => it.field == first_editable) { return }
+) -> Text? {
+  block = try cursor.block
+  if table.visible_columns[..=block.left].any(it => it.field == first_editable) { return none }
+  problem = try misplaced(
+    first_cells(clipboard_text.read(pasted), block.bottom - block.top + 1),
+    table.matching_rows()[block.top..].map(it => names(it)),
+  )
 
-    problem = misplaced(
-      first_cells(clipboard_text.read(text), block.bottom - block.top + 1),
-      table.matching_rows()[block.top..].map(it => names(it)),
-    ) else return
-    event.stop_propagation()
-    event.prevent_default()
-    toasts.show(
-      "Nothing was changed. {problem} Each row has to begin with the "
-        + "{table.visible_columns[0].label.lower_ascii()} that it lands on. The rows here {order()}.",
-      kind: :error,
-      duration: 15s,
-    )
+  "Nothing was changed. {problem} Each row has to begin with the "
+    + "{table.visible_columns[0].label.lower_ascii()} that it lands on. The rows here {order(table)}."
+}
+
+fn order<T: fields.Fields + Owned + Copy>(table: data_table.table<T>) -> Text {
+  sort = table.sort else panic("both grids have a default order")
+  if sort.field == table.visible_columns[0].field {
+    return "run {if sort.is_descending { "newest" } else { "oldest" }} first"
   }
 
-  fn order() -> Text {
-    sort = table.sort else panic("both grids have a default order")
-    if sort.field == table.visible_columns[0].field {
-      return "run {if sort.is_descending { "newest" } else { "oldest" }} first"
-    }
-
-    column = table.column_for(sort.field) else panic("only a column can be sorted")
-    "are sorted by {column.label}, {if sort.is_descending { "highest" } else { "lowest" }} first"
-  }
-
-  <div on.mount={element.on_paste(it => check_paste(it), capture: true)}>children()</div>
+  column = table.column_for(sort.field) else panic("only a column can be sorted")
+  "are sorted by {column.label}, {if sort.is_descending { "highest" } else { "lowest" }} first"
 }
 
 // What each row that's pasted over would begin with. A single value fills all of the selected rows.

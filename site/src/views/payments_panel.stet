@@ -4,17 +4,16 @@ import icons { Icon }
 import time { YearMonth }
 import extra/data_table
 import extra/data_table/cells { Cell }
-import extra/data_table/clipboard_text
 import extra/data_table/grid
 import ../rules/account { Account }
 import ../rules/units { Payment, Pounds }
 import ../state
 import ../words/show
 import ../words/spreadsheet
-import ./month_rows { MonthRow, with_pound_sign }
-import ./named_rows { NamedRows }
+import ./entry_grid { EntryGrid }
+import ./month_rows { MonthRow }
+import ./paid_cell
 import ./parts { Balance }
-import ./steady { SteadyGrid }
 
 pub view PaymentsPanel(account: Account) {
   if account.ledger.lines.is_empty() {
@@ -65,24 +64,6 @@ view MonthByMonth(account: Account) {
     )
   }
 
-  // Opening a cell and leaving it enters nothing, but typing the amount that it already has does.
-  fn mark_typing() {
-    editing = @cursor.editing else return
-    if editing.record.paid is :shown(paid) and editing.text.trim() == "{paid}" {
-      @cursor.set_text(with_pound_sign(editing.text))
-    }
-  }
-
-  // So does pasting it. This takes a paste before the grid can hear it, and hands it on.
-  fn mark_paste(event: ClipboardEvent) {
-    text = event.clipboard_data?.get_data("text/plain") else ""
-    if text.is_empty() or @cursor.editing is not none { return }
-    event.stop_propagation()
-    event.prevent_default()
-    rows = clipboard_text.read(text).map(row => row.map(it => with_pound_sign(it)))
-    @cursor.paste(TextEvent { text: clipboard_text.write(rows) })
-  }
-
   <div class="card stack">
     <div class="row">
       <h3>"Month by month"</h3>
@@ -97,44 +78,36 @@ view MonthByMonth(account: Account) {
       "To correct a month, double-click what was paid. You can paste a column too. "
       "A month keeps what you enter, as a one-off, until you clear it."
     </p>
-    <SteadyGrid>
-      <NamedRows
-        table={@table}
-        cursor={@cursor}
-        first_editable="paid"
-        names={line => [show.short_date(line.date), rent_day_label(account, line), "{line.date}"]}
-      >
-        <grid.Grid
-          table={@table}
-          cursor={@cursor}
-          label="Month by month"
-          class="pin-first"
-          style.max-height="30rem"
-          on.input={mark_typing()}
-          on.mount={element.on_paste(it => mark_paste(it), capture: true)}
-        >
-          view cell(line, field) {
-            match field {
-              "date" => "{rent_day_label(account, line)}"
-              "due" if line.is_outside => {
-                <div class="outside">
-                  "{show.money(line.due)} " <small>"outside the tenancy"</small>
-                </div>
-              }
-              "due" => "{show.money(line.due)}"
-              "paid" => {
-                if account.lease.payments.one_off.has(line.date.year_month()) {
-                  <span class="badge">"one-off"</span> " "
-                }
-                if line.paid is :shown(paid) { "{show.money(paid)}" }
-              }
-              "difference" => <Signed amount={line.difference}/>
-              else => <Signed amount={line.balance}/>
-            }
+    <EntryGrid
+      table={@table}
+      cursor={@cursor}
+      label="Month by month"
+      first_editable="paid"
+      names={line => [show.short_date(line.date), rent_day_label(account, line), "{line.date}"]}
+      as_typed={(line, text) => line.paid.as_typed(text)}
+      as_pasted={paid_cell.as_pasted}
+      style.max-height="30rem"
+    >
+      view cell(line, field) {
+        match field {
+          "date" => "{rent_day_label(account, line)}"
+          "due" if line.is_outside => {
+            <div class="outside">
+              "{show.money(line.due)} " <small>"outside the tenancy"</small>
+            </div>
           }
-        </grid.Grid>
-      </NamedRows>
-    </SteadyGrid>
+          "due" => "{show.money(line.due)}"
+          "paid" => {
+            if account.lease.payments.one_off.has(line.date.year_month()) {
+              <span class="badge">"one-off"</span> " "
+            }
+            if line.paid is :shown(paid) { "{show.money(paid)}" }
+          }
+          "difference" => <Signed amount={line.difference}/>
+          else => <Signed amount={line.balance}/>
+        }
+      }
+    </EntryGrid>
     <p class="total">
       "{show.money(account.ledger.total_due())} due − {show.money(account.ledger.total_paid())} paid = "
       <strong><Balance amount={account.ledger.balance}/></strong>
