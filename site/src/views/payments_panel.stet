@@ -2,16 +2,13 @@
 import browser
 import icons { Icon }
 import time { YearMonth }
-import extra/data_table
-import extra/data_table/cells { Cell }
-import extra/data_table/grid
 import ../rules/account { Account }
 import ../rules/units { Payment, Pounds }
 import ../state
 import ../words/show
 import ../words/spreadsheet
 import ./entry_grid { EntryGrid }
-import ./month_rows { MonthRow }
+import ./month_sheet { MonthRow, month_sheet }
 import ./paid_cell
 import ./parts { Balance }
 
@@ -27,43 +24,6 @@ pub view PaymentsPanel(account: Account) {
 }
 
 view MonthByMonth(account: Account) {
-  var outside_before: List<YearMonth> = []
-  live outside = account.ledger.lines.filter(it => it.is_outside).map(it => it.date.year_month())
-  live columns = [
-    data_table.column("date", "Rent day", width: 116),
-    data_table.column("due", "Due", width: 100),
-    data_table.column("paid", "Paid", width: 140, numeric: true, cell_class: "editable"),
-    data_table.column("difference", "Difference"),
-    data_table.column("balance", "Balance"),
-  ]
-  live table = data_table.table(
-    account.ledger.lines.map(MonthRow.of),
-    line => "{line.date}",
-    @columns,
-    default_sort: "-date",
-    is_paged: false,
-  )
-  live cursor = grid.cursor(@table, can_edit: (_, field) => field == "paid", on.edit: record(value))
-
-  // A month outside the tenancy loses its row when it's cleared, which would leave the cursor on
-  // what was paid in another. It goes to the rent day, where the next key can't change anything.
-  task leave_paid_when_a_row_goes {
-    restart on @outside
-
-    is_one_cleared = @outside_before.any(it => not account.lease.payments.one_off.has(it))
-    if is_one_cleared and @cursor.cell is some(cell) { @cursor.go_to(Cell { ..cell, column: 0 }) }
-    @outside_before = @outside
-  }
-
-  fn record(edits: [grid.Edit<MonthRow>]) {
-    state.make(
-      :set_paid(
-        account.lease.id,
-        edits.map(it => (it.after.date.year_month(), it.after.paid.amount())),
-      )
-    )
-  }
-
   <div class="card stack">
     <div class="row">
       <h3>"Month by month"</h3>
@@ -78,36 +38,7 @@ view MonthByMonth(account: Account) {
       "To correct a month, double-click what was paid. You can paste a column too. "
       "A month keeps what you enter, as a one-off, until you clear it."
     </p>
-    <EntryGrid
-      table={@table}
-      cursor={@cursor}
-      label="Month by month"
-      first_editable="paid"
-      names={line => [show.short_date(line.date), rent_day_label(account, line), "{line.date}"]}
-      as_typed={(line, text) => line.paid.as_typed(text)}
-      as_pasted={paid_cell.as_pasted}
-      style.max-height="30rem"
-    >
-      view cell(line, field) {
-        match field {
-          "date" => "{rent_day_label(account, line)}"
-          "due" if line.is_outside => {
-            <div class="outside">
-              "{show.money(line.due)} " <small>"outside the tenancy"</small>
-            </div>
-          }
-          "due" => "{show.money(line.due)}"
-          "paid" => {
-            if account.lease.payments.one_off.has(line.date.year_month()) {
-              <span class="badge">"one-off"</span> " "
-            }
-            if line.paid is :shown(paid) { "{show.money(paid)}" }
-          }
-          "difference" => <Signed amount={line.difference}/>
-          else => <Signed amount={line.balance}/>
-        }
-      }
-    </EntryGrid>
+    <MonthGrid account={account}/>
     <p class="total">
       "{show.money(account.ledger.total_due())} due − {show.money(account.ledger.total_paid())} paid = "
       <strong><Balance amount={account.ledger.balance}/></strong>
@@ -116,6 +47,41 @@ view MonthByMonth(account: Account) {
       <p class="muted">"* A review has stopped, so these months are at the last settled rent."</p>
     }
   </div>
+}
+
+view MonthGrid(account: Account) {
+  live sheet = month_sheet(account)
+
+  <EntryGrid
+    table={@sheet.table}
+    cursor={@sheet.cursor}
+    label="Month by month"
+    first_editable="paid"
+    names={line => [show.short_date(line.date), rent_day_label(account, line), "{line.date}"]}
+    as_typed={(line, text) => line.paid.as_typed(text)}
+    as_pasted={paid_cell.as_pasted}
+    style.max-height="30rem"
+  >
+    view cell(line, field) {
+      match field {
+        "date" => "{rent_day_label(account, line)}"
+        "due" if line.is_outside => {
+          <div class="outside">
+            "{show.money(line.due)} " <small>"outside the tenancy"</small>
+          </div>
+        }
+        "due" => "{show.money(line.due)}"
+        "paid" => {
+          if account.lease.payments.one_off.has(line.date.year_month()) {
+            <span class="badge">"one-off"</span> " "
+          }
+          if line.paid is :shown(paid) { "{show.money(paid)}" }
+        }
+        "difference" => <Signed amount={line.difference}/>
+        else => <Signed amount={line.balance}/>
+      }
+    }
+  </EntryGrid>
 }
 
 // A star marks a month that a stopped review may yet change.
