@@ -95,16 +95,21 @@ pub fn Account.new_rent(self) -> NewRent? {
 }
 
 // While a review is stopped the old rent carries on, but what's due since its date may yet change.
+// Nothing is due outside the tenancy, so nothing there is in doubt.
 pub fn Account.is_provisional(self, date: Date) -> Bool {
-  // A month's rent is never called settled if it follows a review whose figure is missing.
-  claim every entry in @lease.terms.reviews {
-    result or date < entry.date or @index.figures.has(@lease.terms.index_month(entry.date))
+  spec terms = @lease.terms
+
+  // While the tenancy lasts, a month's rent is never called settled if it follows a review whose
+  // figure is missing, or any review at all while the lease's first figure is missing.
+  claim every entry in terms.reviews {
+    if entry.date <= date <= (terms.last_day else date) and not result {
+      @index.figures.has(terms.index_month(entry.date))
+        and @index.figures.has(terms.index_month(terms.start))
+    }
   }
 
-  // Nor if it follows any review at all, while the lease's first figure is missing.
-  claim every entry in @lease.terms.reviews {
-    result or date < entry.date or @index.figures.has(@lease.terms.index_month(@lease.terms.start))
-  }
+  // A month that's marked as outside the tenancy is never provisional too.
+  claim every line in @ledger.lines { not (result and line.is_outside and line.date == date) }
 
   // A month is only left in doubt by a review that has come by then, and has no answer.
   claim if result {
@@ -117,7 +122,8 @@ pub fn Account.is_provisional(self, date: Date) -> Bool {
       and (shown.sum() is none or @index.figures.has(@lease.terms.index_month(entry.date)))
   }
 
-  @schedule.reviews.any(review => review.date <= date and review.sum() is none)
+  not @lease.terms.has_ended(date)
+    and @schedule.reviews.any(review => review.date <= date and review.sum() is none)
 }
 
 pub fn Account.is_balance_provisional(self) -> Bool {

@@ -90,4 +90,4 @@ pub fn Terms.rent_days_through(self, date: Day) -> Int {
   @first_rent_day_from(calendar.days_after(date, 1))
 }
 
-pub fn Terms.has_ended(self, today: Day) -> Bool { @last_day is some(last) and last < today }
+pub fn Terms.has_ended(self, date: Date) -> Bool { @last_day is some(last) and last < date }

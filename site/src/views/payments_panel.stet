@@ -1,14 +1,14 @@
 // What was paid: the regular payments, and every month set against its rent.
 import browser
 import icons { Icon }
-import time { YearMonth }
+import time { Date, YearMonth }
 import ../rules/account { Account }
 import ../rules/units { Payment, Pounds }
 import ../state
 import ../words/show
 import ../words/spreadsheet
 import ./entry_grid { EntryGrid }
-import ./month_sheet { MonthRow, month_sheet }
+import ./month_sheet { month_sheet }
 import ./paid_cell
 import ./parts { Balance }
 
@@ -57,14 +57,14 @@ view MonthGrid(account: Account) {
     cursor={@sheet.cursor}
     label="Month by month"
     first_editable="paid"
-    names={line => [show.short_date(line.date), rent_day_label(account, line), "{line.date}"]}
+    names={line => [show.short_date(line.date), rent_day_label(account, line.date), "{line.date}"]}
     as_typed={(line, text) => line.paid.as_typed(text)}
     as_pasted={paid_cell.as_pasted}
     style.max-height="30rem"
   >
     view cell(line, field) {
       match field {
-        "date" => "{rent_day_label(account, line)}"
+        "date" => "{rent_day_label(account, line.date)}"
         "due" if line.is_outside => {
           <div class="outside">
             "{show.money(line.due)} " <small>"outside the tenancy"</small>
@@ -85,9 +85,8 @@ view MonthGrid(account: Account) {
 }
 
 // A star marks a month that a stopped review may yet change.
-fn rent_day_label(account: Account, line: MonthRow) -> Text {
-  is_starred = not line.is_outside and account.is_provisional(line.date)
-  "{show.short_date(line.date)}{if is_starred { " *" } else { "" }}"
+fn rent_day_label(account: Account, date: Date) -> Text {
+  "{show.short_date(date)}{if account.is_provisional(date) { " *" } else { "" }}"
 }
 
 view Signed(amount: Pounds) {
