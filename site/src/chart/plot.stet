@@ -35,7 +35,7 @@ pub fn Plot.new(account: Account, on_time: List<Rent> = []) -> Plot {
   }
 
   // A month that went unpaid would flatten the steps, so a payment that far out runs off the edge.
-  for line in account.ledger.tenancy {
+  for line in account.ledger.months_in_tenancy {
     if line.difference.abs() * 10 <= line.due { heights.push(F64(line.paid)) }
   }
 
@@ -56,7 +56,7 @@ fn column(account: Account, number: Int) -> Column {
   Column {
     date,
     rent: account.schedule.rent_on(number),
-    line: account.ledger.tenancy.get(number),
+    line: account.ledger.months_in_tenancy.get(number),
     index_month,
     figure: account.index.figures.get(index_month),
   }

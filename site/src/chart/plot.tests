@@ -56,7 +56,7 @@ test "a month outside the tenancy changes neither the chart, the rent nor what m
 ) {
   case = drawn.on_any_day(seed)
   var without = copy case
-  for line in case.account().ledger.lines.filter(it => it.is_outside) {
+  for line in case.account().ledger.months_in_balance.filter(it => it.is_outside) {
     without.lease.payments.record(line.date.year_month(), none)
   }
 

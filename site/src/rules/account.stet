@@ -52,9 +52,9 @@ pub fn Account.standing(self, review: Review) -> Standing {
 }
 
 pub fn Account.rent_now(self) -> Rent {
-  claim result == (@ledger.tenancy.last()?.due else @lease.terms.rent)
+  claim result == (@ledger.months_in_tenancy.last()?.due else @lease.terms.rent)
 
-  @schedule.rent_on(max(0, @ledger.tenancy.size - 1))
+  @schedule.rent_on(max(0, @ledger.months_in_tenancy.size - 1))
 }
 
 pub fn Account.is_running(self) -> Bool {
@@ -109,7 +109,9 @@ pub fn Account.is_provisional(self, date: Date) -> Bool {
   }
 
   // A month that's marked as outside the tenancy is never provisional too.
-  claim every line in @ledger.lines { not (result and line.is_outside and line.date == date) }
+  claim every line in @ledger.months_in_balance {
+    not (result and line.is_outside and line.date == date)
+  }
 
   // A month is only left in doubt by a review that has come by then, and has no answer.
   claim if result {
@@ -127,15 +129,17 @@ pub fn Account.is_provisional(self, date: Date) -> Bool {
 }
 
 pub fn Account.is_balance_provisional(self) -> Bool {
-  // Nor is a balance that has such a month in it.
+  spec months = @ledger.months_in_tenancy
+
+  // A balance is never called settled if it has a month that follows a review with no figure.
   claim every entry in @lease.terms.reviews {
     result
       or @index.figures.has(@lease.terms.index_month(entry.date))
-      or @ledger.tenancy.is_empty()
-      or @ledger.tenancy[@ledger.tenancy.size - 1].date < entry.date
+      or months.is_empty()
+      or months[months.size - 1].date < entry.date
   }
 
-  @ledger.tenancy.last() is some(line) and @is_provisional(line.date)
+  @ledger.months_in_tenancy.last() is some(line) and @is_provisional(line.date)
 }
 
 pub fn Account.needing_attention(self) -> List<Review> {

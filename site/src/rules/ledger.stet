@@ -18,17 +18,18 @@ pub data Line {
 }
 
 pub type Ledger {
-  // Every month that's in the balance.
-  pub readonly lines: List<Line>,
-  // Just those in the tenancy, so that a line's position is the number of its rent day.
-  pub readonly tenancy: List<Line>,
+  // Use these for what's owed. They include any month that was entered outside the tenancy.
+  pub readonly months_in_balance: List<Line>,
+  // Use these for what the rent was. A month's position here is the number of its rent day.
+  pub readonly months_in_tenancy: List<Line>,
   pub readonly balance: Pounds,
 }
-  claim @tenancy == @lines.filter(line => not line.is_outside)
-  claim @balance.units == @lines.sum(line => line.difference.units)
-  claim every line in @lines { line.difference == line.due - line.paid }
-  claim every i in 0..@lines.size {
-    @lines[i].balance.units == @lines[..i + 1].sum(line => line.difference.units)
+  claim @months_in_tenancy == @months_in_balance.filter(line => not line.is_outside)
+  claim @balance.units == @months_in_balance.sum(line => line.difference.units)
+  claim every line in @months_in_balance { line.difference == line.due - line.paid }
+  claim every i in 0..@months_in_balance.size {
+    @months_in_balance[i].balance.units
+      == @months_in_balance[..i + 1].sum(line => line.difference.units)
   }
 
 spec fn is_entered_outside(line: Line, terms: Terms, payments: Payments, today: Day) -> Bool {
@@ -42,56 +43,57 @@ spec fn is_entered_outside(line: Line, terms: Terms, payments: Payments, today: 
 // Has a line for each rent day up to today that's in the tenancy, or whose month was entered.
 pub fn Ledger.new(schedule: Schedule, payments: Payments, today: Day) -> Ledger {
   // No month of the tenancy is left out or added. No date that can be entered is 2,000 months in.
-  claim result.tenancy.size <= 2_000
+  claim result.months_in_tenancy.size <= 2_000
   claim every number in 0..2_000 {
     date = schedule.terms.rent_day(number)
-    (number < result.tenancy.size)
+    (number < result.months_in_tenancy.size)
       == (date <= today and date <= (schedule.terms.last_day else date))
   }
 
-  claim every number, line in result.tenancy {
+  claim every number, line in result.months_in_tenancy {
     line.date == schedule.terms.rent_day(number) and line.due == schedule.rent_on(number)
   }
 
-  claim every line in result.lines {
+  claim every line in result.months_in_balance {
     line.paid == payments.paid_in(line.date.year_month(), schedule.terms.rent)
   }
 
   // Whatever the tenancy's dates are, a month that was entered counts from its rent day.
   claim every month, paid in payments.one_off {
     date = month.first_day().with_day(schedule.terms.start.day)
-    date > today or result.lines.any(line => line.date == date and line.paid == paid)
+    date > today or result.months_in_balance.any(line => line.date == date and line.paid == paid)
   }
 
   // No other month outside the tenancy is listed, and nothing is due for one that is.
-  claim every line in result.lines {
+  claim every line in result.months_in_balance {
     not line.is_outside or is_entered_outside(line, schedule.terms, payments, today)
   }
 
   // The months are in order, so none counts twice.
-  claim every at in 1..result.lines.size {
-    result.lines[at - 1].date.year_month() < result.lines[at].date.year_month()
+  claim every at in 1..result.months_in_balance.size {
+    result.months_in_balance[at - 1].date.year_month()
+      < result.months_in_balance[at].date.year_month()
   }
 
   terms = schedule.terms
   first_month = terms.start.year_month()
   earliest = min(first_month, payments.one_off.keys().min() else first_month)
   months_let = terms.rent_days_through(min(today, terms.last_day else today))
-  var ledger = Ledger { lines: [], tenancy: [], balance: 0 }
+  var ledger = Ledger { months_in_balance: [], months_in_tenancy: [], balance: 0 }
   for number in first_month.months_until(earliest)..terms.rent_days_through(today) {
-    invariant ledger.tenancy.size == max(0, min(number, months_let))
-    invariant every at, line in ledger.tenancy {
+    invariant ledger.months_in_tenancy.size == max(0, min(number, months_let))
+    invariant every at, line in ledger.months_in_tenancy {
       line.date == terms.rent_day(at) and line.due == schedule.rent_on(at)
     }
 
-    invariant every line in ledger.lines {
+    invariant every line in ledger.months_in_balance {
       first_month.months_until(line.date.year_month()) < number
         and (not line.is_outside or is_entered_outside(line, terms, payments, today))
     }
 
     invariant every month, paid in payments.one_off {
       first_month.months_until(month) >= number
-        or ledger.lines.any(
+        or ledger.months_in_balance.any(
           line => line.date == month.first_day().with_day(terms.start.day) and line.paid == paid
         )
     }
@@ -115,18 +117,18 @@ fn Ledger.add(edit self, date: Date, rent: Rent?, paid: Payment) {
   difference = due - paid
   @balance += difference
   line = Line { date, due, paid, difference, balance: @balance, is_outside: rent is none }
-  @lines.push(line)
-  if not line.is_outside { @tenancy.push(line) }
+  @months_in_balance.push(line)
+  if not line.is_outside { @months_in_tenancy.push(line) }
 }
 
 pub fn Ledger.total_due(self) -> Pounds {
-  claim result.units == @lines.sum(line => line.due.units)
+  claim result.units == @months_in_balance.sum(line => line.due.units)
 
-  @lines.sum(line => line.due)
+  @months_in_balance.sum(line => line.due)
 }
 
 pub fn Ledger.total_paid(self) -> Pounds {
-  claim result.units == @lines.sum(line => line.due.units) - @balance.units
+  claim result.units == @months_in_balance.sum(line => line.due.units) - @balance.units
 
-  @lines.sum(line => line.paid)
+  @months_in_balance.sum(line => line.paid)
 }

@@ -269,9 +269,14 @@ test "the ledger agrees with a day-by-day model" (seed: u32) {
   for until in [case.today, horizon(case)] {
     ledger = Ledger(schedule, case.lease.payments, until)
     expected = listed(case, walked, until)
-    expect ledger.lines.map(it => Month { date: it.date, due: it.due.units, paid: it.paid.units })
-      == expected
-    expect ledger.lines.map(it => it.is_outside) == expected.map(it => not walked.months.has(it))
+    expect ledger.months_in_balance.map(it => Month {
+      date: it.date,
+      due: it.due.units,
+      paid: it.paid.units,
+    }) == expected
+
+    expect ledger.months_in_balance.map(it => it.is_outside)
+      == expected.map(it => not walked.months.has(it))
     expect ledger.balance.units == expected.sum(it => it.due - it.paid)
   }
 }

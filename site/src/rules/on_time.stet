@@ -21,7 +21,7 @@ pub fn OnTime.rent_now(self) -> Rent { @rents[@rents.size - 1] }
 
 // Returns none if the on-time rent has been the rent due in every month to date.
 pub fn of(account: Account) -> OnTime? {
-  spec lines = account.ledger.tenancy
+  spec lines = account.ledger.months_in_tenancy
   spec expected = monthly_rents(account, schedule_for(account.lease.terms, account.index.figures))
 
   claim if account.lease.terms.missed_reviews is :count and result is some(found) {
@@ -43,8 +43,8 @@ pub fn of(account: Account) -> OnTime? {
     never_above_on_time(account.schedule, punctual, account.index.figures, number)
   }
 
-  if rents == account.ledger.tenancy.map(it => it.due) { return none }
-  latest = account.ledger.tenancy[rents.size - 1].date
+  if rents == account.ledger.months_in_tenancy.map(it => it.due) { return none }
+  latest = account.ledger.months_in_tenancy[rents.size - 1].date
   has_stopped = punctual.reviews.any(it => it.date <= latest and it.sum() is none)
   OnTime {
     rents,
@@ -99,7 +99,7 @@ fn schedule_for(terms: Terms, figures: Figures) -> Schedule {
 fn monthly_rents(account: Account, punctual: Schedule) -> List<Rent> {
   spec is_in_range =
     (punctual.reviews + account.schedule.reviews).all(it => it.outcome is not :out_of_range)
-  claim result.size == account.ledger.tenancy.size
+  claim result.size == account.ledger.months_in_tenancy.size
   claim if is_in_range or account.lease.terms.missed_reviews is :lapse {
     every number, rent in result { rent == punctual.rent_on(number) }
   }
@@ -108,7 +108,7 @@ fn monthly_rents(account: Account, punctual: Schedule) -> List<Rent> {
   // missed reviews count, all that's known from there is that being on time never gives less.
   is_only_a_bound = account.lease.terms.missed_reviews is :count
     and (goes_out_of_range(punctual) or goes_out_of_range(account.schedule))
-  List.filled_by(account.ledger.tenancy.size, number => {
+  List.filled_by(account.ledger.months_in_tenancy.size, number => {
     rent = punctual.rent_on(number)
     if is_only_a_bound { max(rent, account.schedule.rent_on(number)) } else { rent }
   })

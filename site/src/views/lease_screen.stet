@@ -150,5 +150,5 @@ view NextChange(account: Account) {
 
 fn balance_note(account: Account) -> Text {
   if account.is_balance_provisional() { return "Provisional while a review is stopped" }
-  "over {account.ledger.lines.size.with_noun("month", "months")}"
+  "over {account.ledger.months_in_balance.size.with_noun("month", "months")}"
 }

@@ -28,7 +28,7 @@ fn MonthRow.of(line: Line) -> MonthRow {
 
 pub helper month_sheet(account: Account) {
   var outside_before: List<YearMonth> = []
-  live outside = account.ledger.lines.filter(it => it.is_outside).map(it => it.date.year_month())
+  live outside = account.ledger.months_in_balance.filter(it => it.is_outside).map(it => it.date.year_month())
 
   live columns = [
     data_table.column("date", "Rent day", width: 116),
@@ -39,7 +39,7 @@ pub helper month_sheet(account: Account) {
   ]
 
   pub live table = data_table.table(
-    account.ledger.lines.map(MonthRow.of),
+    account.ledger.months_in_balance.map(MonthRow.of),
     line => "{line.date}",
     @columns,
     default_sort: "-date",

@@ -13,7 +13,7 @@ import ./paid_cell
 import ./parts { Balance }
 
 pub view PaymentsPanel(account: Account) {
-  if account.ledger.lines.is_empty() {
+  if account.ledger.months_in_balance.is_empty() {
     <p class="empty">"No rent is due until {show.date(account.lease.terms.start)}."</p>
   } else {
     <div class="payments">
@@ -140,7 +140,7 @@ view RegularPaymentForm(account: Account) {
       "Payment changed in"
       <select name="from">
         <option value="">"Choose a month"</option>
-        for line in account.ledger.tenancy.reversed() key line.date {
+        for line in account.ledger.months_in_tenancy.reversed() key line.date {
           month = line.date.year_month()
           <option value="{month}">"{show.month(month)} ({show.money(line.due)} due)"</option>
         }

@@ -10,7 +10,7 @@ pub view RentChart(account: Account, on_time: List<Rent>) {
   var pointed: Int? = none
   live chart = Plot(account, on_time: on_time)
   live last = @chart.columns.size - 1
-  live chosen = (@pointed else (account.ledger.tenancy.size - 1)).clamp(0, @last)
+  live chosen = (@pointed else (account.ledger.months_in_tenancy.size - 1)).clamp(0, @last)
 
   fn point(event: PointerEvent) {
     @pointed = (event.x / event.width * F64(@chart.columns.size)).floor().to_int_clamped(0, @last)
@@ -55,7 +55,7 @@ pub view RentChart(account: Account, on_time: List<Rent>) {
 }
 
 pub view Drawing(account: Account, chart: Plot) {
-  settled = account.ledger.tenancy.count(line => not account.is_provisional(line.date))
+  settled = account.ledger.months_in_tenancy.count(line => not account.is_provisional(line.date))
 
   <svg viewBox="0 0 100 100" preserveAspectRatio="none" aria-hidden="true">
     if settled > 0 {

@@ -82,7 +82,7 @@ fn calculation(account: Account, review: Review) -> Enclosure {
 }
 
 fn differences(ledger: Ledger) -> List<Enclosure> {
-  var steps = runs_of(ledger.lines)
+  var steps = runs_of(ledger.months_in_balance)
     .filter(run => run.first.difference != 0 or run.first.is_outside)
     .map(describe)
   if steps.is_empty() { return [] }

@@ -6,7 +6,7 @@ import ../rules/ledger { Line }
 pub fn of(account: Account) -> Text {
   var sheet = csv.Writer.for_people(',')
   sheet.write_row(["Rent day", "Due", "Paid", "Difference", "Balance", "Note"])
-  for line in account.ledger.lines {
+  for line in account.ledger.months_in_balance {
     sheet.write_row([
       "{line.date}",
       "{line.due}",
