@@ -5,6 +5,7 @@ import unicode
 import ./calendar { Day }
 import ./lease_entry { CheckedLease }
 import ./portfolio { IndexId, Lease, LeaseId, Portfolio, PriceIndex }
+import ./renaming
 import ./units { Figure, Payment, Rent }
 
 pub data Notice { served: Day, rent: Rent? }
@@ -111,7 +112,6 @@ fn index_named(edit indexes: List<PriceIndex>, name: Str, spare: IndexId) -> Ind
   spare
 }
 
-// An example that has been renamed has become the landlord's own, and its made-up payments go.
 fn save_lease(edit leases: List<Lease>, id: LeaseId, checked: CheckedLease, index: IndexId) {
   // Nothing but renaming an example touches any payments.
   claim every at, before in old leases {
@@ -121,11 +121,7 @@ fn save_lease(edit leases: List<Lease>, id: LeaseId, checked: CheckedLease, inde
 
   lease = Lease { id, name: checked.name, tenant: checked.tenant, index, terms: checked.terms }
   at = leases.find_where(it => it.id == id) else return leases.push(lease)
-  leases[at] = if leases[at].is_example and leases[at].name != lease.name {
-    lease
-  } else {
-    Lease { ..lease, payments: copy leases[at].payments, is_example: leases[at].is_example }
-  }
+  leases[at] = renaming.lease_kept(lease, leases[at])
 }
 
 fn set_notice(edit lease: Lease, review_date: Day, notice: Notice?) {

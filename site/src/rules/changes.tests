@@ -3,7 +3,7 @@ import ../helpers { day, month }
 import ./drawn { after }
 import ./examples
 import ./lease { ReviewDate }
-import ./lease_entry { LeaseEntry, ReviewRow }
+import ./lease_entry { AsSaved, LeaseEntry, ReviewRow }
 
 const today = "2027-03-01"
 
@@ -48,6 +48,12 @@ test "a change to something that has gone does nothing" {
   expect saved == before
 }
 
+fn as_saved(lease: Lease) -> AsSaved {
+  var known = AsSaved {}
+  known.follow(lease)
+  known
+}
+
 test "a lease that's opened in the form and saved again is unchanged" (seed: u32) {
   case = drawn.on_any_day(seed)
   var lease = copy case.lease
@@ -60,7 +66,7 @@ test "a lease that's opened in the form and saved again is unchanged" (seed: u32
   before = Portfolio { leases: [lease], indexes: [case.index] }
   var entry = LeaseEntry.of(lease, "cpi"), saved = copy before
   entry.reviews.reverse()
-  apply(edit saved, :save_lease(lease.id, entry.checked(day("2100-01-01")), 2))
+  apply(edit saved, :save_lease(lease.id, entry.checked(as_saved(lease), day("2100-01-01")), 2))
   expect saved == before
 }
 
@@ -111,7 +117,7 @@ test "a renamed example has just the notices that were dated in its form, and ot
     )
   }
 
-  apply(edit saved, :save_lease(before.id, entry.checked(day(today)), 3))
+  apply(edit saved, :save_lease(before.id, entry.checked(as_saved(before), day(today)), 3))
   expect saved.leases[at].terms.reviews == expected
   expect saved.leases[at].is_example == (is_example and not is_renamed)
 }

@@ -4,6 +4,7 @@ import ./calendar { Day, NoticePeriod }
 import ./clause { Clause }
 import ./lease { Lag, MissedReviews, ReviewDate, Terms, are_in_order }
 import ./portfolio { Lease, Name }
+import ./renaming
 import ./units { Rent }
 
 pub data ReviewRow {
@@ -11,8 +12,18 @@ pub data ReviewRow {
   date: Day,
   notice_served: Day? = none,
   noticed_rent: Rent? = none,
-  // The notice's date as it's saved. It stays with the row, even if the review's date is changed.
-  saved_notice: Day? = none,
+}
+
+fn ReviewRow.of(review: ReviewDate) -> ReviewRow {
+  ReviewDate { date, notice_served, noticed_rent } = review
+  ReviewRow { id: date.day_number(), date, notice_served, noticed_rent }
+}
+
+fn ReviewRow.as_typed(self) -> ReviewDate {
+  claim (result.date, result.notice_served, result.noticed_rent)
+    == (@date, @notice_served, @noticed_rent)
+
+  ReviewDate { date: @date, notice_served: @notice_served, noticed_rent: @noticed_rent }
 }
 
 pub data LeaseEntry {
@@ -27,9 +38,29 @@ pub data LeaseEntry {
   notice: NoticePeriod = NoticePeriod {},
   missed_reviews: MissedReviews = :lapse,
   reviews: List<ReviewRow> = [],
-  // The name that the lease is saved under, if it's an example.
-  example_name: Text? = none,
 }
+
+// What a form knows of the lease that it's editing, as that's saved. It's empty for a new lease.
+pub data AsSaved {
+  lease: Lease? = none,
+  // The date of each notice, by the id of its row.
+  notices: Map<Int, Day?> = Map(),
+}
+
+// Takes in the lease as a form opens, and again whenever another tab changes it. No row is
+// forgotten, since the form may keep one that the other tab has removed.
+pub fn AsSaved.follow(edit self, lease: Lease) {
+  // None of the lease's own notices can pass for one that was dated in the form.
+  claim identical(@lease, some(lease))
+  claim every review in lease.terms.reviews {
+    @notice_in(ReviewRow.of(review)) == review.notice_served
+  }
+
+  @lease = lease
+  for review in lease.terms.reviews { @notices[ReviewRow.of(review).id] = review.notice_served }
+}
+
+fn AsSaved.notice_in(self, row: ReviewRow) -> Day? { try @notices.get(row.id) }
 
 pub data CheckedLease { name: Name, tenant: Text, index_name: Text, terms: Terms }
 
@@ -45,19 +76,9 @@ pub table Problem | message: Str {
 }
 
 pub fn LeaseEntry.of(saved: Lease, index_name: Str) -> LeaseEntry {
-  // An example is known for one, and none of its notices starts out as dated in the form.
-  claim result.example_name == if saved.is_example { some(saved.name) } else { none }
-  claim every row in result.reviews { row.saved_notice == row.notice_served }
+  claim result.reviews == saved.terms.reviews.map(ReviewRow.of)
 
   Terms { start, last_day, rent, clause, lag, notice, missed_reviews, reviews } = saved.terms
-  rows = reviews.map(it => ReviewRow {
-    id: it.date.day_number(),
-    date: it.date,
-    notice_served: it.notice_served,
-    noticed_rent: it.noticed_rent,
-    saved_notice: it.notice_served,
-  })
-
   LeaseEntry {
     name: saved.name,
     tenant: saved.tenant,
@@ -69,33 +90,34 @@ pub fn LeaseEntry.of(saved: Lease, index_name: Str) -> LeaseEntry {
     clause,
     notice,
     missed_reviews,
-    reviews: rows,
-    example_name: if saved.is_example { saved.name } else { none },
+    reviews: reviews.map(ReviewRow.of),
   }
 }
 
-pub fn LeaseEntry.checked(self, today: Day) -> CheckedLease {
+pub fn LeaseEntry.checked(self, saved: AsSaved, today: Day) -> CheckedLease {
   // The terms are the ones that were typed, with one review for each row.
   claim if succeeds {
     terms = result.terms
     (terms.start, terms.last_day, terms.rent) == (@start, @last_day, @rent)
       and (terms.clause, terms.lag, terms.notice) == (@clause, @lag, @notice)
       and terms.missed_reviews == @missed_reviews
-      and is_permutation(terms.reviews, @reviews.map(row => @review_in(row)))
+      and is_permutation(terms.reviews, @reviews.map(row => @review_in(row, saved)))
   }
 
   // No made-up notice reaches a real tenant: each one in a renamed example was dated in this form.
-  claim if succeeds and @example_name is some(name) and result.name != name {
+  claim if succeeds
+      and saved.lease is some(lease)
+      and lease.is_example
+      and result.name != lease.name {
     every review in result.terms.reviews {
       review.notice_served is none
         or @reviews.any(
-          row => (row.date, row.notice_served) == (review.date, review.notice_served)
-            and row.notice_served != row.saved_notice
+          row => row.as_typed() == review and saved.notice_in(row) != review.notice_served
         )
     }
   }
 
-  var reviews = @reviews.map(row => @review_in(row))
+  var reviews = @reviews.map(row => @review_in(row, saved))
   if @problem(reviews, today) is some(problem) { fail problem }
   reviews.sort_by(it => it.date)
   if not are_in_order(@start, reviews) { fail Problem.review_repeated }
@@ -116,29 +138,17 @@ pub fn LeaseEntry.checked(self, today: Day) -> CheckedLease {
   }
 }
 
-// Renaming an example drops each notice that it already had, with its rent.
-fn LeaseEntry.review_in(self, row: ReviewRow) -> ReviewDate {
-  spec is_as_typed =
-    (result.notice_served, result.noticed_rent) == (row.notice_served, row.noticed_rent)
-  claim result.date == row.date
-  claim is_as_typed or (result.notice_served is none and result.noticed_rent is none)
-  claim is_as_typed
-    or (@example_name is some(name)
-      and name != unicode.trim(@name)
-      and row.notice_served == row.saved_notice)
+fn LeaseEntry.review_in(self, row: ReviewRow, saved: AsSaved) -> ReviewDate {
+  // A review is as it was typed, unless it's a renamed example's and loses a notice that it had.
+  claim result == row.as_typed()
+    or (result == ReviewDate { date: row.date }
+      and saved.lease is some(lease)
+      and lease.is_example
+      and lease.name != unicode.trim(@name)
+      and saved.notice_in(row) == row.notice_served)
 
-  ReviewRow { date, notice_served, noticed_rent, saved_notice, .. } = row
-  if renames_example(@example_name, @name)
-      and notice_served is not none
-      and notice_served == saved_notice {
-    return ReviewDate { date }
-  }
-
-  ReviewDate { date, notice_served, noticed_rent }
-}
-
-pub fn renames_example(example_name: Text?, typed_name: Str) -> Bool {
-  example_name is some(name) and name != unicode.trim(typed_name)
+  if not renaming.renames_example(saved.lease, unicode.trim(@name)) { return row.as_typed() }
+  renaming.review_kept(row.as_typed(), saved.notice_in(row))
 }
 
 fn LeaseEntry.problem(self, reviews: [ReviewDate], today: Day) -> Problem? {

@@ -16,7 +16,7 @@ fn problem_with(
     reviews,
   }
 
-  _ = entry.checked(day("2021-06-01")) catch found { return found }
+  _ = entry.checked(AsSaved {}, day("2021-06-01")) catch found { return found }
   none
 }
 

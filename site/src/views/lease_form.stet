@@ -3,27 +3,38 @@ import calls
 import editing { Draft }
 import form_state
 import icons { Icon }
+import unicode
 import widgets/combobox
+import ../rules/account { Account }
 import ../rules/calendar { Unit }
 import ../rules/clause { Precision, Rounding }
 import ../rules/lease { MissedReviews }
-import ../rules/lease_entry { CheckedLease, LeaseEntry, ReviewRow }
+import ../rules/lease_entry { AsSaved, CheckedLease, LeaseEntry, ReviewRow }
+import ../rules/renaming
 import ../state
 import ./entry_dialog { EntryDialog }
 
 const usual_indexes: List<Text> = ["CPI", "CPIH", "RPI"]
 
-pub view LeaseForm(saved: LeaseEntry?, on.save: CheckedLease, on.close) {
-  var draft = Draft.of(saved)
+pub view LeaseForm(saved: read Account?, on.save: CheckedLease, on.close) {
+  live saved_entry = saved.map(it => LeaseEntry.of(it.lease, it.index.name))
+  var draft = Draft.of(@saved_entry)
+  var as_saved = AsSaved {}
   var problem = ""
   live title = if saved is none { "Add a lease" } else { "Edit the lease" }
-  live renames_example = lease_entry.renames_example(saved?.example_name, @draft.name.text())
+  live renames_example = renaming.renames_example(@as_saved.lease, unicode.trim(@draft.name.text()))
+
+  task follow_saved_lease {
+    restart on saved?.lease
+
+    if saved is some(account) { @as_saved.follow(account.lease) }
+  }
 
   // Taking an Edit makes the form ask before it overwrites another tab's change.
   fn save_edit(change: calls.Edit<LeaseEntry>) { save(form_state.typed(change)) }
 
   fn save(entry: LeaseEntry) {
-    checked = entry.checked(state.today) catch found {
+    checked = entry.checked(@as_saved, state.today) catch found {
       @problem = found.message
       return
     }

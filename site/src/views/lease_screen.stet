@@ -3,7 +3,6 @@ import router
 import widgets/dialog
 import widgets/tabs
 import ../rules/account { Account }
-import ../rules/lease_entry { LeaseEntry }
 import ../rules/on_time
 import ../rules/portfolio { IndexId }
 import ../state
@@ -94,7 +93,7 @@ view LeaseButtons(account: Account) {
   }
   if @is_editing {
     <LeaseForm
-      saved={LeaseEntry.of(account.lease, account.index.name)}
+      saved={account}
       on.save={state.make(:save_lease(account.lease.id, value, IndexId(state.new_id())))}
       on.close={@is_editing = false}
     />

@@ -28,7 +28,9 @@ fn MonthRow.of(line: Line) -> MonthRow {
 
 pub helper month_sheet(account: Account) {
   var outside_before: List<YearMonth> = []
-  live outside = account.ledger.months_in_balance.filter(it => it.is_outside).map(it => it.date.year_month())
+
+  live outside =
+    account.ledger.months_in_balance.filter(it => it.is_outside).map(it => it.date.year_month())
 
   live columns = [
     data_table.column("date", "Rent day", width: 116),

@@ -173,7 +173,8 @@ test "an amount of any size is taken as the page shows it, with or without its s
   texts = amounts.map(it => show.money(it).replace("£", sign).replace(".00", pence))
   paste_paid(tab, "1 Mar 2027", texts)
   shown = account.all_in(saved_in(tab), day("2027-03-01"))[0]
-  expect shown.ledger.months_in_balance.reversed().map(it => it.paid.units) == amounts.map(it => it.units)
+  expect shown.ledger.months_in_balance.reversed().map(it => it.paid.units)
+    == amounts.map(it => it.units)
 }
 
 test "what was paid sorts by its amount, and is copied as a plain number" {

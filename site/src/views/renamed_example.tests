@@ -113,7 +113,11 @@ test "what another tab does to an example doesn't count as entered in this form"
 
   // The first press only points out the other tab's change, and asks about a row that it moved.
   tab.click("Save lease")
-  if field == "Review 1" { tab.click("Keep mine") }
+  if field == "Review 1" {
+    expect tab.has_text(css("dialog"), "“2024-11-01” was removed while you were editing")
+    tab.click("Keep mine")
+  }
+
   tab.click("Save lease")
   expect tab.texts(css("h1")) == ["Mill Cottage"]
   expect notices(tab, 1).filter(it => not it.is_empty()) == ["2025-08-30"]
