@@ -115,17 +115,17 @@ pub fn Account.is_provisional(self, date: Date) -> Bool {
 
   // A month is only left in doubt by a review that has come by then, and has no answer.
   claim if result {
-    @schedule.reviews.any(it => it.date <= date and it.outcome is not :worked(_, _))
+    @schedule.reviews.any(it => it.entry.date <= date and it.outcome is not :worked(_, _))
   }
 
   prove every at, entry in @lease.terms.reviews {
     shown = @schedule.reviews[at]
-    shown.date == entry.date
+    shown.entry.date == entry.date
       and (shown.sum() is none or @index.figures.has(@lease.terms.index_month(entry.date)))
   }
 
   not @lease.terms.has_ended(date)
-    and @schedule.reviews.any(review => review.date <= date and review.sum() is none)
+    and @schedule.reviews.any(review => review.entry.date <= date and review.sum() is none)
 }
 
 pub fn Account.is_balance_provisional(self) -> Bool {
@@ -193,13 +193,13 @@ pub fn Account.awaiting_notice(self) -> Review? {
     == @schedule.reviews.all(it => @standing(it) is not :notice_due(_, _) | :missed(_, _))
   claim if result is some(review) {
     @schedule.reviews.has(review)
-      and review.notice_served is none
+      and review.entry.notice_served is none
       and review.sum() is some(sum)
       and sum.new_rent > sum.rent_due
       and (terms.missed_reviews is :count or sum.old_rent == sum.rent_due)
       and is_within_cap(sum.old_rent, sum.new_rent, terms.clause.cap)
       and @standing(review).first_payable() is some(date)
-      and date >= review.date
+      and date >= review.entry.date
       and date >= terms.notice.end(@today)
   }
 

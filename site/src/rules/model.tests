@@ -288,9 +288,9 @@ test "the rent now, the new rent and its dates agree with the model" (seed: u32)
   expect shown.is_balance_provisional() == expected.is_provisional
   expect shown.new_rent().map(it => (it.rent.units, it.first_payable))
     == expected.next_change().map(it => (it.proposal.new_rent, it.on))
-  expect shown.awaiting_notice()?.date == expected.offer?.started.proposal.review
+  expect shown.awaiting_notice()?.entry.date == expected.offer?.started.proposal.review
   if shown.awaiting_notice() is some(review) and expected.offer is some(offer) {
-    is_on_time = not walk(case).months.any(it => review.date <= it.date < offer.started.on)
+    is_on_time = not walk(case).months.any(it => review.entry.date <= it.date < offer.started.on)
     expect shown.standing(review)
       == if is_on_time {
         :notice_due(offer.serve_by, offer.started.on)

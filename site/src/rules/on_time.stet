@@ -45,7 +45,7 @@ pub fn of(account: Account) -> OnTime? {
 
   if rents == account.ledger.months_in_tenancy.map(it => it.due) { return none }
   latest = account.ledger.months_in_tenancy[rents.size - 1].date
-  has_stopped = punctual.reviews.any(it => it.date <= latest and it.sum() is none)
+  has_stopped = punctual.reviews.any(it => it.entry.date <= latest and it.sum() is none)
   OnTime {
     rents,
     extra: rents.sum(it => it) - account.ledger.total_due(),
@@ -73,7 +73,7 @@ fn with_timely_notices(terms: Terms) -> Terms {
 // A review gives all that the lease allows, from its first rent day, if it has one.
 spec fn is_on_time(terms: Terms, shown: Review) -> Bool {
   :worked(sum, start) = shown.outcome else return true
-  first = terms.first_rent_day_from(shown.date)
+  first = terms.first_rent_day_from(shown.entry.date)
   sum.new_rent == sum.full_rent
     and if shown.cutoff is some(too_late) and first >= too_late {
       start is :too_late
@@ -90,7 +90,7 @@ fn schedule_for(terms: Terms, figures: Figures) -> Schedule {
   punctual = Schedule(timely, figures)
   prove every at, shown in punctual.reviews { is_on_time(terms, shown) } by {
     schedule.review_keeps_to_terms(punctual, at)
-    prove timely.notice.end(shown.date) == shown.date
+    prove timely.notice.end(shown.entry.date) == shown.entry.date
   }
 
   punctual
@@ -182,7 +182,7 @@ proof fn no_month_is_above(
     no_review_is_above(real, punctual, figures, at)
     schedule.review_keeps_to_terms(real, at)
     schedule.review_keeps_to_terms(punctual, at)
-    if number >= real.terms.first_rent_day_from(real.reviews[at].date) {
+    if number >= real.terms.first_rent_day_from(real.reviews[at].entry.date) {
       schedule.rent_due_is_charged(real, at, number)
     }
   }

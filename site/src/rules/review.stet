@@ -1,6 +1,5 @@
 // One review: whether it can be worked out, and when its rent starts.
 import time { YearMonth }
-import ./calendar { Day }
 import ./clause { Sum, follows, is_within_cap }
 import ./lease { ReviewDate, Terms }
 import ./units { Figure, Percent, Rent }
@@ -25,9 +24,8 @@ pub type Outcome =
   | waiting
 
 pub data Review {
-  key date: Day,
-  notice_served: Day?,
-  noticed_rent: Rent?,
+  // Its date and its notice, as they were entered in the lease.
+  entry: ReviewDate,
   base_month: YearMonth,
   index_month: YearMonth,
   // The first rent day that's too late for this review's rent to start.

@@ -20,17 +20,9 @@ pub type Schedule {
   // else.
   claim @steps == @reviews.filter_map(step_of)
 
-spec fn entry_of(shown: Review) -> ReviewDate {
-  ReviewDate {
-    date: shown.date,
-    notice_served: shown.notice_served,
-    noticed_rent: shown.noticed_rent,
-  }
-}
-
 spec fn step_of(shown: Review) -> Step? {
   :worked(sum, :payable(from)) = shown.outcome else return none
-  Step { from, rent: sum.new_rent, cause: entry_of(shown) }
+  Step { from, rent: sum.new_rent, cause: shown.entry }
 }
 
 // What the last of these reviews to take effect left behind, or else what the lease began with.
@@ -74,9 +66,9 @@ spec fn has_review_to_roll_into(terms: Terms, at: Int) -> Bool {
 // Whether `shown` is the lease's next review, and builds on the earlier ones.
 spec fn comes_next(terms: Terms, earlier: [Review], shown: Review) -> Bool {
   footing = footing_after(terms, earlier)
-  terms.reviews.get(earlier.size) == entry_of(shown)
+  terms.reviews.get(earlier.size) == shown.entry
     and shown.base_month == footing.index_month
-    and shown.index_month == terms.index_month(shown.date)
+    and shown.index_month == terms.index_month(shown.entry.date)
     and is_right_cutoff(terms, earlier.size, shown.cutoff)
     and shown.can_roll_forward == has_review_to_roll_into(terms, earlier.size)
     and (shown.outcome is :waiting) == earlier.any(it => it.outcome is not :worked(_, _))
@@ -85,8 +77,8 @@ spec fn comes_next(terms: Terms, earlier: [Review], shown: Review) -> Bool {
         and sum.old_rent == footing.rent
         and sum.rent_due == footing.rent_due
         and sum.brought_forward == footing.carried
-        and sum.noticed_rent == rent_held_to(terms, entry_of(shown), shown.cutoff)
-        and is_right_start(terms, entry_of(shown), shown.cutoff, sum, start)
+        and sum.noticed_rent == rent_held_to(terms, shown.entry, shown.cutoff)
+        and is_right_start(terms, shown.entry, shown.cutoff, sum, start)
     } else {
       true
     }
@@ -108,7 +100,7 @@ spec fn has_reason_to_stop(
     :out_of_range => figures.has(shown.base_month)
       and figures.has(shown.index_month)
       and every sum: Sum {
-        not is_right_sum(terms, entry_of(shown), shown.cutoff, footing, figures, sum)
+        not is_right_sum(terms, shown.entry, shown.cutoff, footing, figures, sum)
       }
     :worked(_, _) | :waiting => true
   }
@@ -132,11 +124,11 @@ spec fn are_lawful(terms: Terms, steps: [Step]) -> Bool {
 // to the cap and the notice period, whether or not its rent has started.
 spec fn is_sound(terms: Terms, shown: Review, figures: Figures) -> Bool {
   :worked(sum, start) = shown.outcome else return true
-  figures.get(terms.index_month(shown.date)) == sum.latest
+  figures.get(terms.index_month(shown.entry.date)) == sum.latest
     and figures.get(shown.base_month) == sum.base
     and is_within_cap(sum.old_rent, sum.new_rent, terms.clause.cap)
     and if start is :payable(first) and sum.is_rise() {
-      has_had_notice(terms, entry_of(shown), first)
+      has_had_notice(terms, shown.entry, first)
     } else {
       true
     }
@@ -214,9 +206,7 @@ pub fn Schedule.new(terms: Terms, figures: Figures) -> Schedule {
 
     index_month = terms.index_month(entry.date)
     reviews.push(Review {
-      date: entry.date,
-      notice_served: entry.notice_served,
-      noticed_rent: entry.noticed_rent,
+      entry,
       base_month: footing.index_month,
       index_month,
       cutoff,
@@ -263,7 +253,7 @@ pub fn Schedule.rent_on(self, rent_day: Int) -> Rent {
 
 // The reviews whose rents come in with this one's, oldest first.
 pub fn Schedule.rolled_into(self, later: Review) -> List<Review> {
-  earlier = @reviews[..@reviews.partition_point(it => it.date < later.date)]
+  earlier = @reviews[..@reviews.partition_point(it => it.entry.date < later.entry.date)]
   last_apart = earlier.find_last_where(it => it.takes_effect() or not it.can_roll_forward) else -1
   earlier[last_apart + 1..]
 }
@@ -351,9 +341,9 @@ pub proof fn review_is_the_leases(schedule: Schedule, at: Int) {
   require 0 <= at < schedule.reviews.size
 
   spec shown = schedule.reviews[at]
-  claim shown.date == schedule.terms.reviews[at].date
+  claim shown.entry.date == schedule.terms.reviews[at].date
   claim if shown.outcome is :worked(sum, :needs_notice) {
-    shown.notice_served is none
+    shown.entry.notice_served is none
       and sum.new_rent > sum.rent_due
       and is_within_cap(sum.old_rent, sum.new_rent, schedule.terms.clause.cap)
   }
@@ -372,7 +362,7 @@ pub proof fn review_keeps_to_terms(schedule: Schedule, at: Int) {
   spec terms = schedule.terms
   spec shown = schedule.reviews[at]
   spec entry = terms.reviews[at]
-  claim shown.date == entry.date and shown.index_month == terms.index_month(entry.date)
+  claim shown.entry.date == entry.date and shown.index_month == terms.index_month(entry.date)
   claim is_right_cutoff(terms, at, shown.cutoff)
   claim if shown.outcome is :worked(sum, start) {
     follows(terms.clause, sum)
@@ -453,7 +443,7 @@ proof fn rent_follows_steps(terms: Terms, reviews: [Review], number: Int) {
 // Once a review has come, the earlier ones leave the rent at its rent due.
 pub proof fn rent_due_is_charged(schedule: Schedule, at: Int, number: Int) {
   require 0 <= at < schedule.reviews.size
-  require number >= schedule.terms.first_rent_day_from(schedule.reviews[at].date)
+  require number >= schedule.terms.first_rent_day_from(schedule.reviews[at].entry.date)
 
   spec earlier = schedule.reviews[..at]
   claim rent_after(schedule.terms, earlier, number)
@@ -510,7 +500,6 @@ pub proof fn no_due_rise_is_lost(schedule: Schedule, at: Int, number: Int) {
   if shown.outcome is :worked(sum, start)
       and sum.new_rent > sum.rent_due
       and entry.notice_served is some(served) {
-    prove entry_of(shown) == entry
     prove is_right_start(terms, entry, shown.cutoff, sum, start)
     if terms.is_first_on_or_after(max(entry.date, terms.notice.end(served)), number) {
       prove number == max(

@@ -27,7 +27,7 @@ spec fn is_right_if_too_late(review: Review, stands: Standing) -> Bool {
 // The rise would start on the first rent day by which its review has come and a notice that's
 // served today has run out, unless that's too late. It's missed if that isn't the review's own.
 spec fn is_right_if_served(review: Review, terms: Terms, today: Day, stands: Standing) -> Bool {
-  on_time = terms.first_rent_day_from(review.date)
+  on_time = terms.first_rent_day_from(review.entry.date)
   first = max(on_time, terms.first_rent_day_from(terms.notice.end(today)))
   if review.cutoff is some(too_late) and first >= too_late {
     return is_right_if_too_late(review, stands)
@@ -50,13 +50,15 @@ pub fn of(review: Review, terms: Terms, today: Day) -> Standing {
     :worked(_, :too_late) => is_right_if_too_late(review, result)
     // A review whose date has come is never passed off as still to come.
     :missing(_) | :out_of_range =>
-      result is :stopped or (result is :upcoming and review.date > today)
-    :waiting => result is :waiting or (result is :upcoming and review.date > today)
+      result is :stopped or (result is :upcoming and review.entry.date > today)
+    :waiting => result is :waiting or (result is :upcoming and review.entry.date > today)
   }
 
   // The tenant is never told a date that's before the review, or before a notice could run out.
   claim if result is :notice_due(serve_by, date) | :missed(serve_by, date) {
-    date >= review.date and date >= terms.notice.end(today) and date >= terms.notice.end(serve_by)
+    date >= review.entry.date
+      and date >= terms.notice.end(today)
+      and date >= terms.notice.end(serve_by)
   }
 
   match review.outcome {
@@ -73,7 +75,7 @@ pub fn of(review: Review, terms: Terms, today: Day) -> Standing {
 }
 
 fn is_too_early(review: Review, today: Day) -> Bool {
-  review.date > today and review.index_month >= today.year_month()
+  review.entry.date > today and review.index_month >= today.year_month()
 }
 
 fn if_too_late(review: Review) -> Standing {
@@ -81,11 +83,11 @@ fn if_too_late(review: Review) -> Standing {
 }
 
 fn if_served_today(review: Review, terms: Terms, today: Day) -> Standing {
-  first = terms.first_rent_day_after_notice(review.date, today)
+  first = terms.first_rent_day_after_notice(review.entry.date, today)
   if not is_in_time(first, review.cutoff) { return if_too_late(review) }
   date = terms.rent_day(first)
   serve_by = terms.notice.deadline(date)
-  if first == terms.first_rent_day_from(review.date) {
+  if first == terms.first_rent_day_from(review.entry.date) {
     :notice_due(serve_by, date)
   } else {
     :missed(serve_by, date)
@@ -115,7 +117,7 @@ pub fn delay(review: Review, terms: Terms, today: Day) -> Delay? {
     try review.cutoff
   }
 
-  months = ends - terms.first_rent_day_from(review.date)
+  months = ends - terms.first_rent_day_from(review.entry.date)
   if months <= 0 or not sum.is_rise() { return none }
   Delay { months, rise: sum.new_rent - sum.rent_due }
 }

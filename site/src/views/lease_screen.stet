@@ -135,12 +135,13 @@ view NextChange(account: Account) {
     </Stat>
   } else if account.schedule.reviews.first_where(it => account.standing(it) is :stopped)
       is some(stopped) {
-    <Stat label="New rent" note="The {show.short_date(stopped.date)} review has stopped">
+    <Stat label="New rent" note="The {show.short_date(stopped.entry.date)} review has stopped">
       "Not known"
     </Stat>
-  } else if account.schedule.reviews.first_where(it => it.date > account.today) is some(next) {
+  } else if account.schedule.reviews.first_where(it => it.entry.date > account.today)
+      is some(next) {
     <Stat label="Next review" note="Uses the index for {show.month(next.index_month)}">
-      {show.short_date(next.date)}
+      {show.short_date(next.entry.date)}
     </Stat>
   } else {
     <Stat label="Next review" note="No later date is entered">"None"</Stat>

@@ -96,11 +96,11 @@ view ToDo(accounts: List<Account>) {
     }
     <ul class="list">
       for account in accounts key account.lease.id {
-        for review in account.needing_attention() {
+        for review in account.needing_attention() key review.entry.date {
           <li>
             <div>
               <a href="/?lease={Int(account.lease.id)}">
-                "{account.lease.name}, review of {show.date(review.date)}"
+                "{account.lease.name}, review of {show.date(review.entry.date)}"
               </a>
               <small>{sentences.advice(account, review)}</small>
               <RateWarnings account={account} review={review}/>

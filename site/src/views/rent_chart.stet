@@ -35,7 +35,7 @@ pub view RentChart(account: Account, on_time: List<Rent>) {
     >
       <Axes chart={@chart}/>
       <div class="cursor" style.left="{@chart.x(@chosen)}%" style.width="{@chart.x(1)}%"></div>
-      for review in account.schedule.reviews {
+      for review in account.schedule.reviews key review.entry.date {
         <Marker account={account} chart={@chart} review={review}/>
       }
       <Drawing account={account} chart={@chart}/>
@@ -103,7 +103,7 @@ view Axes(chart: Plot) {
 const most_labels = 12
 
 view Marker(account: Account, chart: Plot, review: Review) {
-  number = account.lease.terms.first_rent_day_from(review.date)
+  number = account.lease.terms.first_rent_day_from(review.entry.date)
   stands = account.standing(review)
   count = account.schedule.reviews.size
 

@@ -10,7 +10,7 @@ import ../words/show
 
 pub view NoticeForm(account: Account, review: Review) {
   var chosen: Date? = none
-  live served = @chosen else review.notice_served else account.today
+  live served = @chosen else review.entry.notice_served else account.today
 
   // The page only knows what a notice says if it's the one that it offers to write today. The field
   // follows this until something is typed in it.
@@ -21,10 +21,12 @@ pub view NoticeForm(account: Account, review: Review) {
   }
 
   fn record(notice: Notice) {
-    state.make(:set_notice(account.lease.id, review.date, notice))
+    state.make(:set_notice(account.lease.id, review.entry.date, notice))
   }
 
-  fn remove() { state.make(:set_notice(account.lease.id, review.date, none)) }
+  fn remove() {
+    state.make(:set_notice(account.lease.id, review.entry.date, none))
+  }
 
   <form class="inline" on.submit={record(form)}>
     <label>
@@ -45,10 +47,10 @@ pub view NoticeForm(account: Account, review: Review) {
         name="rent"
         inputmode="decimal"
         autocomplete="off"
-        value={review.noticed_rent else @offered}
+        value={review.entry.noticed_rent else @offered}
       />
     </label>
-    if review.notice_served is none {
+    if review.entry.notice_served is none {
       <button class="primary">"Record notice"</button>
     } else {
       <button>"Change notice"</button>

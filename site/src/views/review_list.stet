@@ -10,17 +10,17 @@ import ./review_forms { FigureForm, NoticeForm }
 
 pub view ReviewList(account: Account) {
   reviews = account.schedule.reviews
-  latest_worked = reviews.last_where(it => it.sum() is not none)?.date
+  latest_worked = reviews.last_where(it => it.sum() is not none)?.entry.date
 
   <div class="stack">
     if reviews.is_empty() {
       <p class="empty">"This lease has no review dates. Edit it to add them."</p>
     }
-    for review in reviews.reversed() {
+    for review in reviews.reversed() key review.entry.date {
       <ReviewCard
         account={account}
         review={review}
-        starts_open={review.date == latest_worked or account.needs_attention(review)}
+        starts_open={review.entry.date == latest_worked or account.needs_attention(review)}
       />
     }
   </div>
@@ -40,7 +40,7 @@ view ReviewCard(account: Account, review: Review, starts_open: Bool) {
     <h3>
       <button class="plain" aria-expanded={@is_open} on.click={@is_open = not @is_open}>
         <Icon name={if @is_open { icons.chevron_down } else { icons.chevron_right }}/>
-        <span class="date">{show.date(review.date)}</span>
+        <span class="date">{show.date(review.entry.date)}</span>
         <StandingBadge stands={account.standing(review)}/>
         if review.sum() is some(sum) {
           if sum.is_held() { <span class="badge warning">"Held to its notice"</span> }
@@ -59,12 +59,12 @@ view ReviewCard(account: Account, review: Review, starts_open: Bool) {
         }
         if review.takes_notice() {
           <NoticeForm
-            key={(review.notice_served, review.noticed_rent)}
+            key={(review.entry.notice_served, review.entry.noticed_rent)}
             account={account}
             review={review}
           />
         }
-        if review.notice_served is not none and review.noticed_rent is none {
+        if review.entry.notice_served is not none and review.entry.noticed_rent is none {
           <p class="no-rent muted">
             "This notice has no rent recorded, so its rise will follow any later correction."
           </p>

@@ -27,10 +27,9 @@ fn notice(account: Account) -> Letter? {
   review = try account.awaiting_notice()
   sum = try review.sum()
   first_payable = try account.standing(review).first_payable()
-  news =
-    "Following the review of {show.date(review.date)}, I’m giving you notice that the rent will "
-      + "rise from {show.money(sum.rent_due)} to {show.money(sum.new_rent)} a month. The new rent is "
-      + "first payable on {show.date(first_payable)}."
+  news = "Following the review of {show.date(review.entry.date)}, I’m giving you notice that the "
+    + "rent will rise from {show.money(sum.rent_due)} to {show.money(sum.new_rent)} a month. The "
+    + "new rent is first payable on {show.date(first_payable)}."
   Letter {
     subject: "Notice of a new rent for {account.lease.name}",
     paragraphs: [news],
@@ -76,7 +75,7 @@ fn calculations(account: Account, review: Review) -> List<Enclosure> {
 
 fn calculation(account: Account, review: Review) -> Enclosure {
   Enclosure {
-    heading: "The review of {show.date(review.date)}",
+    heading: "The review of {show.date(review.entry.date)}",
     steps: workings.for_tenant(account, review),
   }
 }

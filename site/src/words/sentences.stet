@@ -91,7 +91,7 @@ fn why_rolled_forward(review: Review) -> Text {
       + "If you did serve one, record the date."
   }
 
-  unheld = if review.noticed_rent is some(named)
+  unheld = if review.entry.noticed_rent is some(named)
       and review.sum() is some(sum)
       and named < sum.new_rent {
     " Its notice named {show.money(named)}, but never took effect, so it holds nothing."

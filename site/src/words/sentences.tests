@@ -8,7 +8,7 @@ test "the advice on a rise that needs notice has the model's deadlines and cost"
   offer = model.outlook(case).offer else return
   (shown, terms, rise) = (case.account(), case.lease.terms, offer.started.proposal)
   review =
-    shown.schedule.reviews.first_where(it => it.date == rise.review) else panic("it's listed")
+    shown.schedule.reviews.first_where(it => it.entry.date == rise.review) else panic("it's listed")
   (serve_by, first) = (show.date(offer.serve_by), show.date(offer.started.on))
 
   // These are the rent days on which this review's rent could ever have started.

@@ -27,7 +27,7 @@ pub fn for_tenant(account: Account, review: Review) -> List<Working> {
 }
 
 fn review_before(account: Account, review: Review) -> Review? {
-  account.schedule.reviews.last_where(it => it.date < review.date)
+  account.schedule.reviews.last_where(it => it.entry.date < review.entry.date)
 }
 
 fn index_steps(account: Account, review: Review, sum: Sum) -> List<Working> {
@@ -83,7 +83,7 @@ fn uncharged_steps(account: Account, review: Review, sum: Sum) -> List<Working> 
   if sum.old_rent == sum.rent_due { return [] }
   previous = review_before(account, review) else panic("the first review starts from the rent due")
   fate = if account.standing(previous).needs_notice() { "hasn’t been" } else { "was never" }
-  how = "The new rent from {show.date(previous.date)}, which {fate} charged, leaving "
+  how = "The new rent from {show.date(previous.entry.date)}, which {fate} charged, leaving "
     + "the rent due at {show.money(sum.rent_due)}"
   [step("Starts from", how, show.money(sum.old_rent))]
 }
@@ -135,8 +135,8 @@ fn date_steps(account: Account, review: Review, sum: Sum) -> List<Working> {
   terms = account.lease.terms
   stands = account.standing(review)
   var steps = List<Working>()
-  if sum.is_rise() and (review.notice_served is not none or stands.needs_notice()) {
-    served = review.notice_served else account.today
+  if sum.is_rise() and (review.entry.notice_served is not none or stands.needs_notice()) {
+    served = review.entry.notice_served else account.today
     when = if stands.needs_notice() { "If served today," } else { "Served" }
     how = "{when} {show.date(served)} + {show.period(terms.notice)}"
     steps.push(step("Notice ends", how, show.date(terms.notice.end(served))))
