@@ -2,6 +2,7 @@
 import time { Date, YearMonth }
 import ./calendar { Day }
 import ./clause { is_within_cap }
+import ./guarantees
 import ./ledger { Ledger }
 import ./portfolio { Lease, Portfolio, PriceIndex }
 import ./review { Review }
@@ -204,7 +205,7 @@ pub fn Account.awaiting_notice(self) -> Review? {
   }
 
   found = try @schedule.reviews.find_where(it => @standing(it).needs_notice())
-  proof schedule.review_is_the_leases(@schedule, found)
+  proof guarantees.review_is_the_leases(@schedule, found)
   @schedule.reviews[found]
 }
 

@@ -2,10 +2,11 @@
 // tenant doesn't owe this, so it's kept out of an Account, which letters and balances come from.
 import ./account { Account }
 import ./calendar { NoticePeriod }
-import ./clause { is_whole_pounds }
+import ./guarantees
 import ./lease { ReviewDate, Terms }
-import ./review { Figures, Review }
-import ./schedule { Schedule, rent_after }
+import ./on_time_proof { differ_only_in_notices, is_on_time, never_above_on_time }
+import ./review { Figures }
+import ./schedule { Schedule }
 import ./units { Pounds, Rent }
 
 pub type OnTime {
@@ -53,14 +54,6 @@ pub fn of(account: Account) -> OnTime? {
   }
 }
 
-spec fn differ_only_in_notices(terms: Terms, other: Terms) -> Bool {
-  (other.start, other.last_day, other.rent) == (terms.start, terms.last_day, terms.rent)
-    and (other.clause, other.lag, other.missed_reviews)
-      == (terms.clause, terms.lag, terms.missed_reviews)
-    and other.reviews.size == terms.reviews.size
-    and every at, entry in terms.reviews { other.reviews[at].date == entry.date }
-}
-
 // With no notice period, a notice that's served on the day of its review is in time.
 fn with_timely_notices(terms: Terms) -> Terms {
   Terms {
@@ -70,18 +63,6 @@ fn with_timely_notices(terms: Terms) -> Terms {
   }
 }
 
-// A review gives all that the lease allows, from its first rent day, if it has one.
-spec fn is_on_time(terms: Terms, shown: Review) -> Bool {
-  :worked(sum, start) = shown.outcome else return true
-  first = terms.first_rent_day_from(shown.entry.date)
-  sum.new_rent == sum.full_rent
-    and if shown.cutoff is some(too_late) and first >= too_late {
-      start is :too_late
-    } else {
-      start is :payable(number) and number == first
-    }
-}
-
 fn schedule_for(terms: Terms, figures: Figures) -> Schedule {
   claim every shown in result.reviews { is_on_time(terms, shown) }
   claim differ_only_in_notices(terms, result.terms) and result.is_from(figures)
@@ -89,7 +70,7 @@ fn schedule_for(terms: Terms, figures: Figures) -> Schedule {
   timely = with_timely_notices(terms)
   punctual = Schedule(timely, figures)
   prove every at, shown in punctual.reviews { is_on_time(terms, shown) } by {
-    schedule.review_keeps_to_terms(punctual, at)
+    guarantees.review_keeps_to_terms(punctual, at)
     prove timely.notice.end(shown.entry.date) == shown.entry.date
   }
 
@@ -116,88 +97,4 @@ fn monthly_rents(account: Account, punctual: Schedule) -> List<Rent> {
 
 fn goes_out_of_range(schedule: Schedule) -> Bool {
   schedule.reviews.any(it => it.outcome is :out_of_range)
-}
-
-// Whether these are one lease's real and on-time schedules, where missed reviews count.
-spec fn are_comparable(real: Schedule, punctual: Schedule, figures: Figures) -> Bool {
-  real.terms.missed_reviews is :count
-    and differ_only_in_notices(real.terms, punctual.terms)
-    and real.is_from(figures)
-    and punctual.is_from(figures)
-    and punctual.reviews.all(it => is_on_time(real.terms, it))
-    and not goes_out_of_range(real)
-    and not goes_out_of_range(punctual)
-}
-
-// Review by review, the two stop together, and the real new rent is never the higher. In whole
-// pounds, an on-time rent only has pence while neither has left the starting rent.
-proof fn no_review_is_above(real: Schedule, punctual: Schedule, figures: Figures, at: Int) {
-  require are_comparable(real, punctual, figures) and 0 <= at < real.reviews.size
-
-  claim match (real.reviews[at].sum(), punctual.reviews[at].sum()) {
-    (some(lower), some(higher)) => lower.new_rent <= higher.new_rent
-      and lower.carried_forward == higher.carried_forward
-      and (real.terms.clause.rounding is :penny
-        or is_whole_pounds(higher.new_rent)
-        or (lower.new_rent == higher.new_rent and lower.rent_due == higher.new_rent))
-    (none, none) => true
-    else => false
-  }
-
-  if at > 0 {
-    no_review_is_above(real, punctual, figures, at - 1)
-    schedule.review_keeps_to_terms(real, at - 1)
-    schedule.review_keeps_to_terms(punctual, at - 1)
-  }
-
-  schedule.review_keeps_to_terms(real, at)
-  schedule.review_keeps_to_terms(punctual, at)
-  schedule.builds_on_the_one_before(real, at)
-  schedule.builds_on_the_one_before(punctual, at)
-  schedule.rounding_only_moves_pence(punctual, at)
-  prove real.reviews[at].index_month == punctual.reviews[at].index_month
-  prove real.reviews[at].outcome is :waiting
-    or real.reviews[at].base_month == punctual.reviews[at].base_month
-  if real.reviews[at].sum() is some(lower) and punctual.reviews[at].sum() is some(higher) {
-    clause.lower_rent_stays_lower(real.terms.clause, lower, higher)
-  }
-}
-
-// A month is either at a review's new rent, or is waiting for notice at a rent that's lower still.
-proof fn no_month_is_above(
-  real: Schedule,
-  punctual: Schedule,
-  figures: Figures,
-  count: Int,
-  number: Int,
-) {
-  require are_comparable(real, punctual, figures) and 0 <= count <= real.reviews.size
-
-  claim rent_after(real.terms, real.reviews[..count], number)
-    <= rent_after(punctual.terms, punctual.reviews[..count], number)
-
-  if count > 0 {
-    at = count - 1
-    no_month_is_above(real, punctual, figures, at, number)
-    no_review_is_above(real, punctual, figures, at)
-    schedule.review_keeps_to_terms(real, at)
-    schedule.review_keeps_to_terms(punctual, at)
-    if number >= real.terms.first_rent_day_from(real.reviews[at].entry.date) {
-      schedule.rent_due_is_charged(real, at, number)
-    }
-  }
-}
-
-proof fn never_above_on_time(real: Schedule, punctual: Schedule, figures: Figures, number: Int) {
-  claim if are_comparable(real, punctual, figures) {
-    real.rent_on(number) <= punctual.rent_on(number)
-  }
-
-  if are_comparable(real, punctual, figures) {
-    no_month_is_above(real, punctual, figures, real.reviews.size, number)
-
-    // That was about the reviews, and each schedule charges what its reviews say.
-    schedule.rent_follows_reviews(real, number)
-    schedule.rent_follows_reviews(punctual, number)
-  }
 }
