@@ -2,11 +2,11 @@
 import time { Date, YearMonth }
 import ./calendar { Day }
 import ./clause { is_within_cap }
-import ./guarantees
 import ./ledger { Ledger }
 import ./portfolio { Lease, Portfolio, PriceIndex }
 import ./review { Review }
 import ./schedule { Schedule }
+import ./schedule_lemmas
 import ./standing { Standing }
 import ./units { Pounds, Rent }
 
@@ -55,6 +55,7 @@ pub fn Account.standing(self, review: Review) -> Standing {
 pub fn Account.rent_now(self) -> Rent {
   claim result == (@ledger.months_in_tenancy.last()?.due else @lease.terms.rent)
 
+  proof schedule_lemmas.steps_are_lawful(@schedule)
   @schedule.rent_on(max(0, @ledger.months_in_tenancy.size - 1))
 }
 
@@ -205,7 +206,7 @@ pub fn Account.awaiting_notice(self) -> Review? {
   }
 
   found = try @schedule.reviews.find_where(it => @standing(it).needs_notice())
-  proof guarantees.review_is_the_leases(@schedule, found)
+  proof schedule_lemmas.review_keeps_to_terms(@schedule, found)
   @schedule.reviews[found]
 }
 

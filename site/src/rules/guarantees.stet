@@ -1,23 +1,41 @@
 // What a landlord and a tenant can rely on, in the schedule of any lease. None of this runs.
-import ./clause { follows, is_whole_pounds, is_within_cap }
-import ./lease { Terms }
-import ./review { Review, has_had_notice, is_right_start, rent_held_to }
+// `number` is the number of a rent day, and no date that can be entered is 2,000 months into a
+// lease.
+import ./clause { is_whole_pounds, is_within_cap }
+import ./review { Figures, Review, has_had_notice, is_right_start }
 import ./schedule { Schedule }
-import ./schedule_spec { comes_next, footing_after, is_right_cutoff, step_of }
+import ./schedule_lemmas { step_is_charged, steps_are_lawful, sum_is_charged }
+import ./schedule_spec { are_from, comes_next }
 
-// These are the harms as a tenant would see them, in two months' rent and the dates on a calendar.
-// No date that can be entered is 2,000 months into a lease.
-pub proof fn no_month_overcharges(schedule: Schedule, number: Int) {
+// No review raises the rent that it starts from by more than the cap. Where missed reviews lapse,
+// nor does any month.
+pub proof fn no_rise_breaks_the_cap(schedule: Schedule, number: Int) {
+  require number >= 1
+
+  spec cap = schedule.terms.clause.cap
+
+  claim every shown in schedule.reviews {
+    if shown.sum() is some(sum) { is_within_cap(sum.old_rent, sum.new_rent, cap) }
+  }
+
+  claim if schedule.terms.missed_reviews is :lapse {
+    is_within_cap(schedule.rent_on(number - 1), schedule.rent_on(number), cap)
+  }
+
+  steps_are_lawful(schedule)
+  if schedule.steps.find_where(it => it.from == number) is some(at) {
+    step_is_charged(schedule, at)
+  }
+}
+
+// The rent only goes up on the first rent day by which a review has come and its notice has run
+// out, and then to no more than that notice named.
+pub proof fn no_rise_starts_before_its_notice_ends(schedule: Schedule, number: Int) {
   require 1 <= number <= 2_000
 
   spec terms = schedule.terms
   spec last_month = schedule.rent_on(number - 1)
   spec this_month = schedule.rent_on(number)
-
-  claim schedule.rent_on(0) == terms.rent
-  claim if terms.missed_reviews is :lapse {
-    is_within_cap(last_month, this_month, terms.clause.cap)
-  }
 
   claim if this_month > last_month {
     any entry in terms.reviews {
@@ -29,6 +47,7 @@ pub proof fn no_month_overcharges(schedule: Schedule, number: Int) {
   }
 
   // Only a step can change the rent, and its cause is the review that had the notice.
+  steps_are_lawful(schedule)
   if schedule.steps.find_where(it => it.from == number) is some(at) {
     step_is_charged(schedule, at)
     cause = schedule.steps[at].cause
@@ -44,7 +63,26 @@ pub proof fn no_month_overcharges(schedule: Schedule, number: Int) {
   }
 }
 
-// This is the landlord's harm, of a rise that was due and isn't charged.
+// A figure is never guessed. Once a review's is missing, neither it nor any later review changes
+// the rent, and none does if the lease's first figure is missing.
+pub proof fn missing_figure_stops_its_review(schedule: Schedule, figures: Figures) {
+  require are_from(schedule.terms, schedule.reviews, figures)
+
+  spec terms = schedule.terms
+
+  claim every entry in terms.reviews {
+    figures.has(terms.index_month(entry.date))
+      or schedule.steps.all(step => step.cause.date < entry.date)
+  }
+
+  claim figures.has(terms.index_month(terms.start)) or schedule.steps.is_empty()
+
+  prove if not figures.has(terms.index_month(terms.start)) {
+    every shown in schedule.reviews { shown.sum() is none }
+  }
+}
+
+// A rise that has had its notice in time is charged, from the first rent day that it can be.
 pub proof fn no_due_rise_is_lost(schedule: Schedule, at: Int, number: Int) {
   require 0 <= at < schedule.reviews.size and 1 <= number <= 2_000
 
@@ -92,6 +130,7 @@ pub proof fn every_change_is_written_out(schedule: Schedule, number: Int) {
   spec last_month = schedule.rent_on(number - 1)
   spec this_month = schedule.rent_on(number)
 
+  claim schedule.rent_on(0) == schedule.terms.rent
   claim this_month == last_month or schedule.reviews.any(it => starts_on(it, number))
   claim every at, shown in schedule.reviews {
     if starts_on(shown, number) and shown.sum() is some(sum) {
@@ -100,6 +139,8 @@ pub proof fn every_change_is_written_out(schedule: Schedule, number: Int) {
   } by {
     sum_is_charged(schedule, at)
   }
+
+  steps_are_lawful(schedule)
 }
 
 spec fn starts_on(shown: Review, number: Int) -> Bool {
@@ -126,78 +167,4 @@ pub proof fn rounding_only_moves_pence(schedule: Schedule, at: Int) {
       and (sum.full_rent >= sum.old_rent or sum.penny_rent < sum.old_rent)
       and is_within_cap(sum.old_rent, sum.full_rent, wording.cap)
   }
-}
-
-// Each review is the lease's own, and only waits for notice if it's a lawful rise that has had
-// none.
-pub proof fn review_is_the_leases(schedule: Schedule, at: Int) {
-  require 0 <= at < schedule.reviews.size
-
-  spec shown = schedule.reviews[at]
-  claim shown.entry.date == schedule.terms.reviews[at].date
-  claim if shown.outcome is :worked(sum, :needs_notice) {
-    shown.entry.notice_served is none
-      and sum.new_rent > sum.rent_due
-      and is_within_cap(sum.old_rent, sum.new_rent, schedule.terms.clause.cap)
-  }
-
-  // Where missed reviews lapse, no sum starts from a rent that wasn't charged.
-  claim if schedule.terms.missed_reviews is :lapse and shown.sum() is some(sum) {
-    sum.old_rent == sum.rent_due
-  }
-
-  footing_is_last_step(schedule.terms, schedule.reviews[..at])
-}
-
-pub proof fn review_keeps_to_terms(schedule: Schedule, at: Int) {
-  require 0 <= at < schedule.reviews.size
-
-  spec terms = schedule.terms
-  spec shown = schedule.reviews[at]
-  spec entry = terms.reviews[at]
-  claim shown.entry.date == entry.date and shown.index_month == terms.index_month(entry.date)
-  claim is_right_cutoff(terms, at, shown.cutoff)
-  claim if shown.outcome is :worked(sum, start) {
-    follows(terms.clause, sum)
-      and sum.noticed_rent == rent_held_to(terms, entry, shown.cutoff)
-      and is_right_start(terms, entry, shown.cutoff, sum, start)
-  }
-}
-
-// A review that takes effect moves the rent, on that day, from its sum's rent due to its new one.
-proof fn sum_is_charged(schedule: Schedule, at: Int) {
-  require 0 <= at < schedule.reviews.size
-
-  spec reviews = schedule.reviews
-  claim if reviews[at].outcome is :worked(sum, :payable(first)) {
-    first > 0
-      and schedule.rent_on(first - 1) == sum.rent_due
-      and schedule.rent_on(first) == sum.new_rent
-  }
-
-  if step_of(reviews[at]) is some(step) {
-    earlier = reviews[..at].filter_map(step_of)
-    prove schedule.steps == earlier + [step] + reviews[at + 1..].filter_map(step_of)
-    footing_is_last_step(schedule.terms, reviews[..at])
-
-    // The step before this review's holds its rent due, and its own holds the new one.
-    step_is_charged(schedule, earlier.size)
-  }
-}
-
-proof fn step_is_charged(schedule: Schedule, at: Int) {
-  require 0 <= at < schedule.steps.size
-
-  spec steps = schedule.steps
-  claim schedule.rent_on(steps[at].from) == steps[at].rent
-  claim schedule.rent_on(steps[at].from - 1)
-    == if at == 0 { schedule.terms.rent } else { steps[at - 1].rent }
-}
-
-proof fn footing_is_last_step(terms: Terms, reviews: [Review]) {
-  spec footing = footing_after(terms, reviews)
-  claim footing.rent_due == (reviews.filter_map(step_of).last()?.rent else terms.rent)
-  claim if terms.missed_reviews is :lapse { footing.rent == footing.rent_due }
-
-  if reviews.size > 0 { footing_is_last_step(terms, reviews[..reviews.size - 1]) }
 }

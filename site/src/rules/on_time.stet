@@ -2,11 +2,12 @@
 // tenant doesn't owe this, so it's kept out of an Account, which letters and balances come from.
 import ./account { Account }
 import ./calendar { NoticePeriod }
-import ./guarantees
 import ./lease { ReviewDate, Terms }
 import ./on_time_proof { differ_only_in_notices, is_on_time, never_above_on_time }
 import ./review { Figures }
 import ./schedule { Schedule }
+import ./schedule_lemmas { review_keeps_to_terms }
+import ./schedule_spec { are_from }
 import ./units { Pounds, Rent }
 
 pub type OnTime {
@@ -65,12 +66,13 @@ fn with_timely_notices(terms: Terms) -> Terms {
 
 fn schedule_for(terms: Terms, figures: Figures) -> Schedule {
   claim every shown in result.reviews { is_on_time(terms, shown) }
-  claim differ_only_in_notices(terms, result.terms) and result.is_from(figures)
+  claim differ_only_in_notices(terms, result.terms)
+    and are_from(result.terms, result.reviews, figures)
 
   timely = with_timely_notices(terms)
   punctual = Schedule(timely, figures)
   prove every at, shown in punctual.reviews { is_on_time(terms, shown) } by {
-    guarantees.review_keeps_to_terms(punctual, at)
+    review_keeps_to_terms(punctual, at)
     prove timely.notice.end(shown.entry.date) == shown.entry.date
   }
 

@@ -5,7 +5,8 @@ import ./guarantees
 import ./lease { Terms }
 import ./review { Figures, Review }
 import ./schedule { Schedule }
-import ./schedule_spec { footing_after, step_of }
+import ./schedule_lemmas { review_keeps_to_terms }
+import ./schedule_spec { are_from, footing_after, step_of }
 import ./units { Rent }
 
 pub spec fn differ_only_in_notices(terms: Terms, other: Terms) -> Bool {
@@ -32,8 +33,8 @@ pub spec fn is_on_time(terms: Terms, shown: Review) -> Bool {
 spec fn are_comparable(real: Schedule, punctual: Schedule, figures: Figures) -> Bool {
   real.terms.missed_reviews is :count
     and differ_only_in_notices(real.terms, punctual.terms)
-    and real.is_from(figures)
-    and punctual.is_from(figures)
+    and are_from(real.terms, real.reviews, figures)
+    and are_from(punctual.terms, punctual.reviews, figures)
     and punctual.reviews.all(it => is_on_time(real.terms, it))
     and real.reviews.all(it => it.outcome is not :out_of_range)
     and punctual.reviews.all(it => it.outcome is not :out_of_range)
@@ -75,8 +76,8 @@ proof fn no_month_is_above(
     at = count - 1
     no_month_is_above(real, punctual, figures, at, number)
     no_review_is_above(real, punctual, figures, at)
-    guarantees.review_keeps_to_terms(real, at)
-    guarantees.review_keeps_to_terms(punctual, at)
+    review_keeps_to_terms(real, at)
+    review_keeps_to_terms(punctual, at)
     if number >= real.terms.first_rent_day_from(real.reviews[at].entry.date) {
       rent_due_is_charged(real, at, number)
     }
@@ -100,12 +101,12 @@ proof fn no_review_is_above(real: Schedule, punctual: Schedule, figures: Figures
 
   if at > 0 {
     no_review_is_above(real, punctual, figures, at - 1)
-    guarantees.review_keeps_to_terms(real, at - 1)
-    guarantees.review_keeps_to_terms(punctual, at - 1)
+    review_keeps_to_terms(real, at - 1)
+    review_keeps_to_terms(punctual, at - 1)
   }
 
-  guarantees.review_keeps_to_terms(real, at)
-  guarantees.review_keeps_to_terms(punctual, at)
+  review_keeps_to_terms(real, at)
+  review_keeps_to_terms(punctual, at)
   builds_on_the_one_before(real, at)
   builds_on_the_one_before(punctual, at)
   guarantees.rounding_only_moves_pence(punctual, at)

@@ -3,8 +3,7 @@
 import ./lease { ReviewDate, Terms }
 import ./review { Figures, Footing, Outcome, Review }
 import ./schedule_spec {
-  are_in_turn, are_lawful, footing_after, has_reason_to_stop, has_review_to_roll_into,
-  is_right_cutoff, is_sound, step_of,
+  are_from, are_in_turn, footing_after, has_review_to_roll_into, is_right_cutoff, step_of,
 }
 import ./units { Rent }
 
@@ -16,39 +15,14 @@ pub type Schedule {
   pub readonly reviews: List<Review>,
   pub readonly steps: List<Step>,
 }
-  claim are_lawful(@terms, @steps)
+  // Each of the lease's reviews is here, and builds on the ones before it.
   claim @reviews.size == @terms.reviews.size and are_in_turn(@terms, @reviews)
   // The rent changes for each review that takes effect, to the rent in its sum, and for nothing
   // else.
   claim @steps == @reviews.filter_map(step_of)
 
-// Whether each review has these figures for its two months, or stops for want of one.
-pub spec fn Schedule.is_from(self, figures: Figures) -> Bool {
-  every shown in @reviews {
-    (base, latest) = (figures.get(shown.base_month), figures.get(shown.index_month))
-    match shown.outcome {
-      :worked(sum, _) => base == sum.base and latest == sum.latest
-      :missing(_) => base is none or latest is none
-      :out_of_range | :waiting => true
-    }
-  }
-}
-
 pub fn Schedule.new(terms: Terms, figures: Figures) -> Schedule {
-  claim identical(result.terms, terms) and result.reviews.size == terms.reviews.size
-  claim every shown in result.reviews { is_sound(terms, shown, figures) }
-  claim every at, shown in result.reviews {
-    has_reason_to_stop(terms, footing_after(terms, result.reviews[..at]), shown, figures)
-  }
-
-  claim result.is_from(figures)
-  claim figures.has(terms.index_month(terms.start)) or result.steps.is_empty()
-
-  // Once a review's figure is missing, neither it nor any later review changes the rent.
-  claim every entry in terms.reviews {
-    figures.has(terms.index_month(entry.date))
-      or result.steps.all(step => step.cause.date < entry.date)
-  }
+  claim identical(result.terms, terms) and are_from(terms, result.reviews, figures)
 
   var footing = Footing {
     rent: terms.rent,
@@ -58,32 +32,14 @@ pub fn Schedule.new(terms: Terms, figures: Figures) -> Schedule {
 
   var reviews = List<Review>(), steps = List<Step>(), has_stopped = false
   for at, entry in terms.reviews {
-    invariant are_lawful(terms, steps)
+    // What's claimed of a whole schedule is true of the reviews so far.
     invariant reviews.size == at and are_in_turn(terms, reviews)
+    invariant are_from(terms, reviews, figures)
     invariant steps == reviews.filter_map(step_of)
+
+    // These two sum up those reviews, so that the next one needn't look back through them.
     invariant footing == footing_after(terms, reviews)
     invariant has_stopped == reviews.any(it => it.outcome is not :worked(_, _))
-    invariant every done, shown in reviews {
-      has_reason_to_stop(terms, footing_after(terms, reviews[..done]), shown, figures)
-    }
-
-    invariant footing.rent_due == (steps.last()?.rent else terms.rent)
-    invariant terms.missed_reviews is :count or footing.rent == footing.rent_due
-    invariant figures.has(terms.index_month(terms.start))
-      or (steps.is_empty() and footing.index_month == terms.index_month(terms.start))
-    invariant every shown in reviews { is_sound(terms, shown, figures) }
-    invariant every later in at..terms.reviews.size {
-      date = terms.reviews[later].date
-      every step in steps {
-        step.cause.date < date and step.from < terms.first_rent_day_from(date)
-      }
-    }
-
-    invariant every done in 0..at {
-      date = terms.reviews[done].date
-      figures.has(terms.index_month(date))
-        or (has_stopped and steps.all(step => step.cause.date < date))
-    }
 
     cutoff = cutoff_for(terms, at)
     outcome: Outcome = if has_stopped {

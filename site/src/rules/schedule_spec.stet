@@ -1,10 +1,8 @@
 // What it means for a schedule to be right. Only claims use this, and it's kept apart from the code
 // in schedule.stet so that one slip can't change both.
-import ./clause { Sum, follows, is_within_cap }
+import ./clause { Sum, follows }
 import ./lease { Terms }
-import ./review {
-  Figures, Footing, Review, has_had_notice, is_right_start, is_right_sum, rent_held_to,
-}
+import ./review { Figures, Footing, Review, is_right_start, is_right_sum, rent_held_to }
 import ./schedule { Step }
 
 pub spec fn step_of(shown: Review) -> Step? {
@@ -75,48 +73,27 @@ pub spec fn are_in_turn(terms: Terms, reviews: [Review]) -> Bool {
   every at in 0..reviews.size { comes_next(terms, reviews[..at], reviews[at]) }
 }
 
-// A review only stops if one of its own two figures is missing, or its new rent is out of range.
-pub spec fn has_reason_to_stop(
-  terms: Terms,
-  footing: Footing,
-  shown: Review,
-  figures: Figures,
-) -> Bool {
+// A review is worked out from the figures that were entered for its own two months. It only stops
+// if one of those is missing, or its new rent is out of range.
+spec fn uses_figures(terms: Terms, earlier: [Review], shown: Review, figures: Figures) -> Bool {
+  (base, latest) = (figures.get(shown.base_month), figures.get(shown.index_month))
   match shown.outcome {
-    :missing(_) => not figures.has(shown.base_month) or not figures.has(shown.index_month)
-    :out_of_range => figures.has(shown.base_month)
-      and figures.has(shown.index_month)
-      and every sum: Sum {
-        not is_right_sum(terms, shown.entry, shown.cutoff, footing, figures, sum)
-      }
-    :worked(_, _) | :waiting => true
-  }
-}
-
-// Each step comes after the one before, and a rise has had its notice and is no more than that
-// named. Where missed reviews lapse, a step keeps to one cap.
-pub spec fn are_lawful(terms: Terms, steps: [Step]) -> Bool {
-  every i in 0..steps.size {
-    before = if i == 0 { terms.rent } else { steps[i - 1].rent }
-    steps[i].from > 0
-      and (every earlier in 0..i { steps[earlier].from < steps[i].from })
-      and (terms.missed_reviews is :count or is_within_cap(before, steps[i].rent, terms.clause.cap))
-      and terms.reviews.has(steps[i].cause)
-      and (steps[i].rent <= before or has_had_notice(terms, steps[i].cause, steps[i].from))
-      and steps[i].rent <= max(before, steps[i].cause.noticed_rent else steps[i].rent)
-  }
-}
-
-// A review that's worked out uses the figures that were entered for exactly its months, and keeps
-// to the cap and the notice period, whether or not its rent has started.
-pub spec fn is_sound(terms: Terms, shown: Review, figures: Figures) -> Bool {
-  :worked(sum, start) = shown.outcome else return true
-  figures.get(terms.index_month(shown.entry.date)) == sum.latest
-    and figures.get(shown.base_month) == sum.base
-    and is_within_cap(sum.old_rent, sum.new_rent, terms.clause.cap)
-    and if start is :payable(first) and sum.is_rise() {
-      has_had_notice(terms, shown.entry, first)
-    } else {
-      true
+    :worked(sum, _) => base == sum.base and latest == sum.latest
+    :missing(_) => base is none or latest is none
+    :out_of_range => base is not none and latest is not none and every sum: Sum {
+      not is_right_sum(
+        terms,
+        shown.entry,
+        shown.cutoff,
+        footing_after(terms, earlier),
+        figures,
+        sum,
+      )
     }
+    :waiting => true
+  }
+}
+
+pub spec fn are_from(terms: Terms, reviews: [Review], figures: Figures) -> Bool {
+  every at in 0..reviews.size { uses_figures(terms, reviews[..at], reviews[at], figures) }
 }
