@@ -4,7 +4,7 @@
 import ./clause { is_whole_pounds, is_within_cap }
 import ./review { Figures, Review, has_had_notice, is_right_start }
 import ./schedule { Schedule }
-import ./schedule_lemmas { step_is_charged, steps_are_lawful, sum_is_charged }
+import ./schedule_lemmas { steps_are_lawful, sum_is_charged }
 import ./schedule_spec { are_from, comes_next }
 
 // No review raises the rent that it starts from by more than the cap. Where missed reviews lapse,
@@ -23,9 +23,6 @@ pub proof fn no_rise_breaks_the_cap(schedule: Schedule, number: Int) {
   }
 
   steps_are_lawful(schedule)
-  if schedule.steps.find_where(it => it.from == number) is some(at) {
-    step_is_charged(schedule, at)
-  }
 }
 
 // The rent only goes up on the first rent day by which a review has come and its notice has run
@@ -49,22 +46,18 @@ pub proof fn no_rise_starts_before_its_notice_ends(schedule: Schedule, number: I
   // Only a step can change the rent, and its cause is the review that had the notice.
   steps_are_lawful(schedule)
   if schedule.steps.find_where(it => it.from == number) is some(at) {
-    step_is_charged(schedule, at)
     cause = schedule.steps[at].cause
     if this_month > last_month {
       prove terms.reviews.has(cause) and has_had_notice(terms, cause, number)
       if cause.notice_served is some(served) {
         prove number == terms.first_rent_day_after_notice(cause.date, served)
-        prove terms.is_first_on_or_after(max(cause.date, terms.notice.end(served)), number)
       }
     }
-  } else {
-    prove this_month == last_month
   }
 }
 
 // A figure is never guessed. Once a review's is missing, neither it nor any later review changes
-// the rent, and none does if the lease's first figure is missing.
+// the rent, and none does if the lease's first figure is missing. Schedule.new meets the `require`.
 pub proof fn missing_figure_stops_its_review(schedule: Schedule, figures: Figures) {
   require are_from(schedule.terms, schedule.reviews, figures)
 

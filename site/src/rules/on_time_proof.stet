@@ -99,16 +99,14 @@ proof fn no_review_is_above(real: Schedule, punctual: Schedule, figures: Figures
     else => false
   }
 
-  if at > 0 {
-    no_review_is_above(real, punctual, figures, at - 1)
-    review_keeps_to_terms(real, at - 1)
-    review_keeps_to_terms(punctual, at - 1)
-  }
+  if at > 0 { no_review_is_above(real, punctual, figures, at - 1) }
 
   review_keeps_to_terms(real, at)
   review_keeps_to_terms(punctual, at)
   builds_on_the_one_before(real, at)
   builds_on_the_one_before(punctual, at)
+
+  // In whole pounds, the on-time rent either has no pence or is where it was.
   guarantees.rounding_only_moves_pence(punctual, at)
   prove real.reviews[at].index_month == punctual.reviews[at].index_month
   prove real.reviews[at].outcome is :waiting

@@ -50,7 +50,7 @@ pub proof fn sum_is_charged(schedule: Schedule, at: Int) {
   }
 }
 
-pub proof fn step_is_charged(schedule: Schedule, at: Int) {
+proof fn step_is_charged(schedule: Schedule, at: Int) {
   require 0 <= at < schedule.steps.size
 
   spec steps = schedule.steps
